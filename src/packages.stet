@@ -1,0 +1,100 @@
+// Which packages move where. Names are held as class files hold them: in modified UTF-8, with
+// slashes between their parts.
+import ./modified_utf8
+
+// Moves the package `from`, and the packages below it, to `to`.
+pub data Move { from: List<u8>, to: List<u8> }
+
+pub type BadMove = not_a_package(Text) | given_twice(Text)
+
+BadMove is Shown {
+  fn text(self) -> LogLine {
+    match self {
+      :not_a_package(name) => "{name} isn't a package name such as com.example"
+      :given_twice(name) => "the package {name} is renamed twice"
+    }
+  }
+}
+
+// Reads pairs of an old and a new package, written with dots or slashes.
+pub fn parse_moves(pairs: [(Text, Text)]) -> List<Move> {
+  var moves = List<Move>()
+  for (old_name, new_name) in pairs {
+    move = Move { from: parse_package(old_name), to: parse_package(new_name) }
+    if moves.any(other => other.from == move.from) { fail BadMove.given_twice(old_name) }
+    moves.push(move)
+  }
+
+  moves
+}
+
+fn parse_package(name: Str) -> List<u8> {
+  slashed = name.replace(".", "/")
+  if not slashed.split('/').all(is_package_part) { fail BadMove.not_a_package(name) }
+  modified_utf8.from_utf8(slashed)
+}
+
+fn is_package_part(part: Str) -> Bool {
+  not part.is_empty()
+    and part.bytes.all(
+      byte => byte.is_letter() or byte.is_digit() or byte is '_' | '$' | '-' or byte >= 0x80
+    )
+}
+
+// `name` is in `package`, or in a package below it.
+pub spec fn lies_in(name: [u8], package: [u8]) -> Bool {
+  name.size > package.size and name[..package.size] == package and name[package.size] == '/'
+}
+
+// `move` covers `name`, and no move of a longer package does.
+pub spec fn is_closest(move: Move, moves: [Move], name: [u8]) -> Bool {
+  lies_in(name, move.from) and every other in moves {
+    if lies_in(name, other.from) { other.from.size <= move.from.size }
+  }
+}
+
+// Returns the position of the move with the longest package that `name` lies in.
+fn find_move(moves: [Move], name: [u8]) -> Size? {
+  claim match result {
+    some(at) => at < moves.size and is_closest(moves[at], moves, name)
+    none => every move in moves { not lies_in(name, move.from) }
+  }
+
+  var closest: Size? = none
+  for at, move in moves {
+    if not (name.starts_with(move.from) and name.get(move.from.size) == '/') { continue }
+    if closest is some(other) and moves[other].from.size >= move.from.size { continue }
+    closest = at
+  }
+
+  closest
+}
+
+// Returns the new name of a class such as com/old/Widget. Only one move ever applies to a name, so
+// two packages can swap places.
+pub fn rename_class(moves: [Move], name: [u8]) -> List<u8> {
+  claim if any move in moves { lies_in(name, move.from) } {
+    any move in moves {
+      is_closest(move, moves, name) and result == move.to + name[move.from.size..]
+    }
+  } else {
+    result == name
+  }
+
+  at = find_move(moves, name) else return name
+  moves[at].to + name[moves[at].from.size..]
+}
+
+// Returns the new name of a package such as com/old/util.
+pub fn rename_package(moves: [Move], package: [u8]) -> List<u8> {
+  // A package goes wherever the classes in it go.
+  renamed = rename_class(moves, concat([package, "/"]))
+  renamed[..renamed.size - 1]
+}
+
+// A class never loses its own name, which its source file and its inner classes also hold.
+pub proof fn keeps_simple_name(moves: [Move], name: [u8], last_slash: Size) {
+  require last_slash < name.size, every at in last_slash + 1..name.size { name[at] != '/' }
+  require name[last_slash] == '/'
+  claim rename_class(moves, name).ends_with(name[last_slash..])
+}
