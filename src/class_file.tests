@@ -1,0 +1,51 @@
+import ./assembler { assemble, class, class_with_constants }
+
+// Lists the uses of text in the file's order, apart from the first, which is the class's own name.
+fn uses_in(bytes: [u8]) -> Text {
+  file = read(bytes)
+  var found = List<Text>()
+  for reference in file.references[1..] {
+    expect bytes.be16(reference.offset) == reference.number
+    text = pool.text_at(file.constants, reference.number).utf8_lossy()
+    found.push("{reference.role.name}={text}")
+  }
+
+  found.join(" ")
+}
+
+test "each kind of constant gives its text a role" {
+  words = "long: class:t string:t member:n:t method_type:t module:t package:t"
+  expect uses_in(class_with_constants("A", words))
+    == "class_name=t literal=t simple_name=n descriptor=t descriptor=t other_text=t package_name=t"
+}
+
+test "fields and methods have a name and a descriptor" {
+  bytes = class("a/B", fields: "1 0 text:f text:I 0", methods: "1 0 text:m text:()V 0")
+  expect read(bytes).name == "a/B".bytes
+  expect uses_in(bytes) == "simple_name=f descriptor=I simple_name=m descriptor=()V"
+}
+
+test "an unfamiliar attribute is named once, and isn't looked into" {
+  bytes = class("A", attributes: "2 Odd( text:t ) Odd( )")
+  expect uses_in(bytes) == "simple_name=Odd simple_name=Odd"
+  expect read(bytes).unfamiliar_attributes.keys() == ["Odd".bytes]
+}
+
+test "a file that's cut short anywhere is refused" {
+  bytes = class("A", fields: "1 long: text:f text:I 0", attributes: "1 Odd( 1 )")
+  for size in 4..bytes.size { expect read(bytes[..size]) fails :truncated }
+}
+
+test "other damage is refused" {
+  expect read("PK") fails :not_a_class
+  expect read(class("A", attributes: "0 0")) fails :trailing_bytes
+  expect read(class("A", fields: "1 0 99 text:I 0")) fails :bad_reference
+  expect read(class("A", fields: "1 0 0 text:I 0")) fails :bad_reference
+  expect read(class("A", fields: "1 0 class:A text:I 0")) fails :bad_reference
+  expect read(assemble("33 string:A 0 0 0 0 0")) fails :bad_reference
+
+  header = class("A")[..8]
+  expect read(concat([header, [0, 2, 2]])) fails :unknown_constant
+  expect read(concat([header, [0, 0]])) fails :bad_constant_count
+  expect read(concat([header, [0, 2, 5, 0, 0, 0, 0, 0, 0, 0, 0]])) fails :bad_constant_count
+}
