@@ -1,4 +1,5 @@
 // Reads a whole class file (JVMS 4.1), and works out how each text constant is used.
+import ./attributes { Owner, Unread }
 import ./pool { Constant }
 import ./reader { Damage, Reader, Reference, Span }
 
@@ -12,8 +13,7 @@ pub type ClassFile {
   pub readonly body_start: Size,
   pub readonly references: List<Reference>,
   pub readonly untouchable: List<Span>,
-  // The name of each attribute that wasn't looked into, once.
-  pub readonly unfamiliar_attributes: Set<List<u8>>,
+  pub readonly unread: Unread,
 }
   claim reader.are_apart(@references, @untouchable)
   claim every reference in @references { @constants.get(reference.number) is some(:text(_)) }
@@ -30,10 +30,10 @@ pub fn read(bytes: [u8]) -> ClassFile {
   input.skip(2)                     // The superclass.
   input.skip(2 * Int(input.u16()))  // The interfaces.
 
-  var unfamiliar_attributes = Set<List<u8>>()
-  read_members(edit input, constants, edit unfamiliar_attributes)
-  read_members(edit input, constants, edit unfamiliar_attributes)
-  read_attributes(edit input, constants, edit unfamiliar_attributes)
+  var unread = Unread {}
+  read_members(edit input, constants, :field, edit unread)
+  read_members(edit input, constants, :method, edit unread)
+  attributes.read(edit input, constants, :class, edit unread)
   if input.position != bytes.size { fail Damage.trailing_bytes }
 
   if not input.references.all(reference => constants.get(reference.number) is some(:text(_))) {
@@ -47,23 +47,15 @@ pub fn read(bytes: [u8]) -> ClassFile {
     body_start,
     references: input.references,
     untouchable: input.untouchable,
-    unfamiliar_attributes,
+    unread,
   }
 }
 
-// Reads the fields or the methods.
-fn read_members(edit input: Reader, constants: [Constant], edit unfamiliar: Set<List<u8>>) {
+fn read_members(edit input: Reader, constants: [Constant], kind: Owner, edit unread: Unread) {
   for _ in 0..input.u16() {
     input.skip(2)  // The access flags.
     input.text(:simple_name)
     input.text(:descriptor)
-    read_attributes(edit input, constants, edit unfamiliar)
-  }
-}
-
-fn read_attributes(edit input: Reader, constants: [Constant], edit unfamiliar: Set<List<u8>>) {
-  for _ in 0..input.u16() {
-    unfamiliar.add(pool.text_at(constants, input.text_number(:simple_name)))
-    input.skip_untouchable(input.u32())
+    attributes.read(edit input, constants, kind, edit unread)
   }
 }

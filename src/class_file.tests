@@ -28,7 +28,52 @@ test "fields and methods have a name and a descriptor" {
 test "an unfamiliar attribute is named once, and isn't looked into" {
   bytes = class("A", attributes: "2 Odd( text:t ) Odd( )")
   expect uses_in(bytes) == "simple_name=Odd simple_name=Odd"
-  expect read(bytes).unfamiliar_attributes.keys() == ["Odd".bytes]
+  expect read(bytes).unread.unfamiliar.keys() == ["Odd".bytes]
+}
+
+test "a method's attributes, and those of its code, are read" {
+  variables = "LocalVariableTable( 1 0 1 text:v text:t 0 )"
+  generic_variables = "LocalVariableTypeTable( 1 0 1 text:v text:t 0 )"
+  code = "Code( 1 1 0 1 hex:b1 1 0 1 0 0 2 {variables} {generic_variables} )"
+  parameters = "MethodParameters( hex:02 0 0 text:p 0 )"
+  bytes = class("A", methods: "1 0 text:m text:()V 3 {code} {parameters} Signature( text:t )")
+  expect uses_in(bytes)
+    == [
+      "simple_name=m descriptor=()V simple_name=Code",
+      "simple_name=LocalVariableTable simple_name=v descriptor=t",
+      "simple_name=LocalVariableTypeTable simple_name=v signature=t",
+      "simple_name=MethodParameters simple_name=p simple_name=Signature signature=t",
+    ].join(" ")
+  expect read(bytes).untouchable.map(span => copy bytes[span.start..span.end]) == [[0xb1]]
+}
+
+fn uses_in_attribute(source: Str) -> Text {
+  bytes = class("A", attributes: "1 {source}")
+  expect read(bytes).unread.unfamiliar.is_empty()
+  uses_in(bytes).cut(' ').1 else ""  // The first use is the attribute's name.
+}
+
+test uses_in_attribute {
+  "SourceFile( text:t )"                            => "other_text=t"
+  "InnerClasses( 2 0 0 0 0 0 0 text:B 0 )"          => "simple_name=B"
+  "NestMembers( 1 class:A )"                        => ""
+  "Module( 0 0 text:1 2 0 0 0 0 0 text:2 0 0 0 0 )" => "other_text=1 other_text=2"
+  "Record( 1 text:x text:I 1 Signature( text:t ) )" =>
+    "simple_name=x descriptor=I simple_name=Signature signature=t"
+}
+
+test "debugging text is kept for the report" {
+  bytes = class("A", attributes: "1 SourceDebugExtension( tag:SMAP )")
+  expect read(bytes).unread.debug_text == "SMAP".bytes
+}
+
+test "a standard name on the wrong owner is unfamiliar" {
+  expect read(class("A", attributes: "1 Code( 1 )")).unread.unfamiliar.keys() == ["Code".bytes]
+}
+
+test "a standard attribute of the wrong size is refused" {
+  source = each("Signature( text:t 0 )", "Signature( ) 1", "Module( 0 0 0 ) 0")
+  expect read(class("A", attributes: "1 {source}")) fails :bad_attribute
 }
 
 test "a file that's cut short anywhere is refused" {

@@ -23,6 +23,7 @@ pub table Damage     | message: LogLine {
   unknown_constant   | "it has a constant of an unknown kind"
   bad_constant_count | "its count of constants is wrong"
   bad_reference      | "it refers to a constant that's missing or of the wrong kind"
+  bad_attribute      | "a standard attribute doesn't have its standard layout"
 }
 
 pub type Reader {
@@ -87,3 +88,8 @@ pub fn Reader.text_number(edit self, role: Role) -> u16 {
 }
 
 pub fn Reader.text(edit self, role: Role) { _ = @text_number(role) }
+
+// Reads the number of a text constant, or 0 for none.
+pub fn Reader.optional_text(edit self, role: Role) {
+  if @bytes.be16(@position) == 0 { @skip(2) } else { @text(role) }
+}
