@@ -1,4 +1,5 @@
 // Finds the references to text inside the standard attributes (JVMS 4.7).
+import ./annotations
 import ./pool { Constant }
 import ./reader { Damage, Reader, Role }
 
@@ -22,36 +23,49 @@ type Layout =
   | inner_classes
   | record
   | module
+  | annotations
+  | parameter_annotations
+  | type_annotations
+  | default_value
   | debug_text
   | unfamiliar
 
 // A standard name means nothing on an owner that the standard doesn't give it to.
 table layout_of(name: Str, owner: Owner) -> Layout {
-  "BootstrapMethods"       | :class                      => :no_text
-  "Code"                   | :method                     => :code
-  "ConstantValue"          | :field                      => :no_text
-  "Deprecated"             | :class or :field or :method => :no_text
-  "EnclosingMethod"        | :class                      => :no_text
-  "Exceptions"             | :method                     => :no_text
-  "InnerClasses"           | :class                      => :inner_classes
-  "LineNumberTable"        | :code                       => :no_text
-  "LocalVariableTable"     | :code                       => :variables(:descriptor)
-  "LocalVariableTypeTable" | :code                       => :variables(:signature)
-  "MethodParameters"       | :method                     => :parameters
-  "Module"                 | :class                      => :module
-  "ModuleMainClass"        | :class                      => :no_text
-  "ModulePackages"         | :class                      => :no_text
-  "NestHost"               | :class                      => :no_text
-  "NestMembers"            | :class                      => :no_text
-  "PermittedSubclasses"    | :class                      => :no_text
-  "Record"                 | :class                      => :record
-  "Signature"              | :code                       => :unfamiliar
-  "Signature"              | _                           => :one_text(:signature)
-  "SourceDebugExtension"   | :class                      => :debug_text
-  "SourceFile"             | :class                      => :one_text(:other_text)
-  "StackMapTable"          | :code                       => :no_text
-  "Synthetic"              | :class or :field or :method => :no_text
-  _                        | _                           => :unfamiliar
+  "AnnotationDefault"                    | :method                     => :default_value
+  "BootstrapMethods"                     | :class                      => :no_text
+  "Code"                                 | :method                     => :code
+  "ConstantValue"                        | :field                      => :no_text
+  "Deprecated"                           | :class or :field or :method => :no_text
+  "EnclosingMethod"                      | :class                      => :no_text
+  "Exceptions"                           | :method                     => :no_text
+  "InnerClasses"                         | :class                      => :inner_classes
+  "LineNumberTable"                      | :code                       => :no_text
+  "LocalVariableTable"                   | :code                       => :variables(:descriptor)
+  "LocalVariableTypeTable"               | :code                       => :variables(:signature)
+  "MethodParameters"                     | :method                     => :parameters
+  "Module"                               | :class                      => :module
+  "ModuleMainClass"                      | :class                      => :no_text
+  "ModulePackages"                       | :class                      => :no_text
+  "NestHost"                             | :class                      => :no_text
+  "NestMembers"                          | :class                      => :no_text
+  "PermittedSubclasses"                  | :class                      => :no_text
+  "Record"                               | :class                      => :record
+  "RuntimeInvisibleAnnotations"          | :code                       => :unfamiliar
+  "RuntimeInvisibleAnnotations"          | _                           => :annotations
+  "RuntimeInvisibleParameterAnnotations" | :method                     => :parameter_annotations
+  "RuntimeInvisibleTypeAnnotations"      | _                           => :type_annotations
+  "RuntimeVisibleAnnotations"            | :code                       => :unfamiliar
+  "RuntimeVisibleAnnotations"            | _                           => :annotations
+  "RuntimeVisibleParameterAnnotations"   | :method                     => :parameter_annotations
+  "RuntimeVisibleTypeAnnotations"        | _                           => :type_annotations
+  "Signature"                            | :code                       => :unfamiliar
+  "Signature"                            | _                           => :one_text(:signature)
+  "SourceDebugExtension"                 | :class                      => :debug_text
+  "SourceFile"                           | :class                      => :one_text(:other_text)
+  "StackMapTable"                        | :code                       => :no_text
+  "Synthetic"                            | :class or :field or :method => :no_text
+  _                                      | _                           => :unfamiliar
 }
 
 // Reads a count, and then that many attributes.
@@ -76,6 +90,10 @@ pub fn read(edit input: Reader, constants: [Constant], owner: Owner, edit unread
         read(edit input, constants, :record_component, edit unread)
       }
       :module => read_module(edit input, end)
+      :annotations => annotations.read_annotations(edit input)
+      :parameter_annotations => annotations.read_parameter_annotations(edit input)
+      :type_annotations => annotations.read_type_annotations(edit input)
+      :default_value => annotations.read_default_value(edit input)
       :debug_text => unread.debug_text.extend(input.slice(size))
       :unfamiliar => {
         input.skip_untouchable(size)

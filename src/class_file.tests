@@ -62,6 +62,69 @@ test uses_in_attribute {
     "simple_name=x descriptor=I simple_name=Signature signature=t"
 }
 
+test "every kind of value in an annotation is read" {
+  attribute = each("RuntimeVisibleAnnotations", "RuntimeInvisibleAnnotations")
+  nested = "tag:@ text:N 1 text:n tag:e text:E text:RED"
+  array = "tag:[ 4 tag:J long: {nested} tag:[ 0 tag:c text:C"
+  expect uses_in_attribute("{attribute}( 1 text:T 2 text:a {array} text:b tag:s text:S )")
+    == [
+      "descriptor=T simple_name=a descriptor=N simple_name=n descriptor=E simple_name=RED",
+      "descriptor=C simple_name=b literal=S",
+    ].join(" ")
+}
+
+test "a type annotation is found after each kind of target" {
+  attribute = each("RuntimeVisibleTypeAnnotations", "RuntimeInvisibleTypeAnnotations")
+  target = each(
+    "0001",
+    "0101",
+    "100001",
+    "110102",
+    "120102",
+    "13",
+    "14",
+    "15",
+    "1601",
+    "170001",
+    "400001000100020003",
+    "410000",
+    "420001",
+    "430001",
+    "440001",
+    "450001",
+    "460001",
+    "47000102",
+    "48000102",
+    "49000102",
+    "4a000102",
+    "4b000102",
+  )
+
+  expect uses_in_attribute("{attribute}( 1 hex:{target} hex:010300 text:T 0 )") == "descriptor=T"
+}
+
+test "a method's parameter annotations and default value are read" {
+  attribute = each("RuntimeVisibleParameterAnnotations", "RuntimeInvisibleParameterAnnotations")
+  both = "{attribute}( hex:02 0 1 text:T 0 ) AnnotationDefault( tag:s text:S )"
+  expect uses_in(class("A", methods: "1 0 text:m text:()V 2 {both}"))
+    .ends_with("={attribute} descriptor=T simple_name=AnnotationDefault literal=S")
+}
+
+test "an annotation's values may nest to any depth" {
+  value = "hex:{"5b0001".repeat(100_000)} tag:c text:C"
+  expect uses_in_attribute("RuntimeVisibleAnnotations( 1 text:T 1 text:a {value} )")
+    == "descriptor=T simple_name=a descriptor=C"
+}
+
+test "an unknown kind of value or of target is refused" {
+  source = each(
+    "RuntimeVisibleAnnotations( 1 text:T 1 text:a tag:? 0 )",
+    "RuntimeVisibleTypeAnnotations( 1 hex:9900 text:T 0 )",
+  )
+
+  expect read(class("A", attributes: "1 {source}")) fails :bad_attribute
+}
+
 test "debugging text is kept for the report" {
   bytes = class("A", attributes: "1 SourceDebugExtension( tag:SMAP )")
   expect read(bytes).unread.debug_text == "SMAP".bytes
