@@ -1,10 +1,14 @@
 // Decides which constant holds each new text. A constant is rewritten in place if all of its uses
 // want the same text. If they disagree, some of them get a constant that's added at the end.
 import ./pool { Constant }
-import ./reader { Role }
+import ./reader { Reference, Role }
 
 // One purpose that a text constant serves.
 pub data Use { number: u16, role: Role }
+
+pub fn use_of(reference: Reference) -> Use {
+  Use { number: reference.number, role: reference.role }
+}
 
 pub data Placement {
   constants: List<Constant>,

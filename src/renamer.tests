@@ -1,0 +1,117 @@
+import ./assembler { class, class_with_constants }
+import ./reader
+
+const old_to_new = Settings { moves: [Move { from: "com/old".bytes, to: "lib/v2/x".bytes }] }
+
+fn renamed(bytes: [u8], settings: Settings = old_to_new) -> List<u8> {
+  rename(class_file.read(bytes), settings)
+}
+
+// A class that names `package` in every way, with no constant that serves two purposes. Its
+// instructions and its unfamiliar attribute spell the old package, and the number of its name.
+fn sample(package: Str) -> List<u8> {
+  decoy = "1 tag:Lcom/old/A;"
+  variables = "LocalVariableTable( 1 0 1 text:v text:[L{package}/V; 0 )"
+  code = "Code( 1 1 0 13 {decoy} 0 1 {variables} )"
+  annotation = "RuntimeVisibleAnnotations( 1 text:L{package}/N; 1 text:v tag:s text:com.old.S )"
+  constants = [
+    "long: class:[[L{package}/E; class:[I class:com/older/A package:{package}",
+    "member:com:L{package}/F; method_type:(L{package}/M;)V",
+  ]
+
+  assembler.assemble(
+    [
+      "33 class:{package}/A class:{package}/Base 7 {constants.join(" ")}",
+      "1 0 text:f text:L{package}/F; 1 Signature( text:L{package}/F<L{package}/G;>; )",
+      "1 0 text:m text:()L{package}/R; 1 {code}",
+      "2 {annotation} Odd( {decoy} )",
+    ].join(" ")
+  )
+}
+
+test "a renamed class is the one that would have been built with the new name" {
+  expect renamed(sample("com/old")) == sample("lib/v2/x")
+  expect renamed(sample("com/old/deep")) == sample("lib/v2/x/deep")
+}
+
+test "a class with nothing to rename comes out the same" {
+  expect renamed(sample("com/older")) == sample("com/older")
+}
+
+test "a string that shares a class name's constant keeps it, and the name gets a new one" {
+  before = class_with_constants("com/old/A", "string:com/old/A")
+  header = before[..8]
+  body = before[before.size - 16..]
+  expect renamed(before) == concat([
+    header,
+    [0, 5],
+    [1, 0, 9],
+    "com/old/A",
+    [7, 0, 4],
+    [8, 0, 1],
+    [1, 0, 10],
+    "lib/v2/x/A",
+    body,
+  ])
+}
+
+test "a malformed signature is left as it is" {
+  bytes = class("A", attributes: "1 Signature( text:Lcom/old/A<; )")
+  expect renamed(bytes) == bytes
+}
+
+// One text, with what it should become as a class name and as a type.
+table Shared | text: Str       | as_class: Str   | as_type: Str {
+  name       | "com/old/A"     | "lib/v2/x/A"    | "com/old/A"
+  object     | "Lcom/old/A;"   | "Lcom/old/A;"   | "Llib/v2/x/A;"
+  array      | "[Lcom/old/A;"  | "[Llib/v2/x/A;" | "[Llib/v2/x/A;"
+  other      | "Lcom/older/A;" | "Lcom/older/A;" | "Lcom/older/A;"
+}
+
+type Site = class | string | method_type | signature | annotation_string | annotation_class
+
+fn class_with_sites(sites: [(Site, Text)]) -> List<u8> {
+  fields = sites.map(((site, text)) => match site {
+    :class | :string | :method_type => "{site.name}:{text} text:f text:I 0"
+    :signature => "0 text:f text:I 1 Signature( text:{text} )"
+    :annotation_string => annotated_field("tag:s text:{text}")
+    :annotation_class => annotated_field("tag:c text:{text}")
+  })
+
+  class("A", fields: "{sites.size} {fields.join(" ")}")
+}
+
+fn annotated_field(value: Str) -> Text {
+  "0 text:f text:I 1 RuntimeVisibleAnnotations( 1 text:LN; 1 text:v {value} )"
+}
+
+// What a class says, whatever the numbers of its constants.
+fn meaning(bytes: [u8]) -> List<(Role, List<u8>)> {
+  file = class_file.read(bytes)
+  file.references.map(it => (it.role, copy pool.text_at(file.constants, it.number)))
+}
+
+test "each use gets its own text, however constants are shared" (sites: List<(Site, Shared)>) {
+  before = class_with_sites(sites.map(((site, shared)) => (site, Text(shared.text))))
+  expected = class_with_sites(
+    sites.map(
+      ((site, shared)) => (
+        site,
+        match site {
+          :class => Text(shared.as_class)
+          :method_type | :signature | :annotation_class => Text(shared.as_type)
+          :string | :annotation_string => Text(shared.text)
+        },
+      )
+    )
+  )
+
+  expect meaning(renamed(before)) == meaning(expected)
+}
+
+test "damage never makes it panic, or write what it can't read" (position: u16, byte: u8) {
+  var bytes = sample("com/old")
+  bytes[Int(position) % bytes.size] = byte
+  written = renamed(bytes) catch reader.Damage(_) { return }
+  expect meaning(written).size == meaning(bytes).size
+}
