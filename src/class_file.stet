@@ -27,6 +27,8 @@ pub fn read(bytes: [u8]) -> ClassFile {
 
   input.skip(2)  // The access flags.
   name = pool.class_name_at(constants, bytes, input.u16())
+  if name.split('/').any(part => part.is_empty() or part.has('.')) { fail Damage.bad_name }
+
   input.skip(2)                     // The superclass.
   input.skip(2 * Int(input.u16()))  // The interfaces.
 

@@ -23,6 +23,7 @@ pub table Damage     | message: LogLine {
   unknown_constant   | "it has a constant of an unknown kind"
   bad_constant_count | "its count of constants is wrong"
   bad_reference      | "it refers to a constant that's missing or of the wrong kind"
+  bad_name           | "its own name isn't a legal class name"
   bad_attribute      | "a standard attribute doesn't have its standard layout"
 }
 
