@@ -12,6 +12,8 @@ pub type Job {
   origins: Map<Text, Text> = Map(),
   class_count: Int = 0,
   changed_count: Int = 0,
+  // A line for each finding so far.
+  pub readonly report: Text = "",
 }
 
 pub data InputFile {
@@ -34,7 +36,7 @@ pub fn Job.add_class(edit self, input: InputFile) -> OutputFile {
     fail Refusal { origin: input.origin, reason: "{damage.message}" }
   }
 
-  contents = renamer.rename(file, @settings) catch e {
+  renamed = renamer.rename(file, @settings) catch e {
     reason = match e {
       reader.Damage(damage) => "{damage.message}"
       placement.Overflow(overflow) => "{overflow.message}"
@@ -47,8 +49,9 @@ pub fn Job.add_class(edit self, input: InputFile) -> OutputFile {
   location = layout.locate_class(input.path, file.name, new_name)
   @reserve(location.path, input.origin)
   @class_count += 1
-  if contents != input.contents { @changed_count += 1 }
-  OutputFile { path: location.path, contents }
+  if renamed.bytes != input.contents { @changed_count += 1 }
+  for finding in renamed.findings { @report.add(finding.line(location.path)) }
+  OutputFile { path: location.path, contents: renamed.bytes }
 }
 
 fn Job.reserve(edit self, path: Str, origin: Str) {

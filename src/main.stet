@@ -86,8 +86,9 @@ fn run(options: Options) -> Job {
 
 const exit_refused: u8 = 1
 const exit_trouble: u8 = 2
+const exit_report_lost: u8 = 3
 
-fn report(exit_code: u8, message: Str) -> u8 {
+fn exit_with(exit_code: u8, message: Str) -> u8 {
   io.report(exit_code, "repackage: {system.unquoted_line(message)}")
 }
 
@@ -95,13 +96,21 @@ fn main() -> u8 {
   options = cli.read<Options>("repackage") catch e { return cli.report(e) }
   finished = run(options) catch e {
     return match e {
-      Refusal(refusal) => report(exit_refused, "{refusal.origin}: {refusal.reason}")
-      packages.BadMove(move) => report(exit_trouble, "{move}")
-      OutputInsideInput(_) => report(exit_trouble, "the output can't be an input, or be inside one")
-      io.Error(failure) => report(exit_trouble, failure.unquoted())
-      error.Error(failure) => report(exit_trouble, failure.operator_message())
+      Refusal(refusal) => exit_with(exit_refused, "{refusal.origin}: {refusal.reason}")
+      packages.BadMove(move) => exit_with(exit_trouble, "{move}")
+      OutputInsideInput(_) =>
+        exit_with(exit_trouble, "the output can't be an input, or be inside one")
+      io.Error(failure) => exit_with(exit_trouble, failure.unquoted())
+      error.Error(failure) => exit_with(exit_trouble, failure.operator_message())
     }
   }
 
-  report(0, finished.summary())
+  io.write_stdout(finished.report) catch e {
+    return exit_with(
+      exit_report_lost,
+      "the output was saved, but its report was lost: {e.unquoted()}",
+    )
+  }
+
+  exit_with(0, finished.summary())
 }

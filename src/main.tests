@@ -1,6 +1,7 @@
 // These tests run the real main on a simulated machine.
 import server/scenarios {
-  CommandResult, check_all_or_nothing, check_concurrent, read_file_bytes, run_command, write_file,
+  CommandResult, check_all_or_nothing, check_concurrent, read_file_bytes, run_command,
+  start_command, write_file,
 }
 import ./assembler { class, class_with_constants }
 
@@ -36,6 +37,25 @@ test "a single file is written where its new name says" with scenarios {
   with_tool(() => {
     expect run_command("-r com.old=v2 lib/com/old/Widget.class -o out").exit_code == 0
     expect read_file_bytes("out/v2/Widget.class") == widget("v2")
+  })
+}
+
+test "the report names each file by its new path" with scenarios {
+  with_tool(() => {
+    write_file("A.class", class_with_constants("com/old/A", "string:com/old/A"))
+    expect run_command("-r com.old=v2 A.class -o out") == CommandResult {
+      stdout: "v2/A.class: string #1 mentions com.old: \"com/old/A\"\n",
+      stderr: "repackage: changed 1 of 1 class\n",
+    }
+  })
+}
+
+test "a report that can't be printed isn't lost in silence" with scenarios {
+  with_tool(() => {
+    write_file("A.class", class("A", attributes: "1 Odd( )"))
+    process = start_command("-r com.old=v2 A.class -o out")
+    process.close_output()
+    expect process.wait_for_exit(1m) == 3
   })
 }
 

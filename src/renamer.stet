@@ -1,6 +1,8 @@
 // Renames the packages in one class file.
 import ./class_file { ClassFile }
 import ./descriptors
+import ./findings { Finding, Place }
+import ./mentions
 import ./packages { Move }
 import ./placement { Placement, Use }
 import ./pool
@@ -9,10 +11,13 @@ import ./writer
 
 pub data Settings { moves: List<Move> }
 
-pub fn rename(file: ClassFile, settings: Settings) -> List<u8> {
-  claim if succeeds { writer.keeps_untouchable_bytes(file, result) }
+pub data Renamed { bytes: List<u8>, findings: List<Finding> }
 
-  writer.write(file, plan(file, settings))
+pub fn rename(file: ClassFile, settings: Settings) -> Renamed {
+  claim if succeeds { writer.keeps_untouchable_bytes(file, result.bytes) }
+
+  placed = plan(file, settings)
+  Renamed { bytes: writer.write(file, placed), findings: review(file, placed, settings) }
 }
 
 // Decides what each reference to a text constant refers to afterward.
@@ -55,12 +60,51 @@ fn plan(file: ClassFile, settings: Settings) -> Placement {
 }
 
 fn new_text(text: [u8], role: Role, settings: Settings) -> List<u8> {
+  rename_names(text, role, settings.moves) else text
+}
+
+// Returns none if the text isn't a name or a type. That includes a malformed signature, which an
+// obfuscator may leave and the JVM accepts.
+fn rename_names(text: [u8], role: Role, moves: [Move]) -> List<u8>? {
   match role {
-    :class_name if not text.starts_with("[") => packages.rename_class(settings.moves, text)
-    :package_name => packages.rename_package(settings.moves, text)
-    // The JVM loads a class whose signatures are malformed, as an obfuscator's may be.
-    :class_name | :descriptor => descriptors.rename_descriptor(settings.moves, text) else text
-    :signature => descriptors.rename_signature(settings.moves, text) else text
-    :literal | :simple_name | :other_text => text
+    :class_name if not text.starts_with("[") => packages.rename_class(moves, text)
+    :package_name => packages.rename_package(moves, text)
+    :class_name | :descriptor => descriptors.rename_descriptor(moves, text)
+    :signature => descriptors.rename_signature(moves, text)
+    :literal | :simple_name | :other_text => none
   }
+}
+
+// Lists what may still mention an old name. It searches the old texts, because a new name may
+// contain an old one.
+fn review(file: ClassFile, placed: Placement, settings: Settings) -> List<Finding> {
+  var found = List<Finding>(), is_used = List.filled(file.constants.size, false)
+  for use, number in placed.numbers {
+    is_used[use.number] = true
+    text = pool.text_at(file.constants, use.number)
+    if use.role is :simple_name or rename_names(text, use.role, settings.moves) is not none {
+      continue
+    }
+
+    place: Place = if use.role is :literal { :string } else { :text }
+    if mentions.find(settings.moves, text).first() is some(mention) {
+      found.push(:in_constant(place, number, findings.package_of(mention), text))
+    }
+  }
+
+  // An unfamiliar attribute may be what uses these.
+  for number, constant in file.constants {
+    :text(text) = constant else continue
+    if not is_used[number] and mentions.find(settings.moves, text).first() is some(mention) {
+      found.push(:in_constant(:unused_text, number, findings.package_of(mention), text))
+    }
+  }
+
+  if mentions.find(settings.moves, file.unread.debug_text).first() is some(mention) {
+    found.push(:in_debug_text(findings.package_of(mention)))
+  }
+
+  for name in file.unread.unfamiliar { found.push(:unfamiliar_attribute(name)) }
+
+  found
 }

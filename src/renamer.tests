@@ -4,7 +4,11 @@ import ./reader
 const old_to_new = Settings { moves: [Move { from: "com/old".bytes, to: "lib/v2/x".bytes }] }
 
 fn renamed(bytes: [u8], settings: Settings = old_to_new) -> List<u8> {
-  rename(class_file.read(bytes), settings)
+  rename(class_file.read(bytes), settings).bytes
+}
+
+fn report(bytes: [u8], settings: Settings = old_to_new) -> Text {
+  rename(class_file.read(bytes), settings).findings.map(it => it.line("A")).join("")
 }
 
 // A class that names `package` in every way, with no constant that serves two purposes. Its
@@ -55,9 +59,28 @@ test "a string that shares a class name's constant keeps it, and the name gets a
   ])
 }
 
-test "a malformed signature is left as it is" {
+test "a malformed signature is left as it is, and reported" {
   bytes = class("A", attributes: "1 Signature( text:Lcom/old/A<; )")
   expect renamed(bytes) == bytes
+  expect report(bytes) == "A: text #4 mentions com.old: \"Lcom/old/A<;\"\n"
+}
+
+test "text that wasn't renamed is reported, and so is an unfamiliar attribute" {
+  constants = "string:com.old.A string:com.older.A module:com.old class:org/com/old/A"
+  attributes = "3 Odd( text:Lcom/old/B; ) Odd( ) SourceDebugExtension( tag:com/old/C )"
+  expect report(assembler.assemble("33 class:com/old/A 0 4 {constants} 0 0 {attributes}")) == """
+    A: string #3 mentions com.old: "com.old.A"
+    A: text #7 mentions com.old: "com.old"
+    A: unused text #12 mentions com.old: "Lcom/old/B;"
+    A: SourceDebugExtension mentions com.old
+    A: unfamiliar attribute "Odd" was copied unchanged
+
+    """
+}
+
+test "a renamed name isn't reported, even if it contains the old one" {
+  settings = Settings { moves: packages.parse_moves([("old", "shaded.old")]) }
+  expect report(class("old/A", fields: "1 0 text:old text:Lold/A; 0"), settings) == ""
 }
 
 // One text, with what it should become as a class name and as a type.

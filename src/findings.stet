@@ -1,0 +1,53 @@
+// What the user is told about a file: whatever may still mention an old name.
+import printf
+import ./mentions { Mention }
+import ./modified_utf8
+
+pub table Place | words: Str {
+  string        | "string"
+  text          | "text"
+  unused_text   | "unused text"
+}
+
+pub type Finding =
+  | in_constant(place: Place, number: Int, package: Text, text: List<u8>)
+  | in_debug_text(package: Text)
+  | unfamiliar_attribute(name: List<u8>)
+
+// The old package that a mention names, with dots.
+pub fn package_of(mention: Mention) -> Text {
+  modified_utf8.to_utf8(mention.move.from).utf8_lossy().replace("/", ".")
+}
+
+// Returns the report's line for a finding in the output file at `path`.
+pub fn Finding.line(self, path: Str) -> Text {
+  message = match self {
+    :in_constant(place, number, package, text) =>
+      "{place.words} #{number} mentions {package}: {quoted(text)}"
+    :in_debug_text(package) => "SourceDebugExtension mentions {package}"
+    :unfamiliar_attribute(name) => "unfamiliar attribute {quoted(name)} was copied unchanged"
+  }
+
+  "{printf.replace_control_chars(path)}: {message}\n"
+}
+
+// Shows a constant's text on one line, with nothing that a terminal would act on.
+fn quoted(encoded: [u8]) -> Text {
+  var shown = "\""
+  for char in modified_utf8.to_utf8(encoded).utf8_lossy().chars {
+    match char {
+      '"' | '\\' => shown.add("\\{char}")
+      '\n' => shown.add("\\n")
+      else => if char.is_unsafe_to_print() {
+        shown.add("\\u{Int(char).hex(4)}")
+      } else {
+        shown.push_char(char)
+      }
+    }
+  }
+
+  shown + "\""
+}
+
+expect quoted("é \"a\\b\"\n") == `"é \"a\\b\"\n"`
+expect quoted([0x1b, 0xc0, 0x80, 0xff]) == `"\u001b\u0000�"`
