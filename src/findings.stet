@@ -1,4 +1,5 @@
-// What the user is told about a file: whatever may still mention an old name.
+// What the user is told about a file: whatever may still mention an old name, and each string that
+// was changed.
 import printf
 import ./mentions { Mention }
 import ./modified_utf8
@@ -11,6 +12,8 @@ pub table Place | words: Str {
 
 pub type Finding =
   | in_constant(place: Place, number: Int, package: Text, text: List<u8>)
+  | changed_string(number: Int, before: List<u8>, after: List<u8>)
+  | stale_hash(number: Int)
   | in_debug_text(package: Text)
   | unfamiliar_attribute(name: List<u8>)
 
@@ -24,6 +27,10 @@ pub fn Finding.line(self, path: Str) -> Text {
   message = match self {
     :in_constant(place, number, package, text) =>
       "{place.words} #{number} mentions {package}: {quoted(text)}"
+    :changed_string(number, before, after) =>
+      "string #{number} changed from {quoted(before)} to {quoted(after)}"
+    :stale_hash(number) =>
+      "string #{number} may be a case of a switch, which still looks for the old string's hash"
     :in_debug_text(package) => "SourceDebugExtension mentions {package}"
     :unfamiliar_attribute(name) => "unfamiliar attribute {quoted(name)} was copied unchanged"
   }

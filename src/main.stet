@@ -13,6 +13,7 @@ data Options {
   inputs: Inputs,
   rename: Renames,  // move the package OLD, and those below it, to NEW
   out: cli.File,    // the folder to create
+  strings: Bool,    // rename packages inside string literals too
 }
 
 type Inputs = List<cli.File> where it.size > 0, "name a class file or a folder"
@@ -66,7 +67,8 @@ type OutputInsideInput {}
 
 // The output folder appears whole or not at all.
 fn run(options: Options) -> Job {
-  var work = Job(Settings { moves: packages.parse_moves(options.rename) })
+  moves = packages.parse_moves(options.rename)
+  var work = Job(Settings { moves, renames_strings: options.strings })
   var sources = List<Source>()
   for input in options.inputs {
     if io.is_within(options.out.path(), input.path()) { fail OutputInsideInput {} }

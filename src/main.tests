@@ -50,6 +50,15 @@ test "the report names each file by its new path" with scenarios {
   })
 }
 
+test "strings change on request" with scenarios {
+  with_tool(() => {
+    write_file("A.class", class_with_constants("A", "string:com.old.B"))
+    expect run_command("-r com.old=v2 --strings A.class -o out").stdout
+      == "A.class: string #3 changed from \"com.old.B\" to \"v2.B\"\n"
+    expect read_file_bytes("out/A.class") == class_with_constants("A", "string:v2.B")
+  })
+}
+
 test "a report that can't be printed isn't lost in silence" with scenarios {
   with_tool(() => {
     write_file("A.class", class("A", attributes: "1 Odd( )"))

@@ -25,6 +25,61 @@ pub fn find(moves: [Move], text: [u8]) -> List<Mention> {
   found
 }
 
+pub data Rewritten { text: List<u8>, unchanged: List<Mention> }
+
+// Replaces each mention that's clearly the start of a name, and returns the others.
+pub fn rewrite(moves: [Move], text: [u8]) -> Rewritten {
+  var rewritten = List<u8>(), unchanged = List<Mention>(), copied = 0
+  for mention in find(moves, text) {
+    if separator_of(text, mention) is some(separator) and is_clear(text, mention, separator) {
+      rewritten.extend(text[copied..mention.start])
+      rewritten.extend(mention.move.to.replace("/", [separator]))
+      copied = mention.end
+    } else {
+      unchanged.push(mention)
+    }
+  }
+
+  rewritten.extend(text[copied..])
+  Rewritten { text: rewritten, unchanged }
+}
+
+// Returns none for a package of one word with no name after it, which may be just a word.
+fn separator_of(text: [u8], mention: Mention) -> u8? {
+  if mention.move.from.find('/') is some(at) { return text[mention.start + at] }
+  next = try text.get(mention.end)
+  if next is '.' | '/' and is_word_byte(text, mention.end + 1) { next } else { none }
+}
+
+// Whether the bytes around a mention rule out its being part of some other name.
+fn is_clear(text: [u8], mention: Mention, separator: u8) -> Bool {
+  if text.get(mention.end) != separator and may_join(text, mention.end) { return false }
+
+  start = word_start(text, mention.start) else panic("a mention starts a word")
+  if start < mention.start {
+    return text.get(start - 1) is not some('.' | '/' | 0x80..=0xff)
+      and ends_as_descriptor(text[mention.end..], separator)
+  }
+
+  // A slash can come before a name, as in /com/old/a.txt and services/com.old.A, but org/com/old
+  // is another package.
+  if text.get(start - 1) == '/' { return separator == '.' or not may_join(text, start - 2) }
+
+  not may_join(text, start - 1)
+}
+
+// Whether the byte at `at` could make a name next to it longer. One outside ASCII could be a
+// letter.
+fn may_join(text: [u8], at: Int) -> Bool {
+  is_word_byte(text, at) or text.get(at) is some('.' | '/' | '-' | 0x80..=0xff)
+}
+
+// Whether what follows a package is the rest of a class type, such as /A; or /A<.
+fn ends_as_descriptor(rest: [u8], separator: u8) -> Bool {
+  ender = rest.first_where(byte => not (word_bytes.has(byte) or byte == separator or byte >= 0x80))
+  rest.first() == separator and ender is some(';' | '<')
+}
+
 // If a name can begin at `at`, returns where its word begins. That's earlier only in a descriptor,
 // such as (IJLcom/old/A;)V, where an L and any primitive types come first.
 fn word_start(text: [u8], at: Size) -> Size? {

@@ -26,3 +26,51 @@ test found_in {
   "com-old com.ol"                        => ""
   ""                                      => ""
 }
+
+// Returns the new text, and how many mentions were left in it.
+fn rewritten(text: Str) -> (Text, Int) {
+  moves = sample_moves()
+  result = rewrite(moves, text)
+  (result.text.utf8_lossy(), result.unchanged.size)
+}
+
+test rewritten {
+  "com.old"                          => ("shaded.com.old", 0)
+  "com.old.util.A, com/old/B"        => ("tools.A, shaded/com/old/B", 0)
+  "com.old.util."                    => ("tools.", 0)
+  "jar:x!/com/old/util/a.txt"        => ("jar:x!/tools/a.txt", 0)
+  "META-INF/services/com.old.util.A" => ("META-INF/services/tools.A", 0)
+  "(ILsolo/A<-Lsolo/B;>;)[Lsolo.C;"  => ("(ILx/y/A<-Lx/y/B;>;)[Lx.y.C;", 0)
+  "solo.A solo/B"                    => ("x.y.A x/y/B", 0)
+  "com.old.api.A com.older.A"        => ("com.old.api.A com.older.A", 0)
+  "org.com.old.A solo.A"             => ("org.com.old.A x.y.A", 1)
+}
+
+test "a doubtful mention is left for the user" {
+  text = each(
+    "org/com/old/A",
+    "example.com/old/page",
+    "com.old-extras",
+    "my-com.old",
+    "com/old.class",
+    "com.oldé.A",
+    "écom.old.A",
+    "Lcom.old.A",
+    "a/Lcom/old/A;",
+    "Lcom/old;",
+    "solo",
+    "Go solo. Now",
+  )
+
+  expect rewritten(text) == (Text(text), 1)
+}
+
+type Part = com | old | older | util | api | solo | org
+
+test "a class's name becomes the same in a string as in a constant" (parts: List<Part>) {
+  name = (parts.map(part => Text(part.name)) + ["A"]).join("/")
+  expected = packages.rename_class(sample_moves(), name).utf8_lossy()
+  expect rewritten(name).0 == expected
+  expect rewritten("see {name.replace("/", ".")}!").0 == "see {expected.replace("/", ".")}!"
+  expect rewritten("(JL{name};)V").0 == "(JL{expected};)V"
+}

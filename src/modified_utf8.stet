@@ -45,6 +45,21 @@ pub fn to_utf8(encoded: [u8]) -> List<u8> {
   text
 }
 
+// Returns what Java's String.hashCode does for this text.
+pub fn java_hash(encoded: [u8]) -> u32 {
+  var hash: u32 = 0, unit: u32 = 0
+  for byte in encoded {
+    if byte is 0x80..=0xbf {
+      unit = (unit <<% 6) | u32(byte & 0x3f)
+    } else {
+      hash = hash *% 31 +% unit
+      unit = if byte < 0x80 { byte } else { byte & 0x1f }
+    }
+  }
+
+  hash *% 31 +% unit
+}
+
 fn surrogate_bytes(surrogate: Int) -> [u8; 3] {
   [0xed, 0x80 | u8((surrogate >> 6) & 0x3f), 0x80 | u8(surrogate & 0x3f)]
 }
@@ -64,6 +79,8 @@ expect from_utf8("café") == "café".bytes
 expect from_utf8([0]) == [0xc0, 0x80]
 expect from_utf8("𐐀") == [0xed, 0xa0, 0x81, 0xed, 0xb0, 0x80]
 expect to_utf8([0xed, 0xa0, 0x81, 'a']) == [0xed, 0xa0, 0x81, 'a']
+expect java_hash("hello") == 99_162_322
+expect java_hash(from_utf8("é€𐐀")) == ((0xe9 * 31 + 0x20ac) * 31 + 0xd801) * 31 + 0xdc00
 
 test "any text survives the trip there and back" (text: Text) {
   expect to_utf8(from_utf8(text)) == text.bytes

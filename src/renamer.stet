@@ -3,13 +3,14 @@ import ./class_file { ClassFile }
 import ./descriptors
 import ./findings { Finding, Place }
 import ./mentions
+import ./modified_utf8
 import ./packages { Move }
 import ./placement { Placement, Use }
 import ./pool
 import ./reader { Role }
 import ./writer
 
-pub data Settings { moves: List<Move> }
+pub data Settings { moves: List<Move>, renames_strings: Bool = false }
 
 pub data Renamed { bytes: List<u8>, findings: List<Finding> }
 
@@ -35,10 +36,12 @@ fn plan(file: ClassFile, settings: Settings) -> Placement {
     }
   }
 
-  // A string, or the name of a member, still has its old text.
+  // A string keeps its old text unless the user asked otherwise, and a member always keeps its
+  // name.
   claim if succeeds {
     every reference in file.references {
-      if reference.role is :literal | :simple_name | :other_text {
+      if reference.role is :simple_name
+          or (reference.role is :literal and not settings.renames_strings) {
         placement.serves(
           result,
           placement.use_of(reference),
@@ -60,6 +63,10 @@ fn plan(file: ClassFile, settings: Settings) -> Placement {
 }
 
 fn new_text(text: [u8], role: Role, settings: Settings) -> List<u8> {
+  if role is :literal and settings.renames_strings {
+    return mentions.rewrite(settings.moves, text).text
+  }
+
   rename_names(text, role, settings.moves) else text
 }
 
@@ -82,12 +89,12 @@ fn review(file: ClassFile, placed: Placement, settings: Settings) -> List<Findin
   for use, number in placed.numbers {
     is_used[use.number] = true
     text = pool.text_at(file.constants, use.number)
-    if use.role is :simple_name or rename_names(text, use.role, settings.moves) is not none {
-      continue
-    }
-
-    place: Place = if use.role is :literal { :string } else { :text }
-    if mentions.find(settings.moves, text).first() is some(mention) {
+    if use.role is :literal and settings.renames_strings {
+      found.append(review_rewritten_string(file, number, text, settings.moves))
+    } else if use.role is not :simple_name
+        and rename_names(text, use.role, settings.moves) is none
+        and mentions.find(settings.moves, text).first() is some(mention) {
+      place: Place = if use.role is :literal { :string } else { :text }
       found.push(:in_constant(place, number, findings.package_of(mention), text))
     }
   }
@@ -105,6 +112,30 @@ fn review(file: ClassFile, placed: Placement, settings: Settings) -> List<Findin
   }
 
   for name in file.unread.unfamiliar { found.push(:unfamiliar_attribute(name)) }
+
+  found
+}
+
+fn review_rewritten_string(
+  file: ClassFile,
+  number: Int,
+  text: [u8],
+  moves: [Move],
+) -> List<Finding> {
+  rewritten = mentions.rewrite(moves, text)
+  var found = List<Finding>()
+  if rewritten.text != text {
+    found.push(:changed_string(number, text, rewritten.text))
+
+    // A switch on strings holds their hashes in its instructions, which never change.
+    if file.bytes[file.body_start..].contains(modified_utf8.java_hash(text).be_bytes()) {
+      found.push(:stale_hash(number))
+    }
+  }
+
+  if rewritten.unchanged.first() is some(mention) {
+    found.push(:in_constant(:string, number, findings.package_of(mention), rewritten.text))
+  }
 
   found
 }

@@ -83,6 +83,27 @@ test "a renamed name isn't reported, even if it contains the old one" {
   expect report(class("old/A", fields: "1 0 text:old text:Lold/A; 0"), settings) == ""
 }
 
+const with_strings = Settings { ..old_to_new, renames_strings: true }
+
+test "on request, a string changes with the name whose constant it shares" {
+  expect renamed(class_with_constants("com/old/A", "string:com/old/A"), with_strings)
+    == class_with_constants("lib/v2/x/A", "string:lib/v2/x/A")
+}
+
+test "a changed string is reported, with any mention that's left in it" {
+  expect report(class_with_constants("A", "string:com.old,a.com.old"), with_strings) == """
+    A: string #3 changed from "com.old,a.com.old" to "lib.v2.x,a.com.old"
+    A: string #3 mentions com.old: "lib.v2.x,a.com.old"
+
+    """
+}
+
+test "a changed string whose hash is in the code is reported" {
+  hash = modified_utf8.java_hash("com.old.A").hex(8)
+  bytes = class("A", methods: "1 string:com.old.A text:m text:()V 1 Code( 1 1 0 4 hex:{hash} 0 0 )")
+  expect report(bytes, with_strings).contains("string #3 may be a case of a switch")
+}
+
 // One text, with what it should become as a class name and as a type.
 table Shared | text: Str       | as_class: Str   | as_type: Str {
   name       | "com/old/A"     | "lib/v2/x/A"    | "com/old/A"
