@@ -15,6 +15,8 @@ pub type Finding =
   | changed_string(number: Int, before: List<u8>, after: List<u8>)
   | stale_hash(number: Int)
   | in_debug_text(package: Text)
+  | in_file_name(package: Text)
+  | in_file_contents(package: Text)
   | unfamiliar_attribute(name: List<u8>)
 
 // The old package that a mention names, with dots.
@@ -32,6 +34,8 @@ pub fn Finding.line(self, path: Str) -> Text {
     :stale_hash(number) =>
       "string #{number} may be a case of a switch, which still looks for the old string's hash"
     :in_debug_text(package) => "SourceDebugExtension mentions {package}"
+    :in_file_name(package) => "file name mentions {package}"
+    :in_file_contents(package) => "file mentions {package}"
     :unfamiliar_attribute(name) => "unfamiliar attribute {quoted(name)} was copied unchanged"
   }
 

@@ -1,6 +1,9 @@
 // One run of the command, as far as it can be done without touching the disk.
 import ./class_file
+import ./findings { Finding }
 import ./layout
+import ./mentions
+import ./modified_utf8
 import ./packages
 import ./placement
 import ./reader
@@ -10,8 +13,11 @@ pub type Job {
   settings: Settings,
   // For each path in the output, the input that it came from.
   origins: Map<Text, Text> = Map(),
+  // The folders in which the packages of the classes so far start.
+  roots: Set<Text> = Set(),
   class_count: Int = 0,
   changed_count: Int = 0,
+  resource_count: Int = 0,
   // A line for each finding so far.
   pub readonly report: Text = "",
 }
@@ -48,11 +54,39 @@ pub fn Job.add_class(edit self, input: InputFile) -> OutputFile {
   new_name = packages.rename_class(@settings.moves, file.name)
   location = layout.locate_class(input.path, file.name, new_name)
   @reserve(location.path, input.origin)
+  @roots.add(location.root)
   @class_count += 1
   if renamed.bytes != input.contents { @changed_count += 1 }
-  for finding in renamed.findings { @report.add(finding.line(location.path)) }
+  for finding in renamed.findings { @note(location.path, finding) }
   OutputFile { path: location.path, contents: renamed.bytes }
 }
+
+// Adds a file that isn't a class. Add these last, since the classes show where packages start.
+pub fn Job.add_resource(edit self, take input: InputFile) -> OutputFile {
+  claim if succeeds { result.contents == (old input).contents }
+
+  path = layout.locate_resource(input.path, @roots, @settings.moves)
+  @reserve(path, input.origin)
+  @resource_count += 1
+
+  // If the file has moved, its folder is already renamed.
+  unrenamed = if path == input.path { path[..] } else { path.cut_last('/').1 else path[..] }
+  if @first_package_in(layout.as_name(unrenamed)) is some(package) {
+    @note(path, :in_file_name(package))
+  }
+
+  if @first_package_in(modified_utf8.from_utf8(input.contents)) is some(package) {
+    @note(path, :in_file_contents(package))
+  }
+
+  OutputFile { path, contents: input.contents }
+}
+
+fn Job.first_package_in(self, text: [u8]) -> Text? {
+  mentions.find(@settings.moves, text).first().map(mention => findings.package_of(mention))
+}
+
+fn Job.note(edit self, path: Str, finding: Finding) { @report.add(finding.line(path)) }
 
 fn Job.reserve(edit self, path: Str, origin: Str) {
   if @origins.get(path) is some(other) {
@@ -63,5 +97,7 @@ fn Job.reserve(edit self, path: Str, origin: Str) {
 }
 
 pub fn Job.summary(self) -> Text {
-  "changed {@changed_count} of {@class_count.with_noun("class", "classes")}"
+  classes = "changed {@changed_count} of {@class_count.with_noun("class", "classes")}"
+  if @resource_count == 0 { return classes }
+  "{classes}, and copied {@resource_count.with_noun("other file", "other files")}"
 }

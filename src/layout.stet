@@ -1,6 +1,7 @@
 // Where each file goes in the output folder. A path is relative to its input or to the output.
 import system
 import ./modified_utf8
+import ./packages { Move }
 
 pub data ClassLocation {
   // The folder that the class's packages start in: "", or one such as "WEB-INF/classes/".
@@ -19,6 +20,19 @@ pub fn locate_class(path: Str, old_name: [u8], new_name: [u8]) -> ClassLocation 
   ClassLocation { root, path: "{root}{as_path(new_name)}.class" }
 }
 
+// A class finds a resource by a path relative to its own package, so the two move together.
+// `roots` are those of the run's classes, and the innermost one that holds the file counts.
+pub fn locate_resource(path: Str, roots: Set<Text>, moves: [Move]) -> Text {
+  var root = ""
+  for other in roots {
+    if other.size > root.size and path.starts_with(other) { root = other }
+  }
+
+  "{root}{as_path(packages.rename_class(moves, as_name(path[root.size..])))}"
+}
+
+pub fn as_name(path: Str) -> List<u8> { modified_utf8.from_utf8(system.raw_name_bytes(path)) }
+
 fn as_path(name: [u8]) -> Text { system.decode_file_name(modified_utf8.to_utf8(name)) }
 
 expect locate_class("a/B.class", "a/B", "c/B") == ClassLocation { root: "", path: "c/B.class" }
@@ -29,3 +43,12 @@ expect locate_class("9/a/B.class", "a/B", "c/B")
   == ClassLocation { root: "9/", path: "9/c/B.class" }
 
 expect locate_class("B.class", "a/B", modified_utf8.from_utf8("𐐀/B")).path == "𐐀/B.class"
+
+test "a resource moves only if its package starts at a root" {
+  moves = packages.parse_moves([("a", "c")])
+  roots = Set.of([Text("x/9/"), "x/"])
+  expect locate_resource("a/b/é.txt", roots, moves) == "c/b/é.txt"
+  expect locate_resource("x/9/a/b.txt", roots, moves) == "x/9/c/b.txt"
+  expect locate_resource("docs/a/b.txt", roots, moves) == "docs/a/b.txt"
+  expect locate_resource("a.txt", roots, moves) == "a.txt"
+}

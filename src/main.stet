@@ -75,10 +75,11 @@ fn run(options: Options) -> Job {
     sources.append(list_sources(input))
   }
 
+  sources.sort_by(source => not source.is_class())  // A Job needs the classes first.
   file_trees.save_tree_with(options.out.path(), output_options, tree => {
     for source in sources {
-      if not source.is_class() { continue }
-      output = work.add_class(source.read())
+      input = source.read()
+      output = if source.is_class() { work.add_class(input) } else { work.add_resource(input) }
       tree.add_file(output.path, add => add(output.contents))
     }
   })

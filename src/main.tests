@@ -59,6 +59,27 @@ test "strings change on request" with scenarios {
   })
 }
 
+test "other files are copied, and move with their package" with scenarios {
+  with_tool(() => {
+    write_file("lib/META-INF/services/com.old.Service", "com.old.Widget\n")
+    write_file("lib/com/old/words.txt", "com.older")
+    write_file("lib/9/com/old/A.txt", "nine")
+    write_file("lib/9/com/old/Widget.class", widget("com/old"))
+    expect run_command("-r com.old=v2.com.old lib -o out") == CommandResult {
+      stdout: """
+        META-INF/services/com.old.Service: file name mentions com.old
+        META-INF/services/com.old.Service: file mentions com.old
+
+        """,
+      stderr: "repackage: changed 2 of 3 classes, and copied 3 other files\n",
+    }
+
+    expect read_file_bytes("out/META-INF/services/com.old.Service") == "com.old.Widget\n".bytes
+    expect read_file_bytes("out/v2/com/old/words.txt") == "com.older".bytes
+    expect read_file_bytes("out/9/v2/com/old/A.txt") == "nine".bytes
+  })
+}
+
 test "a report that can't be printed isn't lost in silence" with scenarios {
   with_tool(() => {
     write_file("A.class", class("A", attributes: "1 Odd( )"))
