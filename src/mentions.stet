@@ -62,7 +62,8 @@ fn is_clear(text: [u8], mention: Mention, separator: u8) -> Bool {
   }
 
   // A slash can come before a name, as in /com/old/a.txt and services/com.old.A, but org/com/old
-  // is another package.
+  // is another package, and //com.old is a URL's host.
+  if text[..start].ends_with("//") { return false }
   if text.get(start - 1) == '/' { return separator == '.' or not may_join(text, start - 2) }
 
   not may_join(text, start - 1)

@@ -59,6 +59,7 @@ test "a doubtful mention is left for the user" {
     "a/Lcom/old/A;",
     "Lcom/old;",
     "solo",
+    "https://solo.dev",
     "Go solo. Now",
   )
 
