@@ -97,7 +97,7 @@ fn Job.reserve(edit self, path: Str, origin: Str) {
 }
 
 pub fn Job.summary(self) -> Text {
-  classes = "changed {@changed_count} of {@class_count.with_noun("class", "classes")}"
+  classes = "changed {@changed_count.with_commas()} of {@class_count.with_noun("class", "classes")}"
   if @resource_count == 0 { return classes }
   "{classes}, and copied {@resource_count.with_noun("other file", "other files")}"
 }
