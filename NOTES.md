@@ -12,3 +12,24 @@
 5. An unfamiliar attribute is copied byte for byte, and I'm told of it, and of any text that may
    still mention an old name.
 6. I get all of the output or none of it, and no file of mine is overwritten.
+
+## Other rules
+- All renames apply at once, and only one to each name, so two packages can swap. Naming one OLD
+  twice is an error. Classes in no package can't be moved.
+- A class is written to the path that its new name gives. A folder above its package, such as
+  `META-INF/versions/9/`, is kept, and other files in that folder move within it too.
+- Module names, source file names and member names (even `$SwitchMap$com$old$Color`) never change.
+  The first two are reported if they mention an old package.
+- A string in an annotation counts as a string. So does a class name that a compiler stored as one,
+  as for a serializable lambda or in Kotlin's metadata: such classes need `--strings`.
+- `--strings` knows `com.old.A`, `com/old/A` and `Lcom/old/A;`. It leaves and reports a mention
+  that touches a hyphen or a character outside ASCII, continues a longer dotted or slashed name, or
+  follows `//`. A package of one word is renamed only if a dot or a slash and a name follow it.
+- A descriptor or a signature that can't be parsed is left as it is, and so is a text constant that
+  nothing known uses. Each is reported if it mentions an old package.
+- An attribute with a standard name is unfamiliar on an owner that the standard doesn't give it to.
+  On the right owner, a layout that can't be read refuses the class.
+- An unfamiliar attribute that refers to a constant sees the new text if all known uses changed it,
+  and otherwise the old one.
+- Any class file version is accepted, but a kind of constant that Java 25 doesn't have is refused.
+- Empty folders, file modes and times aren't copied.
