@@ -125,6 +125,28 @@ test "an unknown kind of value or of target is refused" {
   expect read(class("A", attributes: "1 {source}")) fails :bad_attribute
 }
 
+test "the standard attributes that hold no text aren't unfamiliar" {
+  either = "Deprecated( ) Synthetic( )"
+  code = "Code( 1 1 0 0 0 2 LineNumberTable( 0 ) StackMapTable( 0 ) )"
+  nest = "NestHost( 2 ) EnclosingMethod( 2 0 ) PermittedSubclasses( 0 )"
+  bytes = class(
+    "A",
+    fields: "1 0 text:f text:J 3 {either} ConstantValue( long: )",
+    methods: "1 0 text:m text:()V 4 {either} {code} Exceptions( 0 )",
+    attributes: "8 {either} {nest} BootstrapMethods( 0 ) ModuleMainClass( 2 ) ModulePackages( 0 )",
+  )
+
+  expect read(bytes).unread.unfamiliar.is_empty()
+}
+
+test "each kind of constant that holds no text is passed over" {
+  (tag, size): (u8, Int) = each((3, 4), (4, 4), (9, 4), (10, 4), (11, 4), (15, 3), (17, 4), (18, 4))
+  plain = class("A")
+  (constants, body) = (plain[10..plain.size - 14], plain.last_items(14))
+  bytes = concat([plain[..8], [0, 4], constants, [tag], List.filled(size, u8(1)), body])
+  expect read(bytes).references.size == 1
+}
+
 test "debugging text is kept for the report" {
   bytes = class("A", attributes: "1 SourceDebugExtension( tag:SMAP )")
   expect read(bytes).unread.debug_text == "SMAP".bytes
