@@ -8,14 +8,17 @@ const word_bytes = ascii_set_where(byte => byte.is_letter() or byte.is_digit() o
 // The bytes from `start` to `end` spell the old package of `move`.
 pub data Mention { start: Size, end: Size, move: read Move }
 
-// Returns the mentions in order. None is part of a longer word, or of a package that stays.
+// Returns the mentions in order. None is part of a longer word, or clearly of a package that stays.
 pub fn find(moves: [Move], text: [u8]) -> List<Mention> {
   var found = List<Mention>(), at = 0
   while at < text.size {
     if word_start(text, at) is not none and longest_move_at(moves, text, at) is some(index) {
       move = moves[index]
       end = at + move.from.size
-      if move.from != move.to { found.push(Mention { start: at, end, move: moves[index] }) }
+      if move.from != move.to or may_run_on(text, at, move.from) {
+        found.push(Mention { start: at, end, move: moves[index] })
+      }
+
       at = end
     } else {
       at += 1
@@ -23,6 +26,17 @@ pub fn find(moves: [Move], text: [u8]) -> List<Mention> {
   }
 
   found
+}
+
+// Whether the package that's spelled at `at` may be just the start of some other name in the
+// package above it, as com/old/api is in com/old/api.txt and in the type Lcom/old/api;.
+fn may_run_on(text: [u8], at: Size, package: [u8]) -> Bool {
+  end = at + package.size
+  if text.get(end) is some(next) and next is '.' | '/' {
+    return not spells(text[at..], package, next)
+  }
+
+  may_join(text, end) or text.get(at - 1) == 'L'
 }
 
 pub data Rewritten { text: List<u8>, unchanged: List<Mention> }

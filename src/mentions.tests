@@ -20,6 +20,7 @@ test found_in {
   "“com.old”"                             => "com.old"
   "a solo run"                            => "solo"
   "com.old.api.A"                         => ""
+  "com.old.api, Lcom/old/api/A;"          => ""
   "com.older com.old2 com.old$A com.old_" => ""
   "telecom.old XLcom/old/A;"              => ""
   "com.old/util"                          => "com.old"
@@ -63,6 +64,12 @@ test "a doubtful mention is left for the user" {
     "Go solo. Now",
   )
 
+  expect rewritten(text) == (Text(text), 1)
+}
+
+// Each of these names something in com.old, which moves, and not in com.old.api, which stays.
+test "a package that stays doesn't hide a longer name that starts like it" {
+  text = each("com.old.apié.A", "com/old/api-v1/A", "com/old/api.txt", "Lcom/old/api;")
   expect rewritten(text) == (Text(text), 1)
 }
 
