@@ -5,10 +5,35 @@ import ./packages { Move }
 pub const primitive_types = ascii_set("BCDFIJSZV")
 const name_enders = ascii_set(";<>.:")
 
+// What a descriptor becomes. It's made of brackets, primitive types and class types, and each class
+// type is an L, a whole class name and a semicolon.
+pub spec fn new_descriptor(moves: [Move], text: [u8]) -> [u8] fails Malformed {
+  decreases text.size
+
+  first = text.first() else return []
+  if first == 'L' {
+    end = text.find(';') else fail Malformed {}
+    ['L'] + packages.new_name(moves, text[1..end]) + [';'] + new_descriptor(moves, text[end + 1..])
+  } else if first is '(' | ')' | '[' | 'B' | 'C' | 'D' | 'F' | 'I' | 'J' | 'S' | 'Z' | 'V' {
+    [first] + new_descriptor(moves, text[1..])
+  } else {
+    fail Malformed {}
+  }
+}
+
 // Renames the classes in a descriptor such as (I[Lcom/old/A;)V. Returns none if it isn't one.
 pub fn rename_descriptor(moves: [Move], descriptor: [u8]) -> List<u8>? {
+  claim (result is not none) == (new_descriptor(moves, descriptor) succeeds)
+  claim if result is some(text) { text == new_descriptor(moves, descriptor) }
+
   var renamed = List<u8>(), rest = descriptor
   while rest.first() is some(first) {
+    spec whole = new_descriptor(moves, descriptor)
+    spec remainder = new_descriptor(moves, rest)
+
+    invariant (whole succeeds) == (remainder succeeds)
+    invariant if whole succeeds { whole == renamed + remainder }
+
     renamed.push(first)
     rest = rest[1..]
     if first == 'L' {
@@ -32,7 +57,7 @@ pub fn rename_signature(moves: [Move], signature: [u8]) -> List<u8>? {
   take copier.renamed
 }
 
-type Malformed {}
+pub type Malformed {}
 
 // Each method moves what it's named after from `rest` to `renamed`.
 type Copier { moves: [Move], rest: [u8], renamed: List<u8> = [] }

@@ -53,11 +53,41 @@ pub spec fn is_closest(move: Move, moves: [Move], name: [u8]) -> Bool {
   }
 }
 
+// What the class `name` is called afterward.
+pub spec fn new_name(moves: [Move], name: [u8]) -> [u8] {
+  opaque
+  at = moves.find_where(move => is_closest(move, moves, name)) else return name
+  moves[at].to + name[moves[at].from.size..]
+}
+
+// What `package` is called afterward: the longest OLD that's the same or above it is replaced.
+pub spec fn is_new_package(moves: [Move], package: [u8], renamed: [u8]) -> Bool {
+  if any move in moves { is_within(package, move.from) } {
+    any move in moves {
+      is_within(package, move.from)
+        and renamed == move.to + package[move.from.size..]
+        and every other in moves {
+          if is_within(package, other.from) { other.from.size <= move.from.size }
+        }
+    }
+  } else {
+    renamed == package
+  }
+}
+
+spec fn is_within(package: [u8], outer: [u8]) -> Bool {
+  package == outer or lies_in(package, outer)
+}
+
 // Returns the position of the move with the longest package that `name` lies in.
 fn find_move(moves: [Move], name: [u8]) -> Size? {
   claim match result {
     some(at) => at < moves.size and is_closest(moves[at], moves, name)
     none => every move in moves { not lies_in(name, move.from) }
+  }
+
+  claim if result is some(at) {
+    every earlier in 0..at { not is_closest(moves[earlier], moves, name) }
   }
 
   var closest: Size? = none
@@ -81,13 +111,19 @@ pub fn rename_class(moves: [Move], name: [u8]) -> List<u8> {
     result == name
   }
 
+  claim result == new_name(moves, name)
+
   at = find_move(moves, name) else return name
   moves[at].to + name[moves[at].from.size..]
 }
 
 // Returns the new name of a package such as com/old/util.
 pub fn rename_package(moves: [Move], package: [u8]) -> List<u8> {
+  claim is_new_package(moves, package, result)
+
   // A package goes wherever the classes in it go.
+  claim result + ['/'] == new_name(moves, package + ['/'])
+
   renamed = rename_class(moves, concat([package, "/"]))
   renamed[..renamed.size - 1]
 }
