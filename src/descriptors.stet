@@ -49,12 +49,59 @@ pub fn rename_descriptor(moves: [Move], descriptor: [u8]) -> List<u8>? {
   renamed
 }
 
+// What a signature becomes. Unlike the code, this follows no grammar. A name comes after an L, a T
+// or a dot. It's a class's whole name if it comes after an L and doesn't declare a type parameter.
+pub spec fn new_signature(moves: [Move], text: [u8]) -> [u8] {
+  decreases text.size
+
+  first = text.first() else return []
+  if first is not 'L' | 'T' | '.' { return [first] + new_signature(moves, text[1..]) }
+
+  end = 1 + name_size(text[1..])
+  is_class = first == 'L' and text.get(end) != ':'
+  name = if is_class { packages.new_name(moves, text[1..end]) } else { text[1..end] }
+  [first] + name + new_signature(moves, text[end..])
+}
+
+spec fn name_size(text: [u8]) -> Int {
+  text.find_where(byte => byte is ';' | '<' | '>' | '.' | ':') else text.size
+}
+
+// A type parameter keeps its name, even if that has an L in it.
+proof fn keeps_type_parameter(moves: [Move], text: [u8], size: Int) {
+  require size == name_size(text), text.get(size) == ':'
+  decreases size
+  claim new_signature(moves, text) == text[..size] + new_signature(moves, text[size..])
+
+  if size > 0 { keeps_type_parameter(moves, text[1..], size - 1) }
+}
+
 // Renames the classes in the signature of a class, a method or a field, such as
 // <T:Lcom/old/A;>(TT;)Lcom/old/Outer<TT;>.Inner;. Returns none if it isn't one.
 pub fn rename_signature(moves: [Move], signature: [u8]) -> List<u8>? {
+  claim if result is some(text) { text == new_signature(moves, signature) }
+
   var copier = Copier { moves, rest: signature }
   copier.signature() catch Malformed(_) { return none }
   take copier.renamed
+}
+
+// A type that has no L, OLD and slash in a row is left alone, as Lcom/older/A; and Lorg/com/old/A;
+// are when com/old moves.
+pub proof fn leaves_other_types(moves: [Move], text: [u8]) {
+  require every at in 0..text.size {
+    text[at] != 'L' or every move in moves { not packages.lies_in(text[at + 1..], move.from) }
+  }
+
+  decreases text.size
+  claim new_signature(moves, text) == text
+  claim if new_descriptor(moves, text) returns renamed { renamed == text }
+
+  if text.size > 0 {
+    leaves_other_types(moves, text[1..])
+    leaves_other_types(moves, text[1 + name_size(text[1..])..])
+    if text.find(';') is some(end) { leaves_other_types(moves, text[end + 1..]) }
+  }
 }
 
 pub type Malformed {}
@@ -62,29 +109,53 @@ pub type Malformed {}
 // Each method moves what it's named after from `rest` to `renamed`.
 type Copier { moves: [Move], rest: [u8], renamed: List<u8> = [] }
 
+// What `renamed` should be once all of `rest` is copied. No step changes that.
+spec fn Copier.outcome(self) -> [u8] { @renamed + new_signature(@moves, @rest) }
+
 fn Copier.signature(edit self) {
+  claim if succeeds { @renamed == old @outcome() }
+
   if @accept('<') {
-    while not @accept('>') { @type_parameter() }
+    while not @accept('>') {
+      invariant @outcome() == old @outcome()
+
+      @type_parameter()
+    }
   }
 
   while not @rest.is_empty() {
+    invariant @outcome() == old @outcome()
+
     if not (@accept('(') or @accept(')') or @accept('^')) { @java_type() }
   }
 }
 
 fn Copier.type_parameter(edit self) {
+  claim if succeeds { @outcome() == old @outcome() }
+
   @renamed.extend(@take_name())
   @demand(':')
+  proof keeps_type_parameter(@moves, old @rest, name_size(old @rest))
   if @rest.first() is some('L' | 'T' | '[') { @java_type() }  // The class bound may be empty.
-  while @accept(':') { @java_type() }
+  while @accept(':') {
+    invariant @outcome() == old @outcome()
+
+    @java_type()
+  }
 }
 
 // Type arguments can nest thousands deep, so this counts the open ones and doesn't recurse.
 fn Copier.java_type(edit self) {
+  claim if succeeds { @outcome() == old @outcome() }
+
   var depth = 0
   loop {
+    invariant @outcome() == old @outcome()
+
     if depth > 0 and not @accept('+') { _ = @accept('-') }
-    while @accept('[') {}
+    while @accept('[') {
+      invariant @outcome() == old @outcome()
+    }
 
     if @accept('L') {
       @renamed.append(packages.rename_class(@moves, @take_name()))
@@ -108,7 +179,15 @@ type SuffixEnd = ended | opened_arguments
 
 // Copies the names of any inner classes, which have no package, and the byte that follows them.
 fn Copier.class_suffix(edit self) -> SuffixEnd {
-  while @accept('.') { @renamed.extend(@take_name()) }
+  claim if succeeds { @outcome() == old @outcome() and (old @rest).first() != ':' }
+
+  while @accept('.') {
+    invariant @outcome() == old @outcome()
+    invariant @rest == old @rest or (old @rest).first() == '.'
+
+    @renamed.extend(@take_name())
+  }
+
   if @accept('<') { return :opened_arguments }
   @demand(';')
   :ended
@@ -116,6 +195,10 @@ fn Copier.class_suffix(edit self) -> SuffixEnd {
 
 // Removes a name from `rest` without copying it.
 fn Copier.take_name(edit self) -> [u8] {
+  claim if succeeds {
+    result == (old @rest)[..name_size(old @rest)] and @rest == (old @rest)[result.size..]
+  }
+
   size = @rest.find_in(name_enders) else fail Malformed {}
   if size == 0 { fail Malformed {} }
   name = @rest[..size]
