@@ -1,6 +1,7 @@
 // Renames the classes inside type descriptions: descriptors (JVMS 4.3) and generic signatures
 // (JVMS 4.7.9.1). These have to be parsed, since an L also occurs in names and type variables.
 import ./packages { Move }
+import ./signature_grammar as grammar { name_size }
 
 pub const primitive_types = ascii_set("BCDFIJSZV")
 const name_enders = ascii_set(";<>.:")
@@ -63,10 +64,6 @@ pub spec fn new_signature(moves: [Move], text: [u8]) -> [u8] {
   [first] + name + new_signature(moves, text[end..])
 }
 
-spec fn name_size(text: [u8]) -> Int {
-  text.find_where(byte => byte is ';' | '<' | '>' | '.' | ':') else text.size
-}
-
 // A type parameter keeps its name, even if that has an L in it.
 proof fn keeps_type_parameter(moves: [Move], text: [u8], size: Int) {
   require size == name_size(text), text.get(size) == ':'
@@ -79,6 +76,7 @@ proof fn keeps_type_parameter(moves: [Move], text: [u8], size: Int) {
 // Renames the classes in the signature of a class, a method or a field, such as
 // <T:Lcom/old/A;>(TT;)Lcom/old/Outer<TT;>.Inner;. Returns none if it isn't one.
 pub fn rename_signature(moves: [Move], signature: [u8]) -> List<u8>? {
+  claim if grammar.is_signature(signature) { result is not none }
   claim if result is some(text) { text == new_signature(moves, signature) }
 
   var copier = Copier { moves, rest: signature }
@@ -114,10 +112,13 @@ spec fn Copier.outcome(self) -> [u8] { @renamed + new_signature(@moves, @rest) }
 
 fn Copier.signature(edit self) {
   claim if succeeds { @renamed == old @outcome() }
+  claim if grammar.is_signature(old @rest) { succeeds }
 
   if @accept('<') {
     while not @accept('>') {
       invariant @outcome() == old @outcome()
+      invariant grammar.after_parameters(@rest) == grammar.after_parameters((old @rest)[1..])
+        or not grammar.is_signature(old @rest)
 
       @type_parameter()
     }
@@ -125,12 +126,14 @@ fn Copier.signature(edit self) {
 
   while not @rest.is_empty() {
     invariant @outcome() == old @outcome()
+    invariant if grammar.is_signature(old @rest) { grammar.are_types(@rest) }
 
     if not (@accept('(') or @accept(')') or @accept('^')) { @java_type() }
   }
 }
 
 fn Copier.type_parameter(edit self) {
+  claim if grammar.after_parameter(old @rest) is some(rest) { succeeds and @rest == rest }
   claim if succeeds { @outcome() == old @outcome() }
 
   @renamed.extend(@take_name())
@@ -138,6 +141,10 @@ fn Copier.type_parameter(edit self) {
   proof keeps_type_parameter(@moves, old @rest, name_size(old @rest))
   if @rest.first() is some('L' | 'T' | '[') { @java_type() }  // The class bound may be empty.
   while @accept(':') {
+    invariant if grammar.after_parameter(old @rest) is some(rest) {
+      grammar.after_interface_bounds(@rest) == rest
+    }
+
     invariant @outcome() == old @outcome()
 
     @java_type()
@@ -146,14 +153,23 @@ fn Copier.type_parameter(edit self) {
 
 // Type arguments can nest thousands deep, so this counts the open ones and doesn't recurse.
 fn Copier.java_type(edit self) {
+  claim if grammar.after_type(old @rest) is some(rest) { succeeds and @rest == rest }
   claim if succeeds { @outcome() == old @outcome() }
 
   var depth = 0
   loop {
+    invariant depth >= 0
+    invariant if grammar.after_type(old @rest) is some(rest) {
+      if depth == 0 { @rest == old @rest } else { grammar.after_open_types(depth, @rest) == rest }
+    }
+
     invariant @outcome() == old @outcome()
 
     if depth > 0 and not @accept('+') { _ = @accept('-') }
+    spec array = @rest
     while @accept('[') {
+      invariant grammar.after_type(@rest) == grammar.after_type(array)
+      invariant @rest == array or array.first() == '['
       invariant @outcome() == old @outcome()
     }
 
@@ -179,9 +195,17 @@ type SuffixEnd = ended | opened_arguments
 
 // Copies the names of any inner classes, which have no package, and the byte that follows them.
 fn Copier.class_suffix(edit self) -> SuffixEnd {
+  claim if grammar.after_class_suffix(old @rest) is some(rest) {
+    succeeds and match result {
+      :ended => @rest == rest
+      :opened_arguments => grammar.after_open_types(1, @rest) == rest
+    }
+  }
+
   claim if succeeds { @outcome() == old @outcome() and (old @rest).first() != ':' }
 
   while @accept('.') {
+    invariant grammar.after_class_suffix(@rest) == grammar.after_class_suffix(old @rest)
     invariant @outcome() == old @outcome()
     invariant @rest == old @rest or (old @rest).first() == '.'
 
