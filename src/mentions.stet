@@ -1,6 +1,7 @@
 // Finds old package names in free text, where no grammar says what's a name. They may be spelled
 // with dots or with slashes.
 import ./descriptors { primitive_types }
+import ./mention_rules as rules
 import ./packages { Move }
 
 const word_bytes = ascii_set_where(byte => byte.is_letter() or byte.is_digit() or byte is '_' | '$')
@@ -8,10 +9,37 @@ const word_bytes = ascii_set_where(byte => byte.is_letter() or byte.is_digit() o
 // The bytes from `start` to `end` spell the old package of `move`.
 pub data Mention { start: Size, end: Size, move: read Move }
 
+pub spec fn is_genuine(mention: Mention, moves: [Move], text: [u8]) -> Bool {
+  moves.has(mention.move)
+    and mention.end == mention.start + mention.move.from.size
+    and mention.end <= text.size
+    and rules.is_mention(text, mention.start, mention.move.from)
+    and rules.is_longest(mention.move, moves, text, mention.start)
+}
+
+pub spec fn covers(found: [Mention], at: Int) -> Bool {
+  any mention in found { mention.start <= at < mention.end }
+}
+
 // Returns the mentions in order. None is part of a longer word, or clearly of a package that stays.
 pub fn find(moves: [Move], text: [u8]) -> List<Mention> {
+  claim every at in 0..text.size {
+    if rules.is_old_name_at(moves, text, at) { covers(result, at) }
+  }
+
+  claim every mention in result { is_genuine(mention, moves, text) }
+  claim every next in 1..result.size { result[next - 1].end <= result[next].start }
+
   var found = List<Mention>(), at = 0
   while at < text.size {
+    invariant at <= text.size
+    invariant every passed in 0..at {
+      if rules.is_old_name_at(moves, text, passed) { covers(found, passed) }
+    }
+
+    invariant every mention in found { is_genuine(mention, moves, text) and mention.end <= at }
+    invariant every next in 1..found.size { found[next - 1].end <= found[next].start }
+
     if word_start(text, at) is not none and longest_move_at(moves, text, at) is some(index) {
       move = moves[index]
       end = at + move.from.size
@@ -31,6 +59,9 @@ pub fn find(moves: [Move], text: [u8]) -> List<Mention> {
 // Whether the package that's spelled at `at` may be just the start of some other name in the
 // package above it, as com/old/api is in com/old/api.txt and in the type Lcom/old/api;.
 fn may_run_on(text: [u8], at: Size, package: [u8]) -> Bool {
+  require at <= text.size
+  claim result == not rules.ends_as_package(text, at, package)
+
   end = at + package.size
   if text.get(end) is some(next) and next is '.' | '/' {
     return not spells(text[at..], package, next)
@@ -98,18 +129,42 @@ fn ends_as_descriptor(rest: [u8], separator: u8) -> Bool {
 // If a name can begin at `at`, returns where its word begins. That's earlier only in a descriptor,
 // such as (IJLcom/old/A;)V, where an L and any primitive types come first.
 fn word_start(text: [u8], at: Size) -> Size? {
+  require at <= text.size
+  claim (result is not none) == rules.can_start_name(text, at)
+  claim if result is some(start) {
+    if text.get(at - 1) == 'L' { start < at } else { start == at }
+  }
+
   var start = at
   if text.get(at - 1) == 'L' {
     start -= 1
-    while start > 0 and primitive_types.has(text[start - 1]) { start -= 1 }
+    while start > 0 and primitive_types.has(text[start - 1]) {
+      invariant start < at and every between in start..at - 1 { primitive_types.has(text[between]) }
+
+      start -= 1
+    }
   }
 
   if is_word_byte(text, start - 1) { none } else { start }
 }
 
-fn is_word_byte(text: [u8], at: Int) -> Bool { text.get(at) is some(byte) and word_bytes.has(byte) }
+fn is_word_byte(text: [u8], at: Int) -> Bool {
+  claim result == rules.is_word_at(text, at)
+
+  text.get(at) is some(byte) and word_bytes.has(byte)
+}
 
 fn longest_move_at(moves: [Move], text: [u8], at: Size) -> Size? {
+  require at <= text.size
+  claim if rules.can_start_name(text, at) {
+    match result {
+      some(index) => index < moves.size
+        and rules.is_mention(text, at, moves[index].from)
+        and rules.is_longest(moves[index], moves, text, at)
+      none => every move in moves { not rules.is_mention(text, at, move.from) }
+    }
+  }
+
   var longest: Size? = none
   for index, move in moves {
     if longest is some(other) and moves[other].from.size >= move.from.size { continue }
@@ -122,6 +177,8 @@ fn longest_move_at(moves: [Move], text: [u8], at: Size) -> Size? {
 
 // Whether `text` starts with `package`, with `separator` between its parts.
 fn spells(text: [u8], package: [u8], separator: u8) -> Bool {
+  claim result == rules.is_spelled(text, 0, package, separator)
+
   for at, byte in package {
     if text.get(at) != (if byte == '/' { separator } else { byte }) { return false }
   }
