@@ -76,3 +76,55 @@ pub spec fn is_word_at(text: [u8], at: Int) -> Bool {
 pub spec fn is_name_at(text: [u8], at: Int) -> Bool {
   is_word_at(text, at) or text.get(at) is some('.' | '/' | '-' | 0x80..=0xff)
 }
+
+// ## Replacing
+
+// The old package of `move` is spelled at `start`, and gives way to the new one.
+pub spec data Replacement { start: Int, move: Move, separator: u8 }
+
+pub spec fn Replacement.end(self) -> Int { @start + @move.from.size }
+
+// `text` with just these replacements made, or none if they overlap or aren't in order.
+pub spec fn with_replacements(text: [u8], replacements: [Replacement]) -> [u8]? {
+  decreases replacements.size
+
+  last = replacements.last() else return text
+  if not (0 <= last.start and last.end() <= text.size) { return none }
+  before = try with_replacements(text[..last.start], replacements[..replacements.size - 1])
+  before + spelled(last.move.to, last.separator) + text[last.end()..]
+}
+
+pub spec fn spelled(package: [u8], separator: u8) -> [u8] {
+  package.map(byte => if byte == '/' { separator } else { byte })
+}
+
+// What's replaced is the longest OLD there, and all of a name's leading packages.
+pub spec fn Replacement.is_whole_name(self, moves: [Move], text: [u8]) -> Bool {
+  moves.has(@move)
+    and @separator is '.' | '/'
+    and is_spelled(text, @start, @move.from, @separator)
+    and is_longest(@move, moves, text, @start)
+    and stands_apart(text, @start, @end(), @separator)
+}
+
+// The bytes from `start` to `end` aren't part of another name, as com.old is in com.older,
+// com.old-extras, telecom.old, org.com.old, org/com/old and a/Lcom/old/A;.
+pub spec fn stands_apart(text: [u8], start: Int, end: Int, separator: u8) -> Bool {
+  can_start_name(text, start)
+    and (text.get(end) == separator or not is_name_at(text, end))
+    and match text.get(start - 1) {
+      some('L') => text.get(end) == separator and text.get(start - 2) is not some('.' | '/')
+      some('/') => separator == '.' or not is_name_at(text, start - 2)
+      else => not is_name_at(text, start - 1)
+    }
+}
+
+// `package` is at the very start of a longer name, as in "see com.old.A", so there's no doubt.
+pub spec fn is_plain(text: [u8], at: Int, package: [u8]) -> Bool {
+  end = at + package.size
+  not is_name_at(text, at - 1)
+    and text.get(end) is some(separator)
+    and separator is '.' | '/'
+    and is_spelled(text, at, package, separator)
+    and is_word_at(text, end + 1)
+}

@@ -1,7 +1,7 @@
 // Finds old package names in free text, where no grammar says what's a name. They may be spelled
 // with dots or with slashes.
 import ./descriptors { primitive_types }
-import ./mention_rules as rules
+import ./mention_rules as rules { Replacement }
 import ./packages { Move }
 
 const word_bytes = ascii_set_where(byte => byte.is_letter() or byte.is_digit() or byte is '_' | '$')
@@ -70,15 +70,52 @@ fn may_run_on(text: [u8], at: Size, package: [u8]) -> Bool {
   may_join(text, end) or text.get(at - 1) == 'L'
 }
 
-pub data Rewritten { text: List<u8>, unchanged: List<Mention> }
+pub data Rewritten {
+  text: List<u8>,
+  unchanged: List<Mention>,
+  replaced: ProofOnly<List<Replacement>>,
+}
+
+pub spec fn replaces(replaced: [Replacement], at: Int) -> Bool {
+  any replacement in replaced { replacement.start <= at < replacement.end() }
+}
 
 // Replaces each mention that's clearly the start of a name, and returns the others.
 pub fn rewrite(moves: [Move], text: [u8]) -> Rewritten {
+  claim rules.with_replacements(text, result.replaced) == result.text
+  claim every replacement in result.replaced { replacement.is_whole_name(moves, text) }
+
+  // No mention is overlooked, and none is left that's beyond doubt.
+  claim every at in 0..text.size {
+    if rules.is_old_name_at(moves, text, at) {
+      replaces(result.replaced, at) or covers(result.unchanged, at)
+    }
+  }
+
+  claim every mention in result.unchanged {
+    not rules.is_plain(text, mention.start, mention.move.from)
+  }
+
   var rewritten = List<u8>(), unchanged = List<Mention>(), copied = 0
-  for mention in find(moves, text) {
+  spec var replaced = List<Replacement>()
+  found = find(moves, text)
+  for index, mention in found {
+    invariant 0 <= copied <= text.size
+      and (copied == 0 or (index > 0 and copied <= found[index - 1].end))
+    invariant rules.with_replacements(text[..copied], replaced) == rewritten
+    invariant every replacement in replaced { replacement.is_whole_name(moves, text) }
+    invariant every at in 0..text.size {
+      if covers(found[..index], at) { replaces(replaced, at) or covers(unchanged, at) }
+    }
+
+    invariant every left in unchanged { not rules.is_plain(text, left.start, left.move.from) }
+
     if separator_of(text, mention) is some(separator) and is_clear(text, mention, separator) {
       rewritten.extend(text[copied..mention.start])
-      rewritten.extend(mention.move.to.replace("/", [separator]))
+      rewritten.extend(mention.move.to.map(byte => if byte == '/' { separator } else { byte }))
+      proof extends_text(text[..mention.start], copied, replaced)
+      spec replaced =
+        replaced + [Replacement { start: mention.start, move: mention.move, separator }]
       copied = mention.end
     } else {
       unchanged.push(mention)
@@ -86,11 +123,23 @@ pub fn rewrite(moves: [Move], text: [u8]) -> Rewritten {
   }
 
   rewritten.extend(text[copied..])
-  Rewritten { text: rewritten, unchanged }
+  proof extends_text(text, copied, replaced)
+  Rewritten { text: rewritten, unchanged, replaced: proof_only(replaced) }
+}
+
+proof fn extends_text(text: [u8], copied: Int, replaced: [Replacement]) {
+  require 0 <= copied <= text.size
+  claim if rules.with_replacements(text[..copied], replaced) is some(start) {
+    rules.with_replacements(text, replaced) == start + text[copied..]
+  }
 }
 
 // Returns none for a package of one word with no name after it, which may be just a word.
 fn separator_of(text: [u8], mention: Mention) -> u8? {
+  claim if rules.is_mention(text, mention.start, mention.move.from) and result is some(separator) {
+    separator is '.' | '/' and rules.is_spelled(text, mention.start, mention.move.from, separator)
+  }
+
   if mention.move.from.find('/') is some(at) { return text[mention.start + at] }
   next = try text.get(mention.end)
   if next is '.' | '/' and is_word_byte(text, mention.end + 1) { next } else { none }
@@ -98,6 +147,10 @@ fn separator_of(text: [u8], mention: Mention) -> u8? {
 
 // Whether the bytes around a mention rule out its being part of some other name.
 fn is_clear(text: [u8], mention: Mention, separator: u8) -> Bool {
+  claim if result {
+    rules.stands_apart(text, mention.start, mention.end, separator)
+  }
+
   if text.get(mention.end) != separator and may_join(text, mention.end) { return false }
 
   start = word_start(text, mention.start) else panic("a mention starts a word")
@@ -131,6 +184,10 @@ fn ends_as_descriptor(rest: [u8], separator: u8) -> Bool {
 fn word_start(text: [u8], at: Size) -> Size? {
   require at <= text.size
   claim (result is not none) == rules.can_start_name(text, at)
+  claim if result is some(start) {
+    every between in start..at - 1 { primitive_types.has(text[between]) }
+  }
+
   claim if result is some(start) {
     if text.get(at - 1) == 'L' { start < at } else { start == at }
   }
