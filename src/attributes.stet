@@ -70,6 +70,8 @@ table layout_of(name: Str, owner: Owner) -> Layout {
 
 // Reads a count, and then that many attributes.
 pub fn read(edit input: Reader, constants: [Constant], owner: Owner, edit unread: Unread) {
+  claim input.continues(old input)
+
   for _ in 0..input.u16() {
     name = pool.text_at(constants, input.text_number(:simple_name))
     size = input.u32()

@@ -1,5 +1,6 @@
 // Reads a whole class file (JVMS 4.1), and works out how each text constant is used.
 import ./attributes { Owner, Unread }
+import ./format
 import ./pool { Constant }
 import ./reader { Damage, Reader, Reference, Span }
 
@@ -15,10 +16,16 @@ pub type ClassFile {
   pub readonly untouchable: List<Span>,
   pub readonly unread: Unread,
 }
+  claim pool.describes(@constants, @bytes)
+  claim @body_start == format.pool_end(@bytes) and @body_start <= @bytes.size
+  claim pool.lists_references(@references, @bytes, @constants.size)
+  claim reader.are_in_order(@references) and reader.are_read_from(@references, @bytes)
   claim reader.are_apart(@references, @untouchable)
   claim every reference in @references { @constants.get(reference.number) is some(:text(_)) }
 
 pub fn read(bytes: [u8]) -> ClassFile {
+  claim if succeeds { result.bytes == bytes }
+
   if not bytes.starts_with(magic) { fail Damage.not_a_class }
   var input = Reader(bytes)
   input.skip(8)  // The magic number and the version.
@@ -54,6 +61,8 @@ pub fn read(bytes: [u8]) -> ClassFile {
 }
 
 fn read_members(edit input: Reader, constants: [Constant], kind: Owner, edit unread: Unread) {
+  claim input.continues(old input)
+
   for _ in 0..input.u16() {
     input.skip(2)  // The access flags.
     input.text(:simple_name)

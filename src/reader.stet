@@ -36,8 +36,19 @@ pub type Reader {
 }
   claim @position <= @bytes.size
   claim every reference in @references { reference.offset + 2 <= @position }
+  claim are_in_order(@references) and are_read_from(@references, @bytes)
   claim every span in @untouchable { span.end <= @position }
   claim are_apart(@references, @untouchable)
+
+pub spec fn are_in_order(references: [Reference]) -> Bool {
+  every later in 0..references.size {
+    every earlier in 0..later { references[earlier].offset + 2 <= references[later].offset }
+  }
+}
+
+pub spec fn are_read_from(references: [Reference], bytes: [u8]) -> Bool {
+  every reference in references { bytes.be16(reference.offset) == reference.number }
+}
 
 pub spec fn are_apart(references: [Reference], spans: [Span]) -> Bool {
   every reference in references {
@@ -45,6 +56,17 @@ pub spec fn are_apart(references: [Reference], spans: [Span]) -> Bool {
       reference.offset + 2 <= span.start or span.end <= reference.offset
     }
   }
+}
+
+// This reader is `earlier`, after it has read on. What it noted before then is as it was.
+pub spec fn Reader.continues(self, earlier: Reader) -> Bool {
+  @bytes == earlier.bytes
+    and @position >= earlier.position
+    and earlier.untouchable.is_prefix_of(@untouchable)
+    and earlier.references.is_prefix_of(@references)
+    and every index in earlier.references.size..@references.size {
+      @references[index].offset >= earlier.position
+    }
 }
 
 pub fn Reader.new(bytes: [u8]) -> Reader { Reader { bytes } }
