@@ -50,6 +50,17 @@ pub spec fn tag(bytes: [u8], number: Int) -> Int {
   u8_at(bytes, constant_start(bytes, number))
 }
 
+// The number of the constant that the byte at `at` is in, which is one of the first `count`.
+pub spec fn constant_at(bytes: [u8], at: Int, count: Int) -> Int {
+  decreases count
+  claim if 10 <= at < constant_start(bytes, count) {
+    0 < result < count and 0 <= at - constant_start(bytes, result) < constant_size(bytes, result)
+  }
+
+  if count <= 1 { return 0 }
+  if at >= constant_start(bytes, count - 1) { count - 1 } else { constant_at(bytes, at, count - 1) }
+}
+
 // The text that constant `number` holds, if it's a text constant.
 pub spec fn text(bytes: [u8], number: Int) -> [u8]? {
   start = constant_start(bytes, number)

@@ -33,16 +33,27 @@ pub spec fn serves(placement: Placement, use: Use, text: [u8]) -> Bool {
   placement.numbers.get(use) is some(number) and holds(placement.constants, number, text)
 }
 
-// No constant is removed or moved, and only text is rewritten.
+// No constant is removed or moved, and only text is rewritten or added.
 pub spec fn keeps_numbers(before: [Constant], after: [Constant]) -> Bool {
-  after.size >= before.size and every number, constant in before {
-    if constant is :text(_) { after[number] is :text(_) } else { after[number] == constant }
+  after.size >= before.size and every number, constant in after {
+    match before.get(number) {
+      some(:text(_)) | none => constant is :text(_)
+      some(kept) => constant == kept
+    }
+  }
+}
+
+// Each count and size fits in its two bytes.
+pub spec fn fits_format(constants: [Constant]) -> Bool {
+  constants.size <= 0xffff and every constant in constants {
+    if constant is :text(text) { text.size <= 0xffff }
   }
 }
 
 pub fn place(constants: [Constant], wanted: Map<Use, List<u8>>) -> Placement {
   require every use, _ in wanted { constants.get(use.number) is some(:text(_)) }
   claim if succeeds { keeps_numbers(constants, result.constants) }
+  claim if succeeds and fits_format(constants) { fits_format(result.constants) }
   claim if succeeds {
     every use, text in wanted { serves(result, use, text) }
   }
@@ -62,6 +73,7 @@ pub fn place(constants: [Constant], wanted: Map<Use, List<u8>>) -> Placement {
   var placed = copy constants, numbers = Map<Use, u16>(), added = Map<List<u8>, u16>()
   for use, text in wanted {
     invariant keeps_numbers(constants, placed) and is_settled.size == constants.size
+    invariant if fits_format(constants) { fits_format(placed) }
     invariant every extra, number in added {
       number >= constants.size and holds(placed, number, extra)
     }

@@ -24,6 +24,7 @@ pub fn rename(file: ClassFile, settings: Settings) -> Renamed {
 // Decides what each reference to a text constant refers to afterward.
 fn plan(file: ClassFile, settings: Settings) -> Placement {
   claim if succeeds { placement.keeps_numbers(file.constants, result.constants) }
+  claim if succeeds { placement.fits_format(result.constants) }
 
   // Each reference gets the text that its own role calls for, whatever shared its constant.
   claim if succeeds {
