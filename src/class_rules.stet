@@ -24,6 +24,16 @@ pub spec fn keeps_constant(before: [u8], after: [u8], number: Int) -> Bool {
   }
 }
 
+// An instruction that loads a String constant gets the same text.
+pub spec fn keeps_strings(before: [u8], after: [u8]) -> Bool {
+  every number in 0..constant_count(before) {
+    if tag(before, number) == 8 {
+      format.text_for(before, constant_start(before, number) + 1) is some(text)
+        and format.text_for(after, constant_start(after, number) + 1) == text
+    }
+  }
+}
+
 // Outside the pool, no byte is added or removed, and none changes unless it's in `references`.
 pub spec fn keeps_other_bytes(before: [u8], after: [u8], references: [Reference]) -> Bool {
   after.starts_with(before[..min(8, before.size)])

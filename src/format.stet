@@ -61,6 +61,16 @@ pub spec fn constant_at(bytes: [u8], at: Int, count: Int) -> Int {
   if at >= constant_start(bytes, count - 1) { count - 1 } else { constant_at(bytes, at, count - 1) }
 }
 
+pub proof fn lies_in_one_constant(bytes: [u8], at: Int, number: Int, count: Int) {
+  require 0 <= number < count
+  decreases count
+  claim if 0 <= at - constant_start(bytes, number) < constant_size(bytes, number) {
+    constant_at(bytes, at, count) == number and at < constant_start(bytes, count)
+  }
+
+  if number < count - 1 { lies_in_one_constant(bytes, at, number, count - 1) }
+}
+
 // The text that constant `number` holds, if it's a text constant.
 pub spec fn text(bytes: [u8], number: Int) -> [u8]? {
   start = constant_start(bytes, number)

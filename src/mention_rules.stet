@@ -84,6 +84,13 @@ pub spec data Replacement { start: Int, move: Move, separator: u8 }
 
 pub spec fn Replacement.end(self) -> Int { @start + @move.from.size }
 
+pub spec fn differs_in_whole_names(moves: [Move], text: [u8], rewritten: [u8]) -> Bool {
+  any replacements: List<Replacement> {
+    with_replacements(text, replacements) == rewritten
+      and every replacement in replacements { replacement.is_whole_name(moves, text) }
+  }
+}
+
 // `text` with just these replacements made, or none if they overlap or aren't in order.
 pub spec fn with_replacements(text: [u8], replacements: [Replacement]) -> [u8]? {
   decreases replacements.size
