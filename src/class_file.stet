@@ -1,8 +1,9 @@
 // Reads a whole class file (JVMS 4.1), and works out how each text constant is used.
-import ./attributes { Owner, Unread }
+import ./attributes { Unread }
+import ./body_format
 import ./format
 import ./pool { Constant }
-import ./reader { Damage, Reader, Reference, Span }
+import ./reader { Damage, Reader, Reference }
 
 const magic: [u8; 4] = [0xca, 0xfe, 0xba, 0xbe]
 
@@ -13,14 +14,15 @@ pub type ClassFile {
   // Where the constant pool ends.
   pub readonly body_start: Size,
   pub readonly references: List<Reference>,
-  pub readonly untouchable: List<Span>,
   pub readonly unread: Unread,
 }
   claim pool.describes(@constants, @bytes)
   claim @body_start == format.pool_end(@bytes) and @body_start <= @bytes.size
   claim pool.lists_references(@references, @bytes, @constants.size)
   claim reader.are_in_order(@references) and reader.are_read_from(@references, @bytes)
-  claim reader.are_apart(@references, @untouchable)
+  claim every part in body_format.parts(@bytes) {
+    attributes.is_noted(part, @bytes, @references, @unread)
+  }
   claim every reference in @references { @constants.get(reference.number) is some(:text(_)) }
 
 pub fn read(bytes: [u8]) -> ClassFile {
@@ -31,42 +33,37 @@ pub fn read(bytes: [u8]) -> ClassFile {
   input.skip(8)  // The magic number and the version.
   constants = pool.read(edit input)
   body_start = input.position
-
-  input.skip(2)  // The access flags.
-  name = pool.class_name_at(constants, bytes, input.u16())
-  if name.split('/').any(part => part.is_empty() or part.has('.')) { fail Damage.bad_name }
-
-  input.skip(2)                     // The superclass.
-  input.skip(2 * Int(input.u16()))  // The interfaces.
+  spec after_pool = input
 
   var unread = Unread {}
-  read_members(edit input, constants, :field, edit unread)
-  read_members(edit input, constants, :method, edit unread)
-  attributes.read(edit input, constants, :class, edit unread)
+  name = read_body(edit input, constants, edit unread)
   if input.position != bytes.size { fail Damage.trailing_bytes }
 
   if not input.references.all(reference => constants.get(reference.number) is some(:text(_))) {
     fail Damage.bad_reference
   }
 
-  ClassFile {
-    bytes,
-    name,
-    constants,
-    body_start,
-    references: input.references,
-    untouchable: input.untouchable,
-    unread,
-  }
+  proof pool.still_lists_references(after_pool, input, constants.size)
+  ClassFile { bytes, name, constants, body_start, references: input.references, unread }
 }
 
-fn read_members(edit input: Reader, constants: [Constant], kind: Owner, edit unread: Unread) {
+// Reads all that follows the constant pool, and returns the class's name.
+fn read_body(edit input: Reader, constants: [Constant], edit unread: Unread) -> List<u8> {
+  proved require pool.describes(constants, input.bytes)
+  proved require input.position == format.pool_end(input.bytes)
   claim input.continues(old input)
-
-  for _ in 0..input.u16() {
-    input.skip(2)  // The access flags.
-    input.text(:simple_name)
-    input.text(:descriptor)
-    attributes.read(edit input, constants, kind, edit unread)
+  claim if succeeds {
+    attributes.has_read(input, unread, body_format.parts(input.bytes))
   }
+
+  input.skip(2)  // The access flags.
+  name = pool.class_name_at(constants, input.bytes, input.u16())
+  if name.split('/').any(part => part.is_empty() or part.has('.')) { fail Damage.bad_name }
+
+  input.skip(2)                     // The superclass.
+  input.skip(2 * Int(input.u16()))  // The interfaces.
+  attributes.read_members(edit input, constants, :field, edit unread)
+  attributes.read_members(edit input, constants, :method, edit unread)
+  attributes.read(edit input, constants, :class, edit unread)
+  name
 }

@@ -44,7 +44,6 @@ test "a method's attributes, and those of its code, are read" {
       "simple_name=LocalVariableTypeTable simple_name=v signature=t",
       "simple_name=MethodParameters simple_name=p simple_name=Signature signature=t",
     ].join(" ")
-  expect read(bytes).untouchable.map(span => copy bytes[span.start..span.end]) == [[0xb1]]
 }
 
 fn uses_in_attribute(source: Str) -> Text {

@@ -44,6 +44,12 @@ pub spec fn keeps_other_bytes(before: [u8], after: [u8], references: [Reference]
     }
 }
 
+pub spec fn keeps_bytes(before: [u8], after: [u8], start: Int, end: Int) -> Bool {
+  every at in max(start, pool_end(before))..min(end, before.size) {
+    after.get(new_offset(before, after, at)) == before[at]
+  }
+}
+
 // Where the place `at` is afterward: as far past the start of the same constant, or of what
 // follows the pool.
 pub spec fn new_offset(before: [u8], after: [u8], at: Int) -> Int {

@@ -50,6 +50,16 @@ pub spec fn lists_references_of(references: [Reference], bytes: [u8], number: In
     }
 }
 
+// References after the pool make no difference to that.
+pub proof fn still_lists_references(earlier: Reader, later: Reader, count: Int) {
+  require later.continues(earlier), earlier.position >= format.constant_start(earlier.bytes, count)
+  require lists_references(earlier.references, earlier.bytes, count)
+  decreases count
+  claim lists_references(later.references, later.bytes, count)
+
+  if count > 0 { still_lists_references(earlier, later, count - 1) }
+}
+
 pub fn read(edit input: Reader) -> List<Constant> {
   proved require input.position == 8 and input.references.is_empty()
   claim input.bytes == old input.bytes

@@ -11,6 +11,9 @@ pub type Role =
   | simple_name   // the name of a member, a variable or an attribute, which holds no package
   | other_text    // a module's name or version, or a source file's name
 
+// What an attribute belongs to.
+pub type Owner = class | field | method | code | record_component
+
 // The two bytes at `offset` hold `number`, which is that of a text constant.
 pub data Reference { offset: Size, number: u16, role: Role }
 
@@ -31,14 +34,10 @@ pub type Reader {
   pub readonly bytes: [u8],
   pub readonly position: Size = 0,
   pub readonly references: List<Reference> = [],
-  // The instructions and the unfamiliar attributes that were passed.
-  pub readonly untouchable: List<Span> = [],
 }
   claim @position <= @bytes.size
   claim every reference in @references { reference.offset + 2 <= @position }
   claim are_in_order(@references) and are_read_from(@references, @bytes)
-  claim every span in @untouchable { span.end <= @position }
-  claim are_apart(@references, @untouchable)
 
 pub spec fn are_in_order(references: [Reference]) -> Bool {
   every later in 0..references.size {
@@ -50,19 +49,10 @@ pub spec fn are_read_from(references: [Reference], bytes: [u8]) -> Bool {
   every reference in references { bytes.be16(reference.offset) == reference.number }
 }
 
-pub spec fn are_apart(references: [Reference], spans: [Span]) -> Bool {
-  every reference in references {
-    every span in spans {
-      reference.offset + 2 <= span.start or span.end <= reference.offset
-    }
-  }
-}
-
 // This reader is `earlier`, after it has read on. What it noted before then is as it was.
 pub spec fn Reader.continues(self, earlier: Reader) -> Bool {
   @bytes == earlier.bytes
     and @position >= earlier.position
-    and earlier.untouchable.is_prefix_of(@untouchable)
     and earlier.references.is_prefix_of(@references)
     and every index in earlier.references.size..@references.size {
       @references[index].offset >= earlier.position
@@ -74,13 +64,6 @@ pub fn Reader.new(bytes: [u8]) -> Reader { Reader { bytes } }
 pub fn Reader.skip(edit self, size: Size) {
   if size > @bytes.size - @position { fail Damage.truncated }
   @position += size
-}
-
-// Passes bytes that have to reach the output as they are.
-pub fn Reader.skip_untouchable(edit self, size: Size) {
-  start = @position
-  @skip(size)
-  @untouchable.push(Span { start, end: @position })
 }
 
 pub fn Reader.slice(edit self, size: Size) -> [u8] {

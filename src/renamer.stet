@@ -1,4 +1,5 @@
 // Renames the packages in one class file.
+import ./body_format
 import ./class_file { ClassFile }
 import ./class_rules
 import ./descriptors
@@ -66,8 +67,19 @@ spec fn renames_constant(before: [u8], after: [u8], number: Int, settings: Setti
   }
 }
 
+// Each name and type after the pool is renamed too, and instructions, exception handlers, stack
+// maps and unfamiliar attributes are the same byte for byte.
+pub spec fn renames_body(before: [u8], after: [u8], settings: Settings) -> Bool {
+  every part in body_format.parts(before) {
+    match part {
+      :text(at, role) => is_renamed_at(before, after, at, role, settings)
+      :fixed(start, end) => class_rules.keeps_bytes(before, after, start, end)
+      :unfamiliar(_) => true
+    }
+  }
+}
+
 pub fn rename(file: ClassFile, settings: Settings) -> Renamed {
-  claim if succeeds { writer.keeps_untouchable_bytes(file, result.bytes) }
   claim if succeeds { class_rules.keeps_constants(file.bytes, result.bytes) }
   claim if succeeds {
     class_rules.keeps_other_bytes(file.bytes, result.bytes, file.references)
@@ -80,6 +92,7 @@ pub fn rename(file: ClassFile, settings: Settings) -> Renamed {
   }
 
   claim if succeeds { renames_constants(file.bytes, result.bytes, settings) }
+  claim if succeeds { renames_body(file.bytes, result.bytes, settings) }
   claim if succeeds and not settings.renames_strings {
     class_rules.keeps_strings(file.bytes, result.bytes)
   }

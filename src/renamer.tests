@@ -59,6 +59,23 @@ test "a string that shares a class name's constant keeps it, and the name gets a
   ])
 }
 
+test "bytes that only look like the number of a split constant stay as they are" {
+  shared = "text:Lcom/old/A;"
+  tables = "StackMapTable( {shared} ) LineNumberTable( 1 {shared} {shared} ) Odd( {shared} )"
+  code = "Code( {shared} {shared} 0 2 {shared} 1 {shared} {shared} {shared} {shared} 3 {tables} )"
+  before = class(
+    "A",
+    fields: "1 string:Lcom/old/A; text:f {shared} 0",
+    methods: "1 {shared} text:m text:()V 1 {code}",
+  )
+
+  // Only the field's type changes, to the number of a new constant.
+  (was, now) = (class_file.read(before), class_file.read(renamed(before)))
+  var body = copy before[was.body_start..]
+  body[15] = u8(was.constants.size)
+  expect now.bytes[now.body_start..] == body
+}
+
 test "a malformed signature is left as it is, and reported" {
   bytes = class("A", attributes: "1 Signature( text:Lcom/old/A<; )")
   expect renamed(bytes) == bytes

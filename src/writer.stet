@@ -11,19 +11,9 @@ import ./reader { Reference }
 // The magic number and the version.
 const header_size = 8
 
-// The pool's size changes, so a place after it is measured from the end of the file.
-pub spec fn keeps_untouchable_bytes(file: ClassFile, written: [u8]) -> Bool {
-  written.size >= file.bytes.size - file.body_start and every span in file.untouchable {
-    every at in max(span.start, file.body_start)..min(span.end, file.bytes.size) {
-      written[written.size - (file.bytes.size - at)] == file.bytes[at]
-    }
-  }
-}
-
 pub fn write(file: ClassFile, placed: Placement) -> List<u8> {
   proved require placement.keeps_numbers(file.constants, placed.constants)
   proved require placement.fits_format(placed.constants)
-  claim keeps_untouchable_bytes(file, result)
   claim class_rules.keeps_constants(file.bytes, result)
   claim class_rules.keeps_other_bytes(file.bytes, result, file.references)
 
