@@ -1,8 +1,10 @@
 // What the user is told about a file: whatever may still mention an old name, and each string that
 // was changed.
 import printf
+import ./mention_rules
 import ./mentions { Mention }
 import ./modified_utf8
+import ./packages { Move }
 
 pub table Place | words: Str {
   string        | "string"
@@ -22,6 +24,13 @@ pub type Finding =
 // The old package that a mention names, with dots.
 pub fn package_of(mention: Mention) -> Text {
   modified_utf8.to_utf8(mention.move.from).utf8_lossy().replace("/", ".")
+}
+
+// An old package that `text` may mention. There's always one if it mentions a package that moves.
+pub fn first_package_in(moves: [Move], text: [u8]) -> Text? {
+  claim if mention_rules.has_old_name(moves, text) { result is not none }
+
+  mentions.find(moves, text).first().map(mention => package_of(mention))
 }
 
 // Returns the report's line for a finding in the output file at `path`.

@@ -2,7 +2,6 @@
 import ./class_file
 import ./findings { Finding }
 import ./layout
-import ./mentions
 import ./modified_utf8
 import ./packages
 import ./placement
@@ -71,19 +70,16 @@ pub fn Job.add_resource(edit self, take input: InputFile) -> OutputFile {
 
   // If the file has moved, its folder is already renamed.
   unrenamed = if path == input.path { path[..] } else { path.cut_last('/').1 else path[..] }
-  if @first_package_in(layout.as_name(unrenamed)) is some(package) {
+  if findings.first_package_in(@settings.moves, layout.as_name(unrenamed)) is some(package) {
     @note(path, :in_file_name(package))
   }
 
-  if @first_package_in(modified_utf8.from_utf8(input.contents)) is some(package) {
+  if findings.first_package_in(@settings.moves, modified_utf8.from_utf8(input.contents))
+      is some(package) {
     @note(path, :in_file_contents(package))
   }
 
   OutputFile { path, contents: input.contents }
-}
-
-fn Job.first_package_in(self, text: [u8]) -> Text? {
-  mentions.find(@settings.moves, text).first().map(mention => findings.package_of(mention))
 }
 
 fn Job.note(edit self, path: Str, finding: Finding) { @report.add(finding.line(path)) }

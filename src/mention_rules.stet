@@ -91,6 +91,18 @@ pub spec fn differs_in_whole_names(moves: [Move], text: [u8], rewritten: [u8]) -
   }
 }
 
+pub spec fn replaces_every_name(moves: [Move], text: [u8], rewritten: [u8]) -> Bool {
+  any replacements: List<Replacement> {
+    with_replacements(text, replacements) == rewritten and every at in 0..text.size {
+      if is_old_name_at(moves, text, at) { replaces(replacements, at) }
+    }
+  }
+}
+
+pub spec fn replaces(replacements: [Replacement], at: Int) -> Bool {
+  any replacement in replacements { replacement.start <= at < replacement.end() }
+}
+
 // `text` with just these replacements made, or none if they overlap or aren't in order.
 pub spec fn with_replacements(text: [u8], replacements: [Replacement]) -> [u8]? {
   decreases replacements.size

@@ -27,6 +27,7 @@ pub fn find(moves: [Move], text: [u8]) -> List<Mention> {
     if rules.is_old_name_at(moves, text, at) { covers(result, at) }
   }
 
+  claim if rules.has_old_name(moves, text) { not result.is_empty() }
   claim every mention in result { is_genuine(mention, moves, text) }
   claim every next in 1..result.size { result[next - 1].end <= result[next].start }
 
@@ -76,10 +77,6 @@ pub data Rewritten {
   replaced: ProofOnly<List<Replacement>>,
 }
 
-pub spec fn replaces(replaced: [Replacement], at: Int) -> Bool {
-  any replacement in replaced { replacement.start <= at < replacement.end() }
-}
-
 // Replaces each mention that's clearly the start of a name, and returns the others.
 pub fn rewrite(moves: [Move], text: [u8]) -> Rewritten {
   claim rules.with_replacements(text, result.replaced) == result.text
@@ -88,10 +85,11 @@ pub fn rewrite(moves: [Move], text: [u8]) -> Rewritten {
   // No mention is overlooked, and none is left that's beyond doubt.
   claim every at in 0..text.size {
     if rules.is_old_name_at(moves, text, at) {
-      replaces(result.replaced, at) or covers(result.unchanged, at)
+      rules.replaces(result.replaced, at) or covers(result.unchanged, at)
     }
   }
 
+  claim if result.unchanged.is_empty() { rules.replaces_every_name(moves, text, result.text) }
   claim every mention in result.unchanged {
     not rules.is_plain(text, mention.start, mention.move.from)
   }
@@ -105,7 +103,7 @@ pub fn rewrite(moves: [Move], text: [u8]) -> Rewritten {
     invariant rules.with_replacements(text[..copied], replaced) == rewritten
     invariant every replacement in replaced { replacement.is_whole_name(moves, text) }
     invariant every at in 0..text.size {
-      if covers(found[..index], at) { replaces(replaced, at) or covers(unchanged, at) }
+      if covers(found[..index], at) { rules.replaces(replaced, at) or covers(unchanged, at) }
     }
 
     invariant every left in unchanged { not rules.is_plain(text, left.start, left.move.from) }

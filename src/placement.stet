@@ -58,6 +58,10 @@ pub fn place(constants: [Constant], wanted: Map<Use, List<u8>>) -> Placement {
     every use, text in wanted { serves(result, use, text) }
   }
 
+  claim if succeeds {
+    every use, _ in result.numbers { wanted.has(use) }
+  }
+
   // A text that's still wanted stays where it is, since an unfamiliar attribute may refer to it.
   claim if succeeds {
     every use, text in wanted {
@@ -74,6 +78,7 @@ pub fn place(constants: [Constant], wanted: Map<Use, List<u8>>) -> Placement {
   for use, text in wanted {
     invariant keeps_numbers(constants, placed) and is_settled.size == constants.size
     invariant if fits_format(constants) { fits_format(placed) }
+    invariant every done, _ in numbers { wanted.has(done) }
     invariant every extra, number in added {
       number >= constants.size and holds(placed, number, extra)
     }
