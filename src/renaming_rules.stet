@@ -1,0 +1,126 @@
+// What renaming a class has to do, and what it has to report. `renamer.rename` claims these.
+import ./attributes { Unread }
+import ./body_format
+import ./class_rules
+import ./descriptors
+import ./findings { Finding }
+import ./format
+import ./mention_rules
+import ./packages { Move }
+import ./reader { Role }
+import ./renamer { Settings }
+import ./signature_grammar
+
+// What a text has to become, for each way that it can be used.
+pub spec fn is_new_text(text: [u8], role: Role, settings: Settings, renamed: [u8]) -> Bool {
+  opaque
+  moves = settings.moves
+  match role {
+    :class_name if text.first() != '[' => renamed == packages.new_name(moves, text)
+    :package_name => packages.is_new_package(moves, text, renamed)
+    :class_name | :descriptor =>
+      renamed == (descriptors.new_descriptor(moves, text) catch _ { text })
+    :signature => renamed == descriptors.new_signature(moves, text)
+      or (renamed == text and not signature_grammar.is_signature(text))
+    :literal if settings.renames_strings =>
+      mention_rules.differs_in_whole_names(moves, text, renamed)
+    :literal | :simple_name | :other_text => renamed == text
+  }
+}
+
+// The place `at` refers to a text in `before`, and to what that has to become in `after`.
+pub spec fn is_renamed_at(
+  before: [u8],
+  after: [u8],
+  at: Int,
+  role: Role,
+  settings: Settings,
+) -> Bool {
+  format.text_for(before, at) is some(text)
+    and format.text_for(after, class_rules.new_offset(before, after, at)) is some(renamed)
+    and is_new_text(text, role, settings, renamed)
+}
+
+// Each constant that refers to a text refers to what that has to become. This doesn't depend on
+// what the reader found.
+pub spec fn renames_constants(before: [u8], after: [u8], settings: Settings) -> Bool {
+  every number in 0..format.constant_count(before) {
+    renames_constant(before, after, number, settings)
+  }
+}
+
+pub spec fn renames_constant(before: [u8], after: [u8], number: Int, settings: Settings) -> Bool {
+  every offset in 1..4 {
+    if format.role_in_constant(format.tag(before, number), offset) is some(role) {
+      format.text_for(before, format.constant_start(before, number) + offset) is some(text)
+        and format.text_for(after, format.constant_start(after, number) + offset) is some(renamed)
+        and is_new_text(text, role, settings, renamed)
+    }
+  }
+}
+
+// Each name and type after the pool is renamed too, and instructions, exception handlers, stack
+// maps and unfamiliar attributes are the same byte for byte.
+pub spec fn renames_body(before: [u8], after: [u8], settings: Settings) -> Bool {
+  every part in body_format.parts(before) {
+    match part {
+      :text(at, role) => is_renamed_at(before, after, at, role, settings)
+      :fixed(start, end) => class_rules.keeps_bytes(before, after, start, end)
+      :unfamiliar(_) => true
+    }
+  }
+}
+
+// A use of `text` became `renamed`, in the constant `number`. If it may still mention an old name,
+// or it's a string that changed, `found` says so. A member's name is never reported.
+pub spec fn is_accounted_for(
+  text: [u8],
+  role: Role,
+  settings: Settings,
+  renamed: [u8],
+  number: Int,
+  found: [Finding],
+) -> Bool {
+  (needs_no_report(text, role, settings, renamed) or lists_constant(found, number))
+    and lists_change(found, role, number, text, renamed)
+}
+
+pub spec fn lists_change(
+  found: [Finding],
+  role: Role,
+  number: Int,
+  text: [u8],
+  renamed: [u8],
+) -> Bool {
+  role is not :literal or renamed == text or any finding in found {
+    finding is :changed_string(changed, before, after)
+      and changed == number
+      and before == text
+      and after == renamed
+  }
+}
+
+pub spec fn needs_no_report(text: [u8], role: Role, settings: Settings, renamed: [u8]) -> Bool {
+  opaque
+  moves = settings.moves
+  not mention_rules.has_old_name(moves, text) or match role {
+    :class_name if text.first() != '[' => true
+    :package_name | :simple_name => true
+    :class_name | :descriptor => descriptors.new_descriptor(moves, text) succeeds
+    :signature => renamed == descriptors.new_signature(moves, text)
+    :literal => settings.renames_strings and mention_rules.replaces_every_name(moves, text, renamed)
+    :other_text => false
+  }
+}
+
+pub spec fn lists_constant(found: [Finding], number: Int) -> Bool {
+  any finding in found {
+    finding is :in_constant(_, listed, _, _) and listed == number
+  }
+}
+
+pub spec fn lists_unread(found: [Finding], unread: Unread, moves: [Move]) -> Bool {
+  (every name in unread.unfamiliar { found.has(:unfamiliar_attribute(name)) })
+    and (not mention_rules.has_old_name(moves, unread.debug_text)
+      or any finding in found { finding is :in_debug_text(_) })
+}
