@@ -2,6 +2,7 @@
 import ./class_file
 import ./findings { Finding }
 import ./layout
+import ./mention_rules
 import ./modified_utf8
 import ./packages
 import ./placement
@@ -36,7 +37,18 @@ pub data Refusal { origin: Text, reason: Text }
 
 pub fn Job.new(settings: Settings) -> Job { Job { settings } }
 
+spec fn lines(found: [Finding], path: Str) -> [u8] {
+  found.flat_map(finding => finding.line(path).bytes)
+}
+
 pub fn Job.add_class(edit self, input: InputFile) -> OutputFile {
+  // The output is the renamed class, and the report gains a line for each finding.
+  claim if succeeds {
+    renamed = renamer.rename(class_file.read(input.contents), old @settings)
+    result.contents == renamed.bytes
+      and @report.bytes == old @report.bytes + lines(renamed.findings, result.path)
+  }
+
   file = class_file.read(input.contents) catch damage {
     fail Refusal { origin: input.origin, reason: "{damage.message}" }
   }
@@ -56,13 +68,25 @@ pub fn Job.add_class(edit self, input: InputFile) -> OutputFile {
   @roots.add(location.root)
   @class_count += 1
   if renamed.bytes != input.contents { @changed_count += 1 }
-  for finding in renamed.findings { @note(location.path, finding) }
+  for index, finding in renamed.findings {
+    invariant @report.bytes == old @report.bytes + lines(renamed.findings[..index], location.path)
+
+    @note(location.path, finding)
+  }
+
   OutputFile { path: location.path, contents: renamed.bytes }
 }
 
 // Adds a file that isn't a class. Add these last, since the classes show where packages start.
 pub fn Job.add_resource(edit self, take input: InputFile) -> OutputFile {
   claim if succeeds { result.contents == (old input).contents }
+  claim @report.starts_with(old @report)
+  claim if succeeds
+      and mention_rules.has_old_name(@settings.moves, modified_utf8.from_utf8(result.contents)) {
+    any package: Text {
+      @report.ends_with(Finding.in_file_contents(package).line(result.path))
+    }
+  }
 
   path = layout.locate_resource(input.path, @roots, @settings.moves)
   @reserve(path, input.origin)

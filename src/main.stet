@@ -8,6 +8,13 @@ import ./job { InputFile, Job, Refusal }
 import ./packages
 import ./renamer { Settings }
 
+// The output folder is all that's written, and it's saved in one call.
+claim never uses files except [
+  files.read,
+  file_trees.save_tree_with,
+  file_trees.TreeWriter.add_file,
+]
+
 // Renames packages inside compiled Java class files.
 data Options {
   inputs: Inputs,
@@ -67,6 +74,9 @@ type OutputInsideInput {}
 
 // The output folder appears whole or not at all.
 fn run(options: Options) -> Job {
+  claim file_trees.save_tree_with.calls.size <= 1
+  claim if succeeds { file_trees.save_tree_with returned _ }
+
   moves = packages.parse_moves(options.rename)
   var work = Job(Settings { moves, renames_strings: options.strings })
   var sources = List<Source>()
@@ -96,6 +106,11 @@ fn exit_with(exit_code: u8, message: Str) -> u8 {
 }
 
 fn main() -> u8 {
+  // Once the output is saved, the command succeeds only if it has printed the whole report.
+  claim if result == 0 {
+    every run returned finished { io.printed() == finished.report.bytes }
+  }
+
   options = cli.read<Options>("repackage") catch e { return cli.report(e) }
   finished = run(options) catch e {
     return match e {
