@@ -4,6 +4,8 @@ import server/scenarios {
   start_command, write_file,
 }
 import ./assembler { class, class_with_constants }
+import ./class_file
+import ./pool
 
 fn widget(package: Str) -> List<u8> { class("{package}/Widget") }
 fn app(package: Str) -> List<u8> { class_with_constants("app/Main", "class:{package}/Widget") }
@@ -30,6 +32,58 @@ test "a library moves, and the program that uses it follows" with scenarios {
     expect read_file_bytes("out/app/Main.class") == app("v2")
     expect read_file_bytes("out/com/old/Widget.class") is none
     expect read_file_bytes("lib/com/old/Widget.class") == widget("com/old")
+  })
+}
+
+// What javac made of test/sample, and of the same sources with acme.lib changed to shaded.v2.
+// test/reference/compile_sample.sh makes them.
+const compiled_before = embed "golden/before/"
+const compiled_after = embed "golden/after/"
+
+fn with_compiled_sample(scene: fn()) {
+  with_tool(() => {
+    for (path, bytes) in compiled_before { write_file("sample/{path}", bytes) }
+    scene()
+  })
+}
+
+test "with --strings, each class is what javac makes of the renamed sources" with scenarios {
+  with_compiled_sample(() => {
+    expect run_command("-r acme.lib=shaded.v2 --strings sample -o out").stderr
+      == "repackage: changed 15 of 16 classes\n"
+    for (path, bytes) in compiled_after { expect read_file_bytes("out/{path}") == bytes }
+  })
+}
+
+// Each text that a class refers to, in order. A string is spelled as `spell_string` says.
+fn texts_in(bytes: [u8], spell_string: fn([u8]) -> List<u8>) -> List<List<u8>> {
+  file = class_file.read(bytes)
+  file.references.map(reference => {
+    text = pool.text_at(file.constants, reference.number)
+    if reference.role is :literal { spell_string(text) } else { copy text }
+  })
+}
+
+test "without --strings, a class differs from javac's only in its strings" with scenarios {
+  with_compiled_sample(() => {
+    expect run_command("-r acme.lib=shaded.v2 sample -o out").stdout == """
+      shaded/v2/Box.class: string #21 mentions acme.lib: "acme/lib/Box"
+      shaded/v2/Tag.class: string #10 mentions acme.lib: "Lacme/lib/Tag;"
+
+      """
+
+    for (path, bytes) in compiled_after {
+      written = read_file_bytes("out/{path}") else panic("{path} wasn't written")
+      expect texts_in(written, text => copy text)
+        == texts_in(bytes, text => text.replace("shaded/v2", "acme/lib"))
+    }
+  })
+}
+
+test "with nothing to rename, each of javac's classes comes out the same" with scenarios {
+  with_compiled_sample(() => {
+    expect run_command("-r acme.li=other --strings sample -o out").stdout == ""
+    for (path, bytes) in compiled_before { expect read_file_bytes("out/{path}") == bytes }
   })
 }
 

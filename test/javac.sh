@@ -2,16 +2,14 @@
 # Renames what javac makes of test/sample, runs it, and compares it with what javac makes of the
 # same sources after a rename by hand.
 set -eu
-sample=$(dirname "$0")/sample
+here=$(dirname "$0")
 
 if ! javac --release 17 -version > /dev/null 2>&1; then
   echo "this needs a JDK of version 17 or later" > "$SKIP_FILE"
   exit 0
 fi
 
-compile() { javac --release 17 -g -parameters -d "$2" $(find "$1" -name '*.java' | sort); }
-
-compile "$sample" before
+sh "$here/reference/compile_sample.sh" "$here/sample"
 
 # The JVM verifies and runs the renamed classes, whose strings are still the old ones.
 "$PROGRAM" -r acme.lib=shaded.v2 before -o renamed > report
@@ -22,6 +20,7 @@ Path[points=[Point[]], color=BLUE]
 acme/lib/Box
 shaded.v2.Box<L>$Lid<? super shaded.v2.shapes.Shape[]>
 acme.library.Shelf
+1.5
 Lacme/lib/Tag; BLUE [Lshaded.v2.Box;
 END
 
@@ -32,14 +31,5 @@ shaded/v2/Tag.class: string #N mentions acme.lib: "Lacme/lib/Tag;"
 END
 
 # With the strings renamed too, every byte is as javac would have written it.
-cp -R "$sample" edited
-mkdir edited/shaded
-mv edited/acme/lib edited/shaded/v2
-for source in $(find edited -name '*.java'); do
-  sed 's|acme\([./]\)lib\([./;]\)|shaded\1v2\2|g' "$source" > next
-  mv next "$source"
-done
-
-compile edited expected
 "$PROGRAM" -r acme.lib=shaded.v2 --strings before -o with_strings > /dev/null
-diff -r expected with_strings
+diff -r after with_strings

@@ -14,6 +14,7 @@ public class Main {
     System.out.println(Box.class.getField("PATH").get(null));
     System.out.println(Box.class.getField("lid").getGenericType());
     System.out.println(acme.library.Shelf.class.getName());
+    System.out.println(acme.lib.Packer.weigh(new Shape.Point()));
 
     Tag tag = Box.class.getMethod("count", List.class).getAnnotation(Tag.class);
     System.out.println(tag.text() + " " + tag.color() + " " + tag.note().value()[0].getName());
