@@ -1,4 +1,5 @@
 import ./assembler { class, class_with_constants }
+import ./class_model
 import ./reader
 
 const old_to_new = Settings { moves: [Move { from: "com/old".bytes, to: "lib/v2/x".bytes }] }
@@ -168,6 +169,31 @@ test "each use gets its own text, however constants are shared" (sites: List<(Si
   )
 
   expect meaning(renamed(before)) == meaning(expected)
+}
+
+test "any class becomes the one that's built with the new name" (model: class_model.Class) {
+  before = model.bytes("com/old", "com/old")
+  expect renamed(before) == model.bytes("lib/v2/x", "com/old")
+  expect renamed(before, with_strings) == model.bytes("lib/v2/x", "lib/v2/x")
+
+  similar = model.bytes("com/older", "org/com/old")
+  expect renamed(similar, with_strings) == similar
+}
+
+test "any class's report lists what's left, and nothing else" (model: class_model.Class) {
+  lines = report(model.bytes("com/old", "com/old")).lines().map(line => Text(line))
+  expected = [
+    ("A: string #", "/String", model.string_count()),
+    ("A: text #", "/Other", model.other_text_count()),
+    ("A: unused text #", "/Decoy", 1),
+    ("A: unfamiliar attribute", "Odd", if model.has_unfamiliar_attribute() { 1 } else { 0 }),
+  ]
+
+  for (start, word, count) in expected {
+    expect lines.count(line => line.starts_with(start) and line.contains(word)) == count
+  }
+
+  expect lines.size == expected.sum(it => it.2)
 }
 
 test "damage never makes it panic, or write what it can't read" (position: u16, byte: u8) {
