@@ -3,6 +3,7 @@ import ./class_file
 import ./findings { Finding }
 import ./layout
 import ./mention_rules
+import ./mentions
 import ./modified_utf8
 import ./packages
 import ./placement
@@ -92,9 +93,7 @@ pub fn Job.add_resource(edit self, take input: InputFile) -> OutputFile {
   @reserve(path, input.origin)
   @resource_count += 1
 
-  // If the file has moved, its folder is already renamed.
-  unrenamed = if path == input.path { path[..] } else { path.cut_last('/').1 else path[..] }
-  if findings.first_package_in(@settings.moves, layout.as_name(unrenamed)) is some(package) {
+  if @package_left_in(input.path, path != input.path) is some(package) {
     @note(path, :in_file_name(package))
   }
 
@@ -104,6 +103,17 @@ pub fn Job.add_resource(edit self, take input: InputFile) -> OutputFile {
   }
 
   OutputFile { path, contents: input.contents }
+}
+
+// An old package that a resource's `path` mentions, apart from the one that it has moved with.
+fn Job.package_left_in(self, path: Str, has_moved: Bool) -> Text? {
+  if not has_moved {
+    return findings.first_package_in(@settings.moves, layout.as_name(path))
+  }
+
+  below_root = layout.as_name(path[layout.root_of(path, @roots).size..])
+  found = mentions.find(@settings.moves, below_root)
+  findings.package_of(try found.first_where(mention => mention.start > 0))
 }
 
 fn Job.note(edit self, path: Str, finding: Finding) { @report.add(finding.line(path)) }

@@ -21,14 +21,19 @@ pub fn locate_class(path: Str, old_name: [u8], new_name: [u8]) -> ClassLocation 
 }
 
 // A class finds a resource by a path relative to its own package, so the two move together.
-// `roots` are those of the run's classes, and the innermost one that holds the file counts.
 pub fn locate_resource(path: Str, roots: Set<Text>, moves: [Move]) -> Text {
+  root = root_of(path, roots)
+  "{root}{as_path(packages.rename_class(moves, as_name(path[root.size..])))}"
+}
+
+// `roots` are those of the run's classes, and the innermost one that holds the file counts.
+pub fn root_of(path: Str, roots: Set<Text>) -> Text {
   var root = ""
   for other in roots {
     if other.size > root.size and path.starts_with(other) { root = other }
   }
 
-  "{root}{as_path(packages.rename_class(moves, as_name(path[root.size..])))}"
+  root
 }
 
 pub fn as_name(path: Str) -> List<u8> { modified_utf8.from_utf8(system.raw_name_bytes(path)) }

@@ -134,6 +134,21 @@ test "other files are copied, and move with their package" with scenarios {
   })
 }
 
+test "a path is reported for any mention but the one that moved it" with scenarios {
+  with_tool(() => {
+    write_file("lib/com/old/com.old.A.txt", "")
+    write_file("lib/com/old/plugins/com.old.B/a.txt", "")
+    write_file("lib/com/old/plain/a.txt", "")
+    write_file("lib/docs/com/old/a.txt", "")
+    expect run_command("-r com.old=v2.com.old lib -o out").stdout == """
+      v2/com/old/com.old.A.txt: file name mentions com.old
+      v2/com/old/plugins/com.old.B/a.txt: file name mentions com.old
+      docs/com/old/a.txt: file name mentions com.old
+
+      """
+  })
+}
+
 test "a report that can't be printed isn't lost in silence" with scenarios {
   with_tool(() => {
     write_file("A.class", class("A", attributes: "1 Odd( )"))
