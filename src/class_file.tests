@@ -72,6 +72,13 @@ test "every kind of value in an annotation is read" {
     ].join(" ")
 }
 
+test "each kind of number in an annotation is passed over" {
+  for tag in "BCDFIJSZ".chars {
+    expect uses_in_attribute("RuntimeVisibleAnnotations( 1 text:T 1 text:a tag:{tag} long: )")
+      == "descriptor=T simple_name=a"
+  }
+}
+
 test "a type annotation is found after each kind of target" {
   attribute = each("RuntimeVisibleTypeAnnotations", "RuntimeInvisibleTypeAnnotations")
   target = each(
@@ -86,6 +93,7 @@ test "a type annotation is found after each kind of target" {
     "1601",
     "170001",
     "400001000100020003",
+    "400002000100020003000400050006",
     "410000",
     "420001",
     "430001",

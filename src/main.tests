@@ -1,6 +1,6 @@
 // These tests run the real main on a simulated machine.
 import server/scenarios {
-  CommandResult, check_all_or_nothing, check_concurrent, read_file_bytes, run_command,
+  CommandResult, check_all_or_nothing, check_concurrent, read_file_bytes, remove_file, run_command,
   start_command, write_file,
 }
 import ./assembler { class, class_with_constants }
@@ -149,6 +149,32 @@ test "a path is reported for any mention but the one that moved it" with scenari
   })
 }
 
+test "a file that only has .class within its name is copied" with scenarios {
+  with_tool(() => {
+    write_file("lib/A.class.txt", "words")
+    expect run_command("-r a=b lib -o out").exit_code == 0
+    expect read_file_bytes("out/A.class.txt") == "words".bytes
+  })
+}
+
+test "a package with a character above U+FFFF is found in another file" with scenarios {
+  with_tool(() => {
+    write_file("lib/a.txt", "𐐀.A")
+    expect run_command("-r 𐐀=b lib -o out").stdout == "a.txt: file mentions 𐐀\n"
+  })
+}
+
+test "a path may be deep, and can't forge a line of the report" with scenarios {
+  with_tool(() => {
+    deep = "d/".repeat(200)
+    write_file("lib/{deep}a.txt", "")
+    write_file("lib/a\nb.txt", "com.old")
+    expect run_command("-r com.old=v2 lib -o out").stdout == "a�b.txt: file mentions com.old\n"
+    expect read_file_bytes("out/{deep}a.txt") is not none
+    expect read_file_bytes("out/a\nb.txt") == "com.old".bytes
+  })
+}
+
 test "a report that can't be printed isn't lost in silence" with scenarios {
   with_tool(() => {
     write_file("A.class", class("A", attributes: "1 Odd( )"))
@@ -168,6 +194,30 @@ test "one bad input stops the run, and nothing is written" with scenarios {
     write_file("lib/z.class", widget("z")[..20])
     expect run_command("-r com.old=v2 app lib -o out") == failure(1, "lib/z.class: it's cut short")
     expect read_file_bytes("out/app/Main.class") is none
+  })
+}
+
+test "a moved file can't take another's place" with scenarios {
+  with_tool(() => {
+    write_file("lib/com/old/a.txt", "one")
+    write_file("lib/v2/a.txt", "two")
+    expect run_command("-r com.old=v2 lib -o out")
+      == failure(1, "lib/v2/a.txt: it would be written to v2/a.txt, and so would lib/com/old/a.txt")
+    expect read_file_bytes("out/v2/a.txt") is none
+  })
+}
+
+test "the output folder may exist if it's empty, and a file there is never replaced"
+    with scenarios {
+  with_tool(() => {
+    write_file("out/v2/Widget.class", "mine")
+    expect run_command("-r com.old=v2 lib -o out") == failure(2, "out: it already exists")
+    expect read_file_bytes("out/v2/Widget.class") == "mine".bytes
+
+    write_file("empty/last", "")
+    remove_file("empty/last")
+    expect run_command("-r com.old=v2 lib -o empty").exit_code == 0
+    expect read_file_bytes("empty/v2/Widget.class") == widget("v2")
   })
 }
 

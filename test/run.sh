@@ -29,8 +29,17 @@ class b/X > expected
 expect_exit 0 "$PROGRAM" -r a=b classes -o renamed
 cmp expected renamed/b/X.class
 
+mkdir empty
+expect_exit 0 "$PROGRAM" -r a=b classes -o empty
+cmp expected empty/b/X.class
+
 expect_exit 2 "$PROGRAM" -r a=c classes -o renamed
 expect_text err 'already exists'
+
+ln -s a/X.class classes/link.class
+expect_exit 1 "$PROGRAM" -r a=b classes -o refused
+expect_text err 'link'
+rm classes/link.class
 
 mkfifo classes/pipe.class
 expect_exit 1 "$PROGRAM" -r a=b classes -o refused
