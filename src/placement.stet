@@ -62,6 +62,13 @@ pub fn place(constants: [Constant], wanted: Map<Use, List<u8>>) -> Placement {
     every use, _ in result.numbers { wanted.has(use) }
   }
 
+  // A constant that has no use isn't touched.
+  claim if succeeds {
+    every number, constant in constants {
+      result.constants[number] == constant or any use, _ in wanted { use.number == number }
+    }
+  }
+
   // A text that's still wanted stays where it is, since an unfamiliar attribute may refer to it.
   claim if succeeds {
     every use, text in wanted {
@@ -79,6 +86,10 @@ pub fn place(constants: [Constant], wanted: Map<Use, List<u8>>) -> Placement {
     invariant keeps_numbers(constants, placed) and is_settled.size == constants.size
     invariant if fits_format(constants) { fits_format(placed) }
     invariant every done, _ in numbers { wanted.has(done) }
+    invariant every number, constant in constants {
+      placed[number] == constant or any other, _ in wanted { other.number == number }
+    }
+
     invariant every extra, number in added {
       number >= constants.size and holds(placed, number, extra)
     }

@@ -22,6 +22,10 @@ pub data Settings { moves: List<Move>, renames_strings: Bool = false }
 
 pub data Renamed { bytes: List<u8>, findings: List<Finding> }
 
+spec fn is_used(file: ClassFile, number: Int) -> Bool {
+  any reference in file.references { reference.number == number }
+}
+
 pub fn rename(file: ClassFile, settings: Settings) -> Renamed {
   claim if succeeds { class_rules.keeps_constants(file.bytes, result.bytes) }
   claim if succeeds {
@@ -53,13 +57,13 @@ pub fn rename(file: ClassFile, settings: Settings) -> Renamed {
     }
   }
 
-  // So is a text that nothing known refers to.
+  // So is a text that nothing known refers to, which stays as it is.
   claim if succeeds {
     every number in 0..format.constant_count(file.bytes) {
-      if format.text(file.bytes, number) is some(text)
-          and mention_rules.has_old_name(settings.moves, text) {
-        rules.lists_constant(result.findings, number)
-          or any reference in file.references { reference.number == number }
+      if format.text(file.bytes, number) is some(text) and not is_used(file, number) {
+        format.text(result.bytes, number) == text
+          and (rules.lists_constant(result.findings, number)
+            or not mention_rules.has_old_name(settings.moves, text))
       }
     }
   }
@@ -111,6 +115,12 @@ fn plan(file: ClassFile, settings: Settings) -> Plan {
   claim if succeeds {
     every use, _ in result.placed.numbers {
       any reference in file.references { reference.number == use.number }
+    }
+  }
+
+  claim if succeeds {
+    every number, constant in file.constants {
+      result.placed.constants[number] == constant or is_used(file, number)
     }
   }
 
@@ -270,19 +280,19 @@ fn review_unused(constants: [Constant], placed: Placement, moves: [Move]) -> Lis
     }
   }
 
-  var is_used = List.filled(constants.size, false)
+  var has_use = List.filled(constants.size, false)
   for use, _ in placed.numbers {
-    invariant every number, used in is_used {
+    invariant every number, used in has_use {
       not used or any other, _ in placed.numbers { other.number == number }
     }
 
-    is_used[use.number] = true
+    has_use[use.number] = true
   }
 
   var found = List<Finding>()
   for number, constant in constants {
     :text(text) = constant else continue
-    if not is_used[number] and findings.first_package_in(moves, text) is some(package) {
+    if not has_use[number] and findings.first_package_in(moves, text) is some(package) {
       found.push(:in_constant(:unused_text, number, package, text))
     }
   }
