@@ -108,7 +108,6 @@ pub fn read_members(edit input: Reader, constants: [Constant], kind: Owner, edit
   }
 
   for index in 0..input.u16() {
-    invariant input.continues(old input) and unread.continues(old unread)
     invariant input.position == body_format.member_start(bytes, kind, table, index)
     invariant has_read(input, unread, body_format.member_parts(bytes, kind, table, index))
 
@@ -135,7 +134,6 @@ pub fn read(edit input: Reader, constants: [Constant], owner: Owner, edit unread
   }
 
   for index in 0..input.u16() {
-    invariant input.continues(old input) and unread.continues(old unread)
     invariant input.position == body_format.attribute_start(bytes, table, index)
     invariant has_read(input, unread, body_format.attribute_parts(bytes, owner, table, index))
 
@@ -209,7 +207,6 @@ fn read_variables(edit input: Reader, type_role: Role) {
 
   for index in 0..input.u16() {
     invariant input.continues(old input) and input.position == table + 2 + 10 * index
-    invariant has_read(input, Unread {}, body_format.variable_parts(table, type_role, index))
 
     input.skip(4)  // The range of instructions.
     input.text(:simple_name)

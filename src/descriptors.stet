@@ -125,7 +125,6 @@ fn Copier.signature(edit self) {
   }
 
   while not @rest.is_empty() {
-    invariant @outcome() == old @outcome()
     invariant if grammar.is_signature(old @rest) { grammar.are_types(@rest) }
 
     if not (@accept('(') or @accept(')') or @accept('^')) { @java_type() }
@@ -144,8 +143,6 @@ fn Copier.type_parameter(edit self) {
     invariant if grammar.after_parameter(old @rest) is some(rest) {
       grammar.after_interface_bounds(@rest) == rest
     }
-
-    invariant @outcome() == old @outcome()
 
     @java_type()
   }

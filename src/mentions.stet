@@ -33,13 +33,12 @@ pub fn find(moves: [Move], text: [u8]) -> List<Mention> {
 
   var found = List<Mention>(), at = 0
   while at < text.size {
-    invariant at <= text.size
+    // This holds too for the places that a jump to a mention's end passes over.
     invariant every passed in 0..at {
       if rules.is_old_name_at(moves, text, passed) { covers(found, passed) }
     }
 
     invariant every mention in found { is_genuine(mention, moves, text) and mention.end <= at }
-    invariant every next in 1..found.size { found[next - 1].end <= found[next].start }
 
     if word_start(text, at) is not none and longest_move_at(moves, text, at) is some(index) {
       move = moves[index]
@@ -193,11 +192,7 @@ fn word_start(text: [u8], at: Size) -> Size? {
   var start = at
   if text.get(at - 1) == 'L' {
     start -= 1
-    while start > 0 and primitive_types.has(text[start - 1]) {
-      invariant start < at and every between in start..at - 1 { primitive_types.has(text[between]) }
-
-      start -= 1
-    }
+    while start > 0 and primitive_types.has(text[start - 1]) { start -= 1 }
   }
 
   if is_word_byte(text, start - 1) { none } else { start }

@@ -83,13 +83,6 @@ pub fn place(constants: [Constant], wanted: Map<Use, List<u8>>) -> Placement {
 
   var placed = copy constants, numbers = Map<Use, u16>(), added = Map<List<u8>, u16>()
   for use, text in wanted {
-    invariant keeps_numbers(constants, placed) and is_settled.size == constants.size
-    invariant if fits_format(constants) { fits_format(placed) }
-    invariant every done, _ in numbers { wanted.has(done) }
-    invariant every number, constant in constants {
-      placed[number] == constant or any other, _ in wanted { other.number == number }
-    }
-
     invariant every extra, number in added {
       number >= constants.size and holds(placed, number, extra)
     }

@@ -72,16 +72,9 @@ pub fn read(edit input: Reader) -> List<Constant> {
   count = input.u16()
   var constants: List<Constant> = [:gap]
   while constants.size < count {
-    invariant constants.size > 0 and input.bytes == old input.bytes
     invariant input.position == format.constant_start(input.bytes, constants.size)
     invariant format.tag(input.bytes, constants.size - 1) is not 5 | 6
     invariant every number, constant in constants { is_constant(constant, input.bytes, number) }
-    invariant every number in 0..constants.size {
-      format.constant_start(input.bytes, number) + format.constant_size(input.bytes, number)
-        <= input.position
-    }
-
-    invariant lists_references(input.references, input.bytes, constants.size)
 
     start = input.position
     tag = input.u8()

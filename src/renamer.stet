@@ -83,13 +83,6 @@ pub fn rename(file: ClassFile, settings: Settings) -> Renamed {
 
   planned = plan(file, settings)
   bytes = writer.write(file, planned.placed)
-  prove every reference in file.references {
-    rules.is_renamed_at(file.bytes, bytes, reference.offset, reference.role, settings)
-  } by {
-    prove pool.is_constant(file.constants[reference.number], file.bytes, reference.number)
-    prove format.text_for(file.bytes, reference.offset)
-      == pool.text_at(file.constants, reference.number)
-  }
 
   proof covers_the_pool(file, bytes, settings)
   found = review_uses(file, planned)

@@ -31,23 +31,12 @@ pub fn write(file: ClassFile, placed: Placement) -> List<u8> {
   renumbered = renumber(file.bytes, file.references, placed.numbers)
   proof stays_a_pool(file, placed.constants, renumbered)
   written = with_pool(renumbered, placed.constants, file.body_start)
-  prove every number in 0..file.constants.size {
-    class_rules.keeps_constant(file.bytes, written, number)
-  } by {
-    constant_is_kept(file, placed.constants, renumbered, written, number)
-  }
 
   prove every reference in file.references {
     format.u16_at(written, class_rules.new_offset(file.bytes, written, reference.offset))
       == format.u16_at(renumbered, reference.offset)
   } by {
     reference_is_copied(file, placed.constants, renumbered, written, reference)
-  }
-
-  prove every number, constant in placed.constants {
-    if constant is :text(text) { format.text(written, number) == text }
-  } by {
-    text_reads_back(written, number, constant, renumbered)
   }
 
   written

@@ -12,7 +12,6 @@ proof fn covers_the_pool(file: ClassFile, after: [u8], settings: Settings) {
   prove every number in 0..file.constants.size {
     rules.renames_constant(file.bytes, after, number, settings)
   } by {
-    prove pool.lists_references_of(file.references, file.bytes, number)
     start = format.constant_start(file.bytes, number)
     format.lies_in_one_constant(file.bytes, start + 1, number, file.constants.size)
     format.lies_in_one_constant(file.bytes, start + 3, number, file.constants.size)

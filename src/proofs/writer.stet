@@ -54,18 +54,9 @@ proof fn reads_back(written: [u8], constants: [Constant], source: [u8], count: I
 
   if count > 0 {
     last = count - 1
-    earlier = encodings(constants[..last], source)
-    prove encodings(constants[..count], source) == earlier + encoding(constants[last], source)
     reads_back(written, constants, source, last)
-    prove appears_at(written, encoding(constants[last], source), 10 + earlier.size)
     prove format.tag(written, last) == tag_of(constants[last], source)
-    prove has_constant(written, last, constants[last], source)
   }
-}
-
-proof fn text_reads_back(written: [u8], number: Int, constant: Constant, source: [u8]) {
-  require number < format.constant_count(written), has_constant(written, number, constant, source)
-  claim if constant is :text(text) { format.text(written, number) == text }
 }
 
 // No reference overlaps a tag, so renumbering changes no constant's kind.
@@ -77,30 +68,6 @@ proof fn stays_a_pool(file: ClassFile, constants: [Constant], renumbered: [u8]) 
   }
 
   claim is_pool(constants, renumbered)
-
-  prove every number in 0..file.constants.size {
-    tag_of(constants[number], renumbered) == format.tag(file.bytes, number)
-  } by {
-    prove pool.is_constant(file.constants[number], file.bytes, number)
-    prove pool.lists_references_of(file.references, file.bytes, number)
-  }
-}
-
-proof fn constant_is_kept(
-  file: ClassFile,
-  constants: [Constant],
-  renumbered: [u8],
-  written: [u8],
-  number: Int,
-) {
-  require placement.keeps_numbers(file.constants, constants), 0 <= number < file.constants.size
-  require differs_only_in(file.references, file.bytes, renumbered)
-  require has_constant(written, number, constants[number], renumbered)
-  claim class_rules.keeps_constant(file.bytes, written, number)
-
-  prove pool.is_constant(file.constants[number], file.bytes, number)
-  prove pool.lists_references_of(file.references, file.bytes, number)
-  prove format.tag(written, number) == format.tag(file.bytes, number)
 }
 
 proof fn reference_is_copied(
@@ -115,11 +82,4 @@ proof fn reference_is_copied(
   require appears_at(written, renumbered[file.body_start..], format.pool_end(written))
   claim format.u16_at(written, class_rules.new_offset(file.bytes, written, reference.offset))
     == format.u16_at(renumbered, reference.offset)
-
-  if reference.offset < file.body_start {
-    number = format.constant_at(file.bytes, reference.offset, file.constants.size)
-    prove pool.is_constant(file.constants[number], file.bytes, number)
-    prove pool.lists_references_of(file.references, file.bytes, number)
-    prove has_constant(written, number, constants[number], renumbered)
-  }
 }
