@@ -122,6 +122,14 @@ test "a changed string whose hash is in the code is reported" {
   expect report(bytes, with_strings).contains("string #3 may be a case of a switch")
 }
 
+// This is how javac compiles a switch on strings whose hashes are close together.
+test "a changed string in the middle of a tableswitch is reported" {
+  (low, high) = (modified_utf8.java_hash("com.old.A"), modified_utf8.java_hash("com.old.C"))
+  code = "Code( 1 1 0 28 hex:aa000000 0 28 hex:{low.hex(8)}{high.hex(8)} 0 28 0 28 0 28 0 0 )"
+  bytes = class("A", methods: "1 string:com.old.B text:m text:()V 1 {code}")
+  expect report(bytes, with_strings).contains("string #3 may be a case of a switch")
+}
+
 // One text, with what it should become as a class name and as a type.
 table Shared | text: Str       | as_class: Str   | as_type: Str {
   name       | "com/old/A"     | "lib/v2/x/A"    | "com/old/A"
