@@ -130,6 +130,40 @@ test "a changed string in the middle of a tableswitch is reported" {
   expect report(bytes, with_strings).contains("string #3 may be a case of a switch")
 }
 
+// A switch instruction (JVMS 6.5) whose cases are `count` strings with consecutive hashes.
+data Switch { is_table: Bool, padding: Padding, first: Letter, count: CaseCount }
+
+type Padding = Int where 0 <= it <= 3
+type Letter = Int where 0 <= it <= 15
+type CaseCount = Int where 1 <= it <= 10
+
+fn case_string(letter: Int) -> Text { "com.old.{Char(u8('A' + letter))}" }
+
+fn Switch.has_case(self, letter: Int) -> Bool { @first <= letter < @first + @count }
+
+fn Switch.code(self) -> Text {
+  keys = List.filled_by(@count, at => modified_utf8.java_hash(case_string(@first + at)).hex(8))
+  jump = "00000001"
+  (opcode, operands) = if @is_table {
+    ("aa", "{keys[0]}{keys[@count - 1]}{jump.repeat(@count)}")
+  } else {
+    ("ab", "{@count.hex(8)}{keys.map(key => key + jump).join("")}")
+  }
+
+  hex = "{"00".repeat(3 - @padding)}{opcode}{"00".repeat(@padding)}{jump}{operands}"
+  "Code( 1 1 0 {hex.size / 2} hex:{hex} 0 0 )"
+}
+
+test "just the changed strings that a switch tests get a warning" (switches: List<Switch>) {
+  strings = List.filled_by(26, letter => "string:{case_string(letter)}").join(" ")
+  methods = switches.map(it => "0 text:m text:()V 1 {it.code()}").join(" ")
+  bytes = assembler.assemble("33 class:A 0 26 {strings} 0 {switches.size} {methods} 0")
+  found = rename(class_file.read(bytes), with_strings).findings
+  for letter in 0..26 {
+    expect found.has(:stale_hash(3 + 2 * letter)) == switches.any(it => it.has_case(letter))
+  }
+}
+
 // One text, with what it should become as a class name and as a type.
 table Shared | text: Str       | as_class: Str   | as_type: Str {
   name       | "com/old/A"     | "lib/v2/x/A"    | "com/old/A"
