@@ -57,3 +57,8 @@ test "a resource moves only if its package starts at a root" {
   expect locate_resource("docs/a/b.txt", roots, moves) == "docs/a/b.txt"
   expect locate_resource("a.txt", roots, moves) == "a.txt"
 }
+
+test "finding a file's root takes no longer if there are many" {
+  roots = Set.of(List.filled_by(200_000, number => "{number}/"))
+  for root in roots { expect root_of("{root}a/b.txt", roots) == root }
+}

@@ -1,6 +1,10 @@
 #!/usr/bin/env python3
-"""Runs the built program on classes that fill the constant pool, and on one that would overflow it."""
+"""Runs the built program on classes that fill the constant pool, and on one that would overflow it.
+
+Each run takes about a second at most. The time limit catches work that grows faster than the input.
+"""
 import os
+import random
 import struct
 import subprocess
 
@@ -9,17 +13,18 @@ def text(value):
     return struct.pack(">BH", 1, len(value)) + value.encode()
 
 
-def class_file(constants):
+def class_file(constants, attributes=()):
     # Constant 2 is the class itself, which has no members.
     header = struct.pack(">IHHH", 0xCAFEBABE, 0, 61, len(constants) + 1)
-    return header + b"".join(constants) + struct.pack(">7H", 0x21, 2, 0, 0, 0, 0, 0)
+    body = struct.pack(">7H", 0x21, 2, 0, 0, 0, 0, len(attributes)) + b"".join(attributes)
+    return header + b"".join(constants) + body
 
 
-def run(name, constants, *options):
+def run(name, constants, *options, attributes=()):
     with open(f"{name}.class", "wb") as file:
-        file.write(class_file(constants))
+        file.write(class_file(constants, attributes))
     command = [os.environ["PROGRAM"], "-r", "a.b=c.d.e", *options, f"{name}.class", "-o", name]
-    return subprocess.run(command, capture_output=True, text=True)
+    return subprocess.run(command, capture_output=True, text=True, timeout=20)
 
 
 def output(name):
@@ -57,3 +62,12 @@ assert not os.path.exists("over")
 longest = run("longest", own_name + [text("a.b " * 10_922 + "end"), pointer(STRING, 3)], "--strings")
 assert longest.returncode == 0, longest.stderr
 assert output("longest") == class_file(own_name + [text("c.d.e " * 10_922 + "end"), pointer(STRING, 3)])
+
+# As many strings change as a pool can hold, in a class that has 40 MB after its pool.
+strings = own_name + [text("Odd")]
+for index in range(32_765):
+    strings += [text(f"a.b.C{index}"), pointer(STRING, 4 + 2 * index)]
+filler = random.Random(1).randbytes(40_000_000)
+large = run("large", strings, "--strings", attributes=[struct.pack(">HI", 3, len(filler)) + filler])
+assert large.returncode == 0, large.stderr
+assert large.stdout.count(" changed from ") == 32_765
