@@ -16,6 +16,7 @@ import ./placement { Placement, Use }
 import ./pool { Constant }
 import ./reader { Role }
 import ./renaming_rules as rules
+import ./switches
 import ./writer
 
 pub data Settings { moves: List<Move>, renames_strings: Bool = false }
@@ -243,17 +244,18 @@ fn review_uses(file: ClassFile, planned: Plan) -> List<Finding> {
     }
   }
 
+  stale_hashes = switches.tested_hashes(
+    file.bytes[file.body_start..],
+    hashes_of_changed_strings(file.constants, planned.placed),
+  )
+
   var found = List<Finding>()
   for use, number in planned.placed.numbers {
     before = pool.text_at(file.constants, use.number)
     after = pool.text_at(planned.placed.constants, number)
     if use.role is :literal and after != before {
       found.push(:changed_string(number, before, after))
-
-      // A switch on strings holds their hashes in its instructions, which never change.
-      if file.bytes[file.body_start..].contains(modified_utf8.java_hash(before).be_bytes()) {
-        found.push(:stale_hash(number))
-      }
+      if stale_hashes.has(modified_utf8.java_hash(before)) { found.push(:stale_hash(number)) }
     }
 
     if planned.leftovers.get(use) is some(package) {
@@ -263,6 +265,18 @@ fn review_uses(file: ClassFile, planned: Plan) -> List<Finding> {
   }
 
   found
+}
+
+fn hashes_of_changed_strings(constants: [Constant], placed: Placement) -> Set<u32> {
+  var hashes = Set<u32>()
+  for use, number in placed.numbers {
+    before = pool.text_at(constants, use.number)
+    if use.role is :literal and pool.text_at(placed.constants, number) != before {
+      hashes.add(modified_utf8.java_hash(before))
+    }
+  }
+
+  hashes
 }
 
 // An unfamiliar attribute may be what uses a text that nothing else does.
