@@ -28,12 +28,13 @@ pub fn locate_resource(path: Str, roots: Set<Text>, moves: [Move]) -> Text {
 
 // `roots` are those of the run's classes, and the innermost one that holds the file counts.
 pub fn root_of(path: Str, roots: Set<Text>) -> Text {
-  var root = ""
-  for other in roots {
-    if other.size > root.size and path.starts_with(other) { root = other }
+  var above = path
+  while above.find_last('/') is some(slash) {
+    if roots.has(above[..slash + 1]) { return above[..slash + 1] }
+    above = above[..slash]
   }
 
-  root
+  ""
 }
 
 pub fn as_name(path: Str) -> List<u8> { modified_utf8.from_utf8(system.raw_name_bytes(path)) }
