@@ -149,6 +149,16 @@ test "a path is reported for any mention but the one that moved it" with scenari
   })
 }
 
+test "a folder above a class's package stays, and is reported if it has an old name"
+    with scenarios {
+  with_tool(() => {
+    write_file("lib/com/old/templates/Stub.class", class("Stub"))
+    expect run_command("-r com.old=v2 lib -o out").stdout
+      == "com/old/templates/: file name mentions com.old\n"
+    expect read_file_bytes("out/com/old/templates/Stub.class") == class("Stub")
+  })
+}
+
 test "a file that only has .class within its name is copied" with scenarios {
   with_tool(() => {
     write_file("lib/A.class.txt", "words")
