@@ -1,0 +1,41 @@
+import ./assembler { class }
+
+fn new_job() -> Job {
+  Job(Settings { moves: packages.parse_moves([("com.old", "v2")]) })
+}
+
+fn input_file(path: Str, contents: [u8]) -> InputFile { InputFile { origin: path, path, contents } }
+
+table Folder | path: Str {
+  package    | "com/old/"
+  dotted     | "com.old.bundle/"
+  similar    | "com/older/"
+  plain      | "classes/"
+}
+
+fn joined(folders: [Folder]) -> Text { folders.map(folder => folder.path).join("") }
+
+fn has_old_name(path: Str) -> Bool { path.contains("com/old/") or path.contains("com.old.") }
+
+// `above` holds a class's packages, and the other file may be anywhere.
+test "an output path with an old name is reported, or else a folder above it is" (
+  above: List<Folder>,
+  is_in_old_package: Bool,
+  other_is_below: Bool,
+  other: List<Folder>,
+) {
+  name = if is_in_old_package { "com/old/A" } else { "A" }
+  other_path = "{if other_is_below { joined(above) } else { "" }}{joined(other)}a.txt"
+
+  var work = new_job()
+  paths = [
+    work.add_class(input_file("{joined(above)}{name}.class", class(name))).path,
+    work.add_resource(input_file(other_path, [])).path,
+  ]
+
+  listed = work.report.lines().map(line => line.cut(':').0)
+  expect listed.all(has_old_name)
+  for path in paths {
+    expect listed.any(it => path.starts_with(it)) == has_old_name(path)
+  }
+}
