@@ -18,8 +18,8 @@
   twice is an error. Classes in no package can't be moved.
 - A class is written to the path that its new name gives. A folder above its package, such as
   `META-INF/versions/9/`, is kept, and other files in that folder move within it too.
-- Another file's path is reported if it mentions an old package, apart from the one it moved with
-  and any folder above that.
+- If that folder's path mentions an old package, it gets one line in the report. Another file's path
+  is reported if it mentions one, apart from the package that it moved with and the folder above that.
 - Module names, source file names and member names (even `$SwitchMap$com$old$Color`) never change.
   The first two are reported if they mention an old package.
 - A string in an annotation counts as a string. So does a class name that a compiler stored as one,

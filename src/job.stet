@@ -43,11 +43,15 @@ spec fn lines(found: [Finding], path: Str) -> [u8] {
 }
 
 pub fn Job.add_class(edit self, input: InputFile) -> OutputFile {
-  // The output is the renamed class, and the report gains a line for each finding.
+  // The output is the renamed class. The report gains a line for each finding, and perhaps one for
+  // the folder above its package.
   claim if succeeds {
     renamed = renamer.rename(class_file.read(input.contents), old @settings)
+    listed = old @report.bytes + lines(renamed.findings, result.path)
     result.contents == renamed.bytes
-      and @report.bytes == old @report.bytes + lines(renamed.findings, result.path)
+      and (@report.bytes == listed or any root: Text, package: Text {
+        @report.bytes == listed + Finding.in_file_name(package).line(root).bytes
+      })
   }
 
   file = class_file.read(input.contents) catch damage {
@@ -66,7 +70,6 @@ pub fn Job.add_class(edit self, input: InputFile) -> OutputFile {
   new_name = packages.rename_class(@settings.moves, file.name)
   location = layout.locate_class(input.path, file.name, new_name)
   @reserve(location.path, input.origin)
-  @roots.add(location.root)
   @class_count += 1
   if renamed.bytes != input.contents { @changed_count += 1 }
   for index, finding in renamed.findings {
@@ -75,7 +78,16 @@ pub fn Job.add_class(edit self, input: InputFile) -> OutputFile {
     @note(location.path, finding)
   }
 
+  @add_root(location.root)
   OutputFile { path: location.path, contents: renamed.bytes }
+}
+
+// A root never moves, so an old name in it is reported, once for all the files below it.
+fn Job.add_root(edit self, root: Str) {
+  if not @roots.add(root) { return }
+  if findings.first_package_in(@settings.moves, layout.as_name(root)) is some(package) {
+    @note(root, :in_file_name(package))
+  }
 }
 
 // Adds a file that isn't a class. Add these last, since the classes show where packages start.
@@ -105,7 +117,8 @@ pub fn Job.add_resource(edit self, take input: InputFile) -> OutputFile {
   OutputFile { path, contents: input.contents }
 }
 
-// An old package that a resource's `path` mentions, apart from the one that it has moved with.
+// An old package that a resource's `path` mentions. If it has moved, that leaves out the package
+// that it moved with, and its root, which has a line of its own.
 fn Job.package_left_in(self, path: Str, has_moved: Bool) -> Text? {
   if not has_moved {
     return findings.first_package_in(@settings.moves, layout.as_name(path))
