@@ -159,6 +159,15 @@ test "a folder above a class's package stays, and is reported if it has an old n
   })
 }
 
+// This is how ObjectOutputStream starts an object. The name's length, 49, is the digit 1.
+test "a serialized object's class is reported, though its length runs into it" with scenarios {
+  with_tool(() => {
+    name = "com.old.preferences.storage.Ser$SavedWindowLayout"
+    write_file("lib/a.ser", concat([[0xac, 0xed, 0, 5], "sr", [0, 49], name]))
+    expect run_command("-r com.old=v2 lib -o out").stdout == "a.ser: file mentions com.old\n"
+  })
+}
+
 test "a file that only has .class within its name is copied" with scenarios {
   with_tool(() => {
     write_file("lib/A.class.txt", "words")
