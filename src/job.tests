@@ -39,3 +39,37 @@ test "an output path with an old name is reported, or else a folder above it is"
     expect listed.any(it => path.starts_with(it)) == has_old_name(path)
   }
 }
+
+fn reports_contents(contents: [u8]) -> Bool {
+  var work = new_job()
+  _ = work.add_resource(input_file("a", contents))
+  not work.report.is_empty()
+}
+
+table Start | text: Str      | is_old: Bool {
+  dotted    | "com.old."     | true
+  slashed   | "com/old/"     | true
+  type_name | "Lcom/old/"    | true
+  longer    | "com.older."   | false
+  inside    | "telecom.old." | false
+}
+
+// How a binary file marks off a name: as DataOutput, a Protocol Buffer or C does.
+type Framing = two_bytes | four_bytes | protobuf | nul
+
+test "an old name in a binary file is reported, whatever its length" {
+  (start, framing) = (each(Start.all), each(Framing.all))
+  for size in 20..400 {
+    before: List<u8> = match framing {
+      :two_bytes => u16(size).be_bytes()
+      :four_bytes => u32(size).be_bytes()
+      :protobuf if size < 128 => [0, 0x0a, u8(size)]
+      :protobuf => [0, 0x0a, u8(128 + size % 128), u8(size / 128)]
+      :nul => [0]
+    }
+
+    expect reports_contents(concat([before, start.text.pad_end(size, 'A')])) == start.is_old
+  }
+}
+
+expect not reports_contents("a line\nxcom.old.A")
