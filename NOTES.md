@@ -20,6 +20,8 @@
   `META-INF/versions/9/`, is kept, and other files in that folder move within it too.
 - If that folder's path mentions an old package, it gets one line in the report. Another file's path
   is reported if it mentions one, apart from the package that it moved with and the folder above that.
+- A file is binary if it has a control character that isn't white space. There a mention may also
+  start one byte after any control character, since that byte may be its length.
 - Module names, source file names and member names (even `$SwitchMap$com$old$Color`) never change.
   The first two are reported if they mention an old package.
 - A string in an annotation counts as a string. So does a class name that a compiler stored as one,

@@ -33,6 +33,30 @@ pub fn first_package_in(moves: [Move], text: [u8]) -> Text? {
   mentions.find(moves, text).first().map(mention => package_of(mention))
 }
 
+// The same for the contents of a file that isn't a class.
+pub fn first_package_in_file(moves: [Move], contents: [u8]) -> Text? {
+  claim if mention_rules.has_old_name(moves, modified_utf8.from_utf8(contents)) {
+    result is not none
+  }
+
+  if first_package_in(moves, modified_utf8.from_utf8(contents)) is some(package) { return package }
+
+  is_binary = contents.any(byte => byte < ' ' and not byte.is_space())
+  if not is_binary { return none }
+  first_package_in(moves, modified_utf8.from_utf8(without_lengths(contents)))
+}
+
+// In a binary file, a name often comes right after its length, whose last byte may look like a
+// letter. That follows a high byte or a tag, so this blanks whatever follows a control character.
+fn without_lengths(contents: [u8]) -> List<u8> {
+  var blanked = copy contents
+  for at in 1..contents.size {
+    if contents[at - 1] < ' ' { blanked[at] = ' ' }
+  }
+
+  blanked
+}
+
 // Returns the report's line for a finding in the output file at `path`.
 pub fn Finding.line(self, path: Str) -> Text {
   message = match self {

@@ -109,8 +109,7 @@ pub fn Job.add_resource(edit self, take input: InputFile) -> OutputFile {
     @note(path, :in_file_name(package))
   }
 
-  if findings.first_package_in(@settings.moves, modified_utf8.from_utf8(input.contents))
-      is some(package) {
+  if findings.first_package_in_file(@settings.moves, input.contents) is some(package) {
     @note(path, :in_file_contents(package))
   }
 
