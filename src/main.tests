@@ -226,6 +226,14 @@ test "a moved file can't take another's place" with scenarios {
   })
 }
 
+test "a file can't take a folder's place" with scenarios {
+  with_tool(() => {
+    write_file("lib/v2", "words")
+    expect run_command("-r com.old=v2 lib -o out")
+      == failure(1, "lib/v2: it needs v2 to be a file, and lib/com/old/Widget.class needs a folder")
+  })
+}
+
 test "the output folder may exist if it's empty, and a file there is never replaced"
     with scenarios {
   with_tool(() => {
