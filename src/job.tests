@@ -73,3 +73,28 @@ test "an old name in a binary file is reported, whatever its length" {
 }
 
 expect not reports_contents("a line\nxcom.old.A")
+
+// The name `old` stands for com/old, which becomes v2.
+type Name = old | v2 | v
+type Names = List<Name> where 1 <= it.size <= 3
+
+fn path_of(names: [Name]) -> Text { names.map(it => it.name).join("/").replace("old", "com/old") }
+
+fn can_share_a_folder(one: Str, other: Str) -> Bool {
+  not "{one}/".starts_with("{other}/") and not "{other}/".starts_with("{one}/")
+}
+
+test "a file is refused just if it can't be saved beside the earlier ones" (files: List<Names>) {
+  var work = new_job(), saved = List<Text>()
+  for names in files {
+    input = input_file(path_of(names), [])
+    path = if names is [:old, _, ..] { "v2/{path_of(names[1..])}" } else { input.path }
+    if not saved.all(other => can_share_a_folder(path, other)) {
+      expect work.add_resource(input) fails Refusal { .. }
+      return
+    }
+
+    expect work.add_resource(input).path == path
+    saved.push(path)
+  }
+}
