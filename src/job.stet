@@ -14,6 +14,8 @@ pub type Job {
   settings: Settings,
   // For each path in the output, the input that it came from.
   origins: Map<Text, Text> = Map(),
+  // For each folder in the output, an input that goes below it.
+  folder_origins: Map<Text, Text> = Map(),
   // The folders in which the packages of the classes so far start.
   roots: Set<Text> = Set(),
   class_count: Int = 0,
@@ -133,6 +135,18 @@ fn Job.note(edit self, path: Str, finding: Finding) { @report.add(finding.line(p
 fn Job.reserve(edit self, path: Str, origin: Str) {
   if @origins.get(path) is some(other) {
     fail Refusal { origin, reason: "it would be written to {path}, and so would {other}" }
+  }
+
+  if @folder_origins.get(path) is some(other) {
+    fail Refusal { origin, reason: "it needs {path} to be a file, and {other} needs a folder" }
+  }
+
+  for folder in layout.folders_above(path) {
+    if @origins.get(folder) is some(other) {
+      fail Refusal { origin, reason: "it needs {folder} to be a folder, and {other} needs a file" }
+    }
+
+    @folder_origins[folder] = origin
   }
 
   @origins[path] = origin

@@ -28,13 +28,22 @@ pub fn locate_resource(path: Str, roots: Set<Text>, moves: [Move]) -> Text {
 
 // `roots` are those of the run's classes, and the innermost one that holds the file counts.
 pub fn root_of(path: Str, roots: Set<Text>) -> Text {
-  var above = path
-  while above.find_last('/') is some(slash) {
-    if roots.has(above[..slash + 1]) { return above[..slash + 1] }
-    above = above[..slash]
+  for folder in folders_above(path) {
+    if roots.has("{folder}/") { return "{folder}/" }
   }
 
   ""
+}
+
+// Returns a/b and then a, for a/b/c.
+pub fn folders_above(path: Str) -> List<Str> {
+  var folders = List<Str>(), rest = path
+  while rest.find_last('/') is some(slash) {
+    rest = rest[..slash]
+    folders.push(rest)
+  }
+
+  folders
 }
 
 pub fn as_name(path: Str) -> List<u8> { modified_utf8.from_utf8(system.raw_name_bytes(path)) }
