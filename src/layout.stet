@@ -68,6 +68,11 @@ test "a resource moves only if its package starts at a root" {
   expect locate_resource("a.txt", roots, moves) == "a.txt"
 }
 
+test "a file's name keeps bytes that would mean something else in a class file" {
+  name = system.decode_file_name(each(modified_utf8.from_utf8("𐐀"), modified_utf8.from_utf8([0])))
+  expect locate_resource("b/{name}", Set(), packages.parse_moves([("a", "c")])) == "b/{name}"
+}
+
 test "finding a file's root takes no longer if there are many" {
   roots = Set.of(List.filled_by(200_000, number => "{number}/"))
   for root in roots { expect root_of("{root}a/b.txt", roots) == root }
