@@ -73,6 +73,16 @@ test "a file's name keeps bytes that would mean something else in a class file" 
   expect locate_resource("b/{name}", Set(), packages.parse_moves([("a", "c")])) == "b/{name}"
 }
 
+test "only a resource's package changes, whatever is in its path" (
+  texts: List<Text>,
+  raw: List<u8>,
+) {
+  moves = packages.parse_moves([("𐐀", "é.𐐁")])
+  rest = system.decode_file_name(texts.flat_map(text => modified_utf8.from_utf8(text) + raw))
+  expect locate_resource("𐐀/{rest}", Set(), moves) == "é/𐐁/{rest}"
+  expect locate_resource("b/{rest}", Set(), moves) == "b/{rest}"
+}
+
 test "finding a file's root takes no longer if there are many" {
   roots = Set.of(List.filled_by(200_000, number => "{number}/"))
   for root in roots { expect root_of("{root}a/b.txt", roots) == root }
