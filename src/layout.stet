@@ -23,7 +23,16 @@ pub fn locate_class(path: Str, old_name: [u8], new_name: [u8]) -> ClassLocation 
 // A class finds a resource by a path relative to its own package, so the two move together.
 pub fn locate_resource(path: Str, roots: Set<Text>, moves: [Move]) -> Text {
   root = root_of(path, roots)
-  "{root}{as_path(packages.rename_class(moves, as_name(path[root.size..])))}"
+
+  // It's the moves that are converted, since a path's bytes may not survive the trip there and
+  // back.
+  in_utf8 = moves.map(move => Move {
+    from: modified_utf8.to_utf8(move.from),
+    to: modified_utf8.to_utf8(move.to),
+  })
+
+  renamed = packages.rename_class(in_utf8, system.raw_name_bytes(path[root.size..]))
+  "{root}{system.decode_file_name(renamed)}"
 }
 
 // `roots` are those of the run's classes, and the innermost one that holds the file counts.
