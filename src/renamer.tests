@@ -83,6 +83,16 @@ test "a malformed signature is left as it is, and reported" {
   expect report(bytes) == "A: text #4 mentions com.old: \"Lcom/old/A<;\"\n"
 }
 
+test "a name that's spelled with dots is left as it is, and reported" {
+  bytes = class_with_constants("A", "class:com.old.B method_type:(Lcom.old.C;)V")
+  expect renamed(bytes) == bytes
+  expect report(bytes) == """
+    A: text #3 mentions com.old: "com.old.B"
+    A: text #5 mentions com.old: "(Lcom.old.C;)V"
+
+    """
+}
+
 test "text that wasn't renamed is reported, and so is an unfamiliar attribute" {
   constants = "string:com.old.A string:com.older.A module:com.old class:org/com/old/A"
   attributes = "3 Odd( text:Lcom/old/B; ) Odd( ) SourceDebugExtension( tag:com/old/C )"
