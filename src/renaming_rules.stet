@@ -104,13 +104,20 @@ pub spec fn needs_no_report(text: [u8], role: Role, settings: Settings, renamed:
   opaque
   moves = settings.moves
   not mention_rules.has_old_name(moves, text) or match role {
-    :class_name if text.first() != '[' => true
-    :package_name | :simple_name => true
-    :class_name | :descriptor => descriptors.new_descriptor(moves, text) succeeds
+    :simple_name => true
+    :class_name if text.first() != '[' => is_plain_name(text)
+    :package_name => is_plain_name(text)
+    :class_name | :descriptor =>
+      descriptors.new_descriptor(moves, text) succeeds and not text.has('.')
     :signature => renamed == descriptors.new_signature(moves, text)
     :literal => settings.renames_strings and mention_rules.replaces_every_name(moves, text, renamed)
     :other_text => false
   }
+}
+
+// A name has none of the punctuation that the standard forbids in one (JVMS 4.2.2).
+pub spec fn is_plain_name(name: [u8]) -> Bool {
+  every byte in name { byte is not '.' | ';' | '[' }
 }
 
 pub spec fn lists_constant(found: [Finding], number: Int) -> Bool {
