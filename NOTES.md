@@ -32,7 +32,8 @@
 - A mention of a package that stays is reported only if it may be the start of another name, as
   `com/old/api` is in `com/old/api.txt`, `com/old/api-v1` and `Lcom/old/api;`.
 - A descriptor or a signature that can't be parsed is left as it is, and so is a text constant that
-  nothing known uses. Each is reported if it mentions an old package.
+  nothing known uses. Each is reported if it mentions an old package. So is a class's or a package's
+  name with `.`, `;` or `[` in it, and a descriptor with a dot, though these are renamed if they can be.
 - An attribute with a standard name is unfamiliar on an owner that the standard doesn't give it to.
   On the right owner, a layout that can't be read refuses the class.
 - An unfamiliar attribute that refers to a constant sees the new text if all known uses changed it,

@@ -41,6 +41,9 @@ fn is_package_part(part: Str) -> Bool {
     )
 }
 
+// The standard allows any other byte in the name of a class or a package (JVMS 4.2.2).
+pub fn is_forbidden_in_name(byte: u8) -> Bool { byte is '.' | ';' | '[' }
+
 // `name` is in `package`, or in a package below it.
 pub spec fn lies_in(name: [u8], package: [u8]) -> Bool {
   name.size > package.size and name[..package.size] == package and name[package.size] == '/'

@@ -213,8 +213,21 @@ fn new_text(text: [u8], role: Role, settings: Settings) -> NewText {
     return NewText { text: rewritten.text, leftover }
   }
 
-  if rename_names(text, role, settings.moves) is some(renamed) { return NewText { text: renamed } }
-  NewText { text, leftover: findings.first_package_in(settings.moves, text) }
+  renamed = rename_names(text, role, settings.moves)
+  is_understood = renamed is not none and not has_stray_punctuation(text, role)
+  leftover = if is_understood { none } else { findings.first_package_in(settings.moves, text) }
+  NewText { text: renamed else text, leftover }
+}
+
+// Whether a name or a type has punctuation that may hide an old package, as com.old.A does where
+// com/old/A belongs. In a signature, a dot comes before an inner class.
+fn has_stray_punctuation(text: [u8], role: Role) -> Bool {
+  match role {
+    :class_name if text.starts_with("[") => text.has('.')
+    :descriptor => text.has('.')
+    :class_name | :package_name => text.any(packages.is_forbidden_in_name)
+    :signature | :literal | :simple_name | :other_text => false
+  }
 }
 
 // Returns none if the text isn't a name or a type. That includes a malformed signature, which an
