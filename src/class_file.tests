@@ -175,7 +175,10 @@ test "a file that's cut short anywhere is refused" {
 
 test "other damage is refused" {
   expect read("PK") fails :not_a_class
-  for name in ["", "/A", "a//A", "../A"] { expect read(class(name)) fails :bad_name }
+  for name in ["", "/A", "a//A", "../A", "[Lcom/old/A;"] {
+    expect read(class(name)) fails :bad_name
+  }
+
   expect read(class("A", attributes: "0 0")) fails :trailing_bytes
   expect read(class("A", fields: "1 0 99 text:I 0")) fails :bad_reference
   expect read(class("A", fields: "1 0 0 text:I 0")) fails :bad_reference
