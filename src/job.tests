@@ -98,3 +98,27 @@ test "a file is refused just if it can't be saved beside the earlier ones" (file
     saved.push(path)
   }
 }
+
+table Piece | text: Str  | is_legal: Bool {
+  package   | "com/old/" | true
+  letter    | "L"        | true
+  odd       | "<é:"      | true
+  slash     | "/"        | true
+  dot       | "."        | false
+  semicolon | ";"        | false
+  bracket   | "["        | false
+}
+
+test "a class is saved where its new name says, or refused if its name is illegal" (
+  pieces: List<Piece>,
+) {
+  name = pieces.map(piece => piece.text).join("")
+  var work = new_job()
+  input = input_file("", class(name))
+  if pieces.all(piece => piece.is_legal) and not "/{name}/".contains("//") {
+    output = work.add_class(input)
+    expect output.path == "{class_file.read(output.contents).name.utf8_lossy()}.class"
+  } else {
+    expect work.add_class(input) fails Refusal { .. }
+  }
+}
