@@ -2,6 +2,7 @@
 import ./attributes { Unread }
 import ./body_format
 import ./format
+import ./packages
 import ./pool { Constant }
 import ./reader { Damage, Reader, Reference }
 
@@ -58,7 +59,7 @@ fn read_body(edit input: Reader, constants: [Constant], edit unread: Unread) -> 
 
   input.skip(2)  // The access flags.
   name = pool.class_name_at(constants, input.bytes, input.u16())
-  if name.split('/').any(part => part.is_empty() or part.has('.')) { fail Damage.bad_name }
+  if not is_class_name(name) { fail Damage.bad_name }
 
   input.skip(2)                     // The superclass.
   input.skip(2 * Int(input.u16()))  // The interfaces.
@@ -66,4 +67,8 @@ fn read_body(edit input: Reader, constants: [Constant], edit unread: Unread) -> 
   attributes.read_members(edit input, constants, :method, edit unread)
   attributes.read(edit input, constants, :class, edit unread)
   name
+}
+
+fn is_class_name(name: [u8]) -> Bool {
+  not name.any(packages.is_forbidden_in_name) and name.split('/').all(part => not part.is_empty())
 }
