@@ -106,6 +106,11 @@ test "text that wasn't renamed is reported, and so is an unfamiliar attribute" {
     """
 }
 
+test "one SourceDebugExtension doesn't hide a mention in the next" {
+  attributes = "2 SourceDebugExtension( tag:SMAP ) SourceDebugExtension( tag:com/old/A )"
+  expect report(class("A", attributes: attributes)) == "A: SourceDebugExtension mentions com.old\n"
+}
+
 test "a renamed name isn't reported, even if it contains the old one" {
   settings = Settings { moves: packages.parse_moves([("old", "shaded.old")]) }
   expect report(class("old/A", fields: "1 0 text:old text:Lold/A; 0"), settings) == ""
