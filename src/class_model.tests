@@ -20,6 +20,7 @@ type Common =
 type OfClass =
   | common(Common)
   | source_file
+  | debug_text(has_mention: Bool)
   | inner_classes(are_named: Few<Bool>)
   | record(components: Few<Few<Common>>)
   | module(has_version: Bool, requires_versions: Few<Bool>)
@@ -80,6 +81,7 @@ pub fn Class.bytes(self, package: Str, string_package: Str) -> List<u8> {
 pub fn Class.string_count(self) -> Int { @words().count("!") }
 pub fn Class.other_text_count(self) -> Int { @words().count("/Other#") }
 pub fn Class.has_unfamiliar_attribute(self) -> Bool { @words().contains("Odd(") }
+pub fn Class.has_debug_mention(self) -> Bool { @attributes.any(it => it is :debug_text(true)) }
 
 fn Class.words(self) -> Text {
   fields = counted(@fields.map(it => member(it.map(common))))
@@ -111,6 +113,8 @@ fn of_class(attribute: OfClass) -> Text {
   match attribute {
     :common(it) => common(it)
     :source_file => "SourceFile( {other} )"
+    :debug_text(has_mention) =>
+      "SourceDebugExtension( tag:{if has_mention { "com/old/Debug" } else { "SMAP" }} )"
     :inner_classes(are_named) => {
       entries = are_named.map(it => "{decoy} {decoy} {optional(name, it)} {decoy}")
       "InnerClasses( {counted(entries)} )"

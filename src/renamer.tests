@@ -243,6 +243,7 @@ test "any class's report lists what's left, and nothing else" (model: class_mode
     ("A: string #", "/String", model.string_count()),
     ("A: text #", "/Other", model.other_text_count()),
     ("A: unused text #", "/Decoy", 1),
+    ("A: SourceDebugExtension", "com.old", if model.has_debug_mention() { 1 } else { 0 }),
     ("A: unfamiliar attribute", "Odd", if model.has_unfamiliar_attribute() { 1 } else { 0 }),
   ]
 
