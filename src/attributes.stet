@@ -9,8 +9,8 @@ import ./reader { Damage, Owner, Reader, Reference, Role }
 pub data Unread {
   // The name of each unfamiliar attribute, once.
   unfamiliar: Set<List<u8>> = Set(),
-  // The contents of a SourceDebugExtension, which is free text outside the constant pool.
-  debug_text: List<u8> = [],
+  // The contents of each SourceDebugExtension, which is free text outside the constant pool.
+  debug_texts: List<List<u8>> = [],
 }
 
 type Layout =
@@ -179,7 +179,7 @@ fn read_contents(
     :parameter_annotations => annotations.read_parameter_annotations(edit input)
     :type_annotations => annotations.read_type_annotations(edit input)
     :default_value => annotations.read_default_value(edit input)
-    :debug_text => unread.debug_text.extend(input.slice(size))
+    :debug_text => unread.debug_texts.push(input.slice(size))
     :unfamiliar => {
       input.skip(size)
       unread.unfamiliar.add(name)

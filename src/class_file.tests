@@ -156,7 +156,7 @@ test "each kind of constant that holds no text is passed over" {
 
 test "debugging text is kept for the report" {
   bytes = class("A", attributes: "1 SourceDebugExtension( tag:SMAP )")
-  expect read(bytes).unread.debug_text == "SMAP".bytes
+  expect read(bytes).unread.debug_texts == ["SMAP".bytes]
 }
 
 test "a standard name on the wrong owner is unfamiliar" {

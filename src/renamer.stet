@@ -324,8 +324,10 @@ fn review_unread(unread: Unread, moves: [Move]) -> List<Finding> {
   claim rules.lists_unread(result, unread, moves)
 
   var found = List<Finding>()
-  if findings.first_package_in(moves, unread.debug_text) is some(package) {
-    found.push(:in_debug_text(package))
+  for text in unread.debug_texts {
+    if findings.first_package_in(moves, text) is some(package) {
+      found.push_unique(:in_debug_text(package))
+    }
   }
 
   for name in unread.unfamiliar { found.push(:unfamiliar_attribute(name)) }

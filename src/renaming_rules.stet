@@ -128,6 +128,8 @@ pub spec fn lists_constant(found: [Finding], number: Int) -> Bool {
 
 pub spec fn lists_unread(found: [Finding], unread: Unread, moves: [Move]) -> Bool {
   (every name in unread.unfamiliar { found.has(:unfamiliar_attribute(name)) })
-    and (not mention_rules.has_old_name(moves, unread.debug_text)
-      or any finding in found { finding is :in_debug_text(_) })
+    and every text in unread.debug_texts {
+      not mention_rules.has_old_name(moves, text)
+        or any finding in found { finding is :in_debug_text(_) }
+    }
 }
