@@ -1,3 +1,5 @@
+import system
+
 fn renamed(name: Str) -> Text {
   moves = parse_moves([
     ("com.old.util", "tools"),
@@ -37,6 +39,12 @@ test "what isn't a package name is refused" {
   name = each("", ".", "a..b", "a.", "/a", "a.*", "a b", "a;b", "a<b", "../a")
   expect parse_moves([(name, "a")]) fails :not_a_package(_)
   expect parse_moves([("a", name)]) fails :not_a_package(_)
+}
+
+test "a name that isn't UTF-8 is refused" {
+  latin1 = system.decode_file_name(concat(["caf", [0xe9]]))
+  expect parse_moves([(latin1, "a")]) fails :not_a_package(_)
+  expect parse_moves([("a", latin1)]) fails :not_a_package(_)
 }
 
 expect parse_moves([("a.b", "c"), ("a/b", "d")]) fails :given_twice(_)
