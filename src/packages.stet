@@ -1,5 +1,6 @@
 // Which packages move where. Names are held as class files hold them: in modified UTF-8, with
 // slashes between their parts.
+import system
 import ./modified_utf8
 
 // Moves the package `from`, and the packages below it, to `to`.
@@ -29,6 +30,8 @@ pub fn parse_moves(pairs: [(Text, Text)]) -> List<Move> {
 }
 
 fn parse_package(name: Str) -> List<u8> {
+  if system.raw_name_bytes(name).utf8() is none { fail BadMove.not_a_package(name) }
+
   slashed = name.replace(".", "/")
   if not slashed.split('/').all(is_package_part) { fail BadMove.not_a_package(name) }
   modified_utf8.from_utf8(slashed)
