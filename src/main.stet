@@ -106,7 +106,9 @@ fn exit_with(exit_code: u8, message: Str) -> u8 {
 }
 
 fn main() -> u8 {
-  // Once the output is saved, the command succeeds only if it has printed the whole report.
+  // Unless it only answers the command line, as for --help, the command succeeds only if it has
+  // saved the output and printed the whole report.
+  claim if result == 0 { run returned _ or cli.report returned 0 }
   claim if result == 0 {
     every run returned finished { io.printed() == finished.report.bytes }
   }
