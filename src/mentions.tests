@@ -61,6 +61,8 @@ test "a doubtful mention is left for the user" {
     "Lcom/old;",
     "solo",
     "https://solo.dev",
+    "org/acme/solo.properties",
+    "https://example.org/acme/solo.git",
     "Go solo. Now",
   )
 
