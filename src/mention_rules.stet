@@ -127,13 +127,15 @@ pub spec fn Replacement.is_whole_name(self, moves: [Move], text: [u8]) -> Bool {
 }
 
 // The bytes from `start` to `end` aren't part of another name, as com.old is in com.older,
-// com.old-extras, telecom.old, org.com.old, org/com/old and a/Lcom/old/A;.
+// com.old-extras, telecom.old, org.com.old, org/com/old and a/Lcom/old/A;, and as old is in
+// org/old.txt.
 pub spec fn stands_apart(text: [u8], start: Int, end: Int, separator: u8) -> Bool {
   can_start_name(text, start)
     and (text.get(end) == separator or not is_name_at(text, end))
     and match text.get(start - 1) {
       some('L') => text.get(end) == separator and text.get(start - 2) is not some('.' | '/')
-      some('/') => separator == '.' or not is_name_at(text, start - 2)
+      some('/') => not is_name_at(text, start - 2)
+        or (separator == '.' and any at in start..end { text.get(at) == '.' })
       else => not is_name_at(text, start - 1)
     }
 }
