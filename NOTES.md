@@ -28,7 +28,8 @@
   as for a serializable lambda or in Kotlin's metadata: such classes need `--strings`.
 - `--strings` knows `com.old.A`, `com/old/A` and `Lcom/old/A;`. It leaves and reports a mention
   that touches a hyphen or a character outside ASCII, continues a longer dotted or slashed name, or
-  follows `//`. A package of one word is renamed only if a dot or a slash and a name follow it.
+  follows `//`. But a dotted package may follow a folder, as in `services/com.old.A`. A package of
+  one word may not, and is renamed only if a dot or a slash and a name follow it.
 - A mention of a package that stays is reported only if it may be the start of another name, as
   `com/old/api` is in `com/old/api.txt`, `com/old/api-v1` and `Lcom/old/api;`.
 - A descriptor or a signature that can't be parsed is left as it is, and so is a text constant that

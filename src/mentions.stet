@@ -157,9 +157,12 @@ fn is_clear(text: [u8], mention: Mention, separator: u8) -> Bool {
   }
 
   // A slash can come before a name, as in /com/old/a.txt and services/com.old.A, but org/com/old
-  // is another package, and //com.old is a URL's host.
+  // is another package, org/old.txt is a file in one, and //com.old is a URL's host.
   if text[..start].ends_with("//") { return false }
-  if text.get(start - 1) == '/' { return separator == '.' or not may_join(text, start - 2) }
+  if text.get(start - 1) == '/' {
+    is_dotted = separator == '.' and text[mention.start..mention.end].has('.')
+    return is_dotted or not may_join(text, start - 2)
+  }
 
   not may_join(text, start - 1)
 }
