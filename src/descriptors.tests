@@ -25,6 +25,7 @@ test signature {
   "Lold/A<Lold/B;"                    => none
   "Lold/A;>;"                         => none
   "<T>Lold/A;"                        => none
+  "<A:T:Lold/B;>Lold/A;"              => none
   "*"                                 => none
 }
 

@@ -1,6 +1,10 @@
-// The grammar of generic signatures (JVMS 4.7.9.1), for claims. It takes in all that the standard
-// does, and a little more, such as an empty list of type arguments. Each `after_` function returns
-// what follows the part that it's named after, or none if the text doesn't start with one.
+// The grammar of generic signatures (JVMS 4.7.9.1), for claims. It takes in a little more than the
+// standard does, such as an empty list of type arguments. It leaves out one form, which Java's
+// reflection can't read either: a type parameter with no bound at all, before one whose name starts
+// with L or T, as in <A:T:Lx/B;>.
+//
+// Each `after_` function returns what follows the part that it's named after, or none if the text
+// doesn't start with one.
 
 pub spec fn is_signature(text: [u8]) -> Bool {
   if text.first() != '<' { return are_types(text) }
