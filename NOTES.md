@@ -1,20 +1,5 @@
 # Notes
 
-## Open questions
-- The spec speaks only of class files. Should a jar be read directly? For now it has to be unpacked.
-- Does a package include the packages below it? Here it does, since a library is a tree of packages.
-- Should the report list a jar or another compressed file inside an input folder? It's copied
-  unchanged, and its classes are neither renamed nor searched.
-- Should it list other spellings, such as `com\.old`, `-Dcom.old.debug`, `Java_com_old_A_f` or UTF-16?
-  It lists only whole words with dots or slashes. A looser search would find these, and more noise.
-- Should a class that isn't at the path its name gives be reported? It's moved there in silence. So
-  if `classes/com` is named in place of `classes`, the classes move and their other files don't.
-- Should `--strings` leave a string that may be a file's name or a case of a `switch`? It changes and
-  lists them, though the file keeps its name (`META-INF/services/com.old.A`, or `util.properties` if
-  `util` moves) and the `switch` stops matching.
-- Should two inputs be able to hold the same file? Two unpacked jars that each have a
-  `META-INF/MANIFEST.MF` are refused, even if those are equal. The first could win instead.
-
 ## Rules that must always hold
 1. Every place where a class file names a class of a moved package names its new package afterward.
 2. My strings don't change unless I ask, even one that shares its constant with a class name.
