@@ -29,6 +29,7 @@ pub fn package_of(mention: Mention) -> Text {
 // An old package that `text` may mention. There's always one if it mentions a package that moves.
 pub fn first_package_in(moves: [Move], text: [u8]) -> Text? {
   claim if mention_rules.has_old_name(moves, text) { result is not none }
+  claim if result is not none { mention_rules.has_whole_name(moves, text) }
 
   mentions.find(moves, text).first().map(mention => package_of(mention))
 }

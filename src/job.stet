@@ -45,15 +45,25 @@ spec fn lines(found: [Finding], path: Str) -> [u8] {
 }
 
 pub fn Job.add_class(edit self, input: InputFile) -> OutputFile {
-  // The output is the renamed class. The report gains a line for each finding, and perhaps one for
-  // the folder above its package.
+  // The output is the renamed class. The report gains a line for each finding, and then one for the
+  // folder above its package, if that's new and mentions an old package.
   claim if succeeds {
-    renamed = renamer.rename(class_file.read(input.contents), old @settings)
-    listed = old @report.bytes + lines(renamed.findings, result.path)
-    result.contents == renamed.bytes
-      and (@report.bytes == listed or any root: Text, package: Text {
-        @report.bytes == listed + Finding.in_file_name(package).line(root).bytes
-      })
+    moves = (old @settings).moves
+    file = class_file.read(input.contents)
+    renamed = renamer.rename(file, old @settings)
+    location = layout.locate_class(input.path, file.name, packages.rename_class(moves, file.name))
+    in_root = findings.first_package_in(moves, layout.as_name(location.root))
+    root_line = if not (old @roots).has(location.root) and in_root is some(package) {
+      Finding.in_file_name(package).line(location.root).bytes
+    } else {
+      []
+    }
+
+    result == OutputFile { path: location.path, contents: renamed.bytes }
+      and @report.bytes == old @report.bytes + lines(renamed.findings, result.path) + root_line
+      and every root: Text {
+        @roots.has(root) == ((old @roots).has(root) or root == location.root)
+      }
   }
 
   file = class_file.read(input.contents) catch damage {

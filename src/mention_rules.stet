@@ -7,6 +7,13 @@ pub spec fn has_old_name(moves: [Move], text: [u8]) -> Bool {
   any at in 0..text.size { is_old_name_at(moves, text, at) }
 }
 
+// `text` has some OLD as a whole word. No other text may be reported.
+pub spec fn has_whole_name(moves: [Move], text: [u8]) -> Bool {
+  any at in 0..=text.size {
+    any move in moves { is_mention(text, at, move.from) }
+  }
+}
+
 pub spec fn is_old_name_at(moves: [Move], text: [u8], at: Int) -> Bool {
   any move in moves {
     move.from != move.to
