@@ -159,6 +159,21 @@ test "a folder above a class's package stays, and is reported if it has an old n
   })
 }
 
+test "a class is reported if the wrong folder was named" with scenarios {
+  with_tool(() => {
+    write_file("classes/com/old/A.class", class("com/old/A"))
+    write_file("classes/com/old/a.txt", "words")
+    expect run_command("-r com.old=v2 classes/com -o out") == CommandResult {
+      stdout: "v2/A.class: was read from old/A.class, which isn't the path that its name gives\n",
+      stderr: "repackage: changed 1 of 1 class, and copied 1 other file\n",
+    }
+
+    expect read_file_bytes("out/v2/A.class") == class("v2/A")
+    expect read_file_bytes("out/old/a.txt") == "words".bytes
+    expect run_command("-r com.old=v2 classes/com/old/A.class -o direct").stdout == ""
+  })
+}
+
 // This is how ObjectOutputStream starts an object. The name's length, 49, is the digit 1.
 test "a serialized object's class is reported, though its length runs into it" with scenarios {
   with_tool(() => {
