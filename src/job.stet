@@ -44,14 +44,19 @@ spec fn lines(found: [Finding], path: Str) -> [u8] {
   found.flat_map(finding => finding.line(path).bytes)
 }
 
+spec fn line_if(is_due: Bool, finding: Finding, path: Str) -> [u8] {
+  if is_due { finding.line(path).bytes } else { [] }
+}
+
 pub fn Job.add_class(edit self, input: InputFile) -> OutputFile {
-  // The output is the renamed class. The report gains a line for each finding, and then one for the
-  // folder above its package, if that's new and mentions an old package.
+  // The output is the renamed class. The report gains a line for each finding, one if the class was
+  // at the wrong path, and one for the folder above its package, if that's new and has an old name.
   claim if succeeds {
     moves = (old @settings).moves
     file = class_file.read(input.contents)
     renamed = renamer.rename(file, old @settings)
     location = layout.locate_class(input.path, file.name, packages.rename_class(moves, file.name))
+    is_misplaced = not input.path.is_empty() and not layout.is_path_of(file.name, input.path)
     in_root = findings.first_package_in(moves, layout.as_name(location.root))
     root_line = if not (old @roots).has(location.root) and in_root is some(package) {
       Finding.in_file_name(package).line(location.root).bytes
@@ -60,7 +65,11 @@ pub fn Job.add_class(edit self, input: InputFile) -> OutputFile {
     }
 
     result == OutputFile { path: location.path, contents: renamed.bytes }
-      and @report.bytes == old @report.bytes + lines(renamed.findings, result.path) + root_line
+      and @report.bytes
+        == old @report.bytes
+          + lines(renamed.findings, result.path)
+          + line_if(is_misplaced, :wrong_path(input.path), result.path)
+          + root_line
       and every root: Text {
         @roots.has(root) == ((old @roots).has(root) or root == location.root)
       }

@@ -122,3 +122,24 @@ test "a class is saved where its new name says, or refused if its name is illega
     expect work.add_class(input) fails Refusal { .. }
   }
 }
+
+// Some of these end as others do, so a path may end with a class's name but not at a folder.
+type Word = a | b | ab
+type Words = List<Word> where 1 <= it.size <= 3
+
+fn slashed(words: [Word]) -> Text { words.map(word => word.name).join("/") }
+
+test "a class is reported just if it wasn't where a class loader looks" (name: Words, at: Words) {
+  path = "{slashed(at)}.class"
+  var work = new_job()
+  _ = work.add_class(input_file(path, class(slashed(name))))
+  line = "{slashed(name)}.class: was read from {path}, which isn't the path that its name gives\n"
+  expect work.report == if at.last_items(name.size) == name { "" } else { line }
+}
+
+test "the path that a class was read from can't forge a line of the report" {
+  var work = new_job()
+  _ = work.add_class(input_file("a\nb.class", class("A")))
+  expect work.report
+    == "A.class: was read from a�b.class, which isn't the path that its name gives\n"
+}

@@ -9,6 +9,12 @@ pub data ClassLocation {
   path: Text,
 }
 
+// A class loader would find the class `name` at `path`, if it started at the top or in some folder.
+pub spec fn is_path_of(name: [u8], path: Str) -> Bool {
+  own = as_path(name).bytes + ".class".bytes
+  path.bytes.ends_with(own) and path.bytes.get(path.size - own.size - 1) is none | some('/')
+}
+
 // A class loader finds a class by its name, so that decides the path, whatever the file was called.
 pub fn locate_class(path: Str, old_name: [u8], new_name: [u8]) -> ClassLocation {
   root = if path.strip_suffix("/{as_path(old_name)}.class") is some(above) {
