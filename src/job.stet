@@ -99,6 +99,7 @@ pub fn Job.add_class(edit self, input: InputFile) -> OutputFile {
     @note(location.path, finding)
   }
 
+  if layout.is_misplaced(input.path, file.name) { @note(location.path, :wrong_path(input.path)) }
   @add_root(location.root)
   OutputFile { path: location.path, contents: renamed.bytes }
 }

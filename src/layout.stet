@@ -26,6 +26,14 @@ pub fn locate_class(path: Str, old_name: [u8], new_name: [u8]) -> ClassLocation 
   ClassLocation { root, path: "{root}{as_path(new_name)}.class" }
 }
 
+// Whether a class was found in a folder, at a path where no class loader would look for it. Its
+// resources then don't move with it. `path` is empty if the file itself was named.
+pub fn is_misplaced(path: Str, name: [u8]) -> Bool {
+  claim result == (not path.is_empty() and not is_path_of(name, path))
+
+  not path.is_empty() and not "/{path}".ends_with("/{as_path(name)}.class")
+}
+
 // A class finds a resource by a path relative to its own package, so the two move together.
 pub fn locate_resource(path: Str, roots: Set<Text>, moves: [Move]) -> Text {
   root = root_of(path, roots)
