@@ -174,6 +174,36 @@ test "a class is reported if the wrong folder was named" with scenarios {
   })
 }
 
+test "a class with native methods is reported once if it moves" with scenarios {
+  with_tool(() => {
+    methods = "2 hex:0101 text:f text:()V 0 hex:0108 text:g text:()V 0"
+    write_file("in/old/N.class", class("com/old/N", methods: methods))
+    expect run_command("-r com.old=v2 in -o out") == CommandResult {
+      stdout: """
+        v2/N.class: has native methods, whose library needs the new name
+        v2/N.class: was read from old/N.class, which isn't the path that its name gives
+
+        """,
+      stderr: "repackage: changed 1 of 1 class\n",
+    }
+
+    expect run_command("-r com.old=v2 in/old/N.class -o direct") == CommandResult {
+      stdout: "v2/N.class: has native methods, whose library needs the new name\n",
+      stderr: "repackage: changed 1 of 1 class\n",
+    }
+  })
+}
+
+test "a class below a folder isn't reported, nor a native method in one that stays" with scenarios {
+  with_tool(() => {
+    methods = "1 hex:0101 text:f text:(Lcom/old/A;)V 0"
+    write_file("in/META-INF/versions/9/com/old/A.class", class("com/old/A"))
+    write_file("in/app/Main.class", class("app/Main", methods: methods))
+    expect run_command("-r com.old=v2 in -o out")
+      == CommandResult { stderr: "repackage: changed 2 of 2 classes\n" }
+  })
+}
+
 // This is how ObjectOutputStream starts an object. The name's length, 49, is the digit 1.
 test "a serialized object's class is reported, though its length runs into it" with scenarios {
   with_tool(() => {
