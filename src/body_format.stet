@@ -10,14 +10,33 @@ pub spec type Part =
   | unfamiliar(name_at: Int)     // an attribute that the standard doesn't give to its owner
 
 pub spec fn parts(bytes: [u8]) -> [Part] {
-  start = format.pool_end(bytes)
-  fields = start + 8 + 2 * u16_at(bytes, start + 6)
-  methods = member_start(bytes, :field, fields, u16_at(bytes, fields))
+  fields = field_table(bytes)
+  methods = method_table(bytes)
   attributes = member_start(bytes, :method, methods, u16_at(bytes, methods))
-  [Part.fixed(start, fields)]
+  [Part.fixed(format.pool_end(bytes), fields)]
     + member_parts(bytes, :field, fields, u16_at(bytes, fields))
     + member_parts(bytes, :method, methods, u16_at(bytes, methods))
     + attribute_parts(bytes, :class, attributes, u16_at(bytes, attributes))
+}
+
+spec fn field_table(bytes: [u8]) -> Int {
+  start = format.pool_end(bytes)
+  start + 8 + 2 * u16_at(bytes, start + 6)
+}
+
+spec fn method_table(bytes: [u8]) -> Int {
+  member_start(bytes, :field, field_table(bytes), u16_at(bytes, field_table(bytes)))
+}
+
+pub spec fn has_native_method(bytes: [u8]) -> Bool {
+  has_native_among(bytes, method_table(bytes), u16_at(bytes, method_table(bytes)))
+}
+
+// One of the first `count` methods in `table` has ACC_NATIVE, the lowest bit of its first byte.
+pub spec fn has_native_among(bytes: [u8], table: Int, count: Int) -> Bool {
+  any index in 0..count {
+    format.u8_at(bytes, member_start(bytes, :method, table, index)) % 2 == 1
+  }
 }
 
 // ## Tables of members and of attributes

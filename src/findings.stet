@@ -20,6 +20,7 @@ pub type Finding =
   | in_file_name(package: Text)
   | in_file_contents(package: Text)
   | unfamiliar_attribute(name: List<u8>)
+  | native_methods
   | wrong_path(read_from: Text)
 
 // The old package that a mention names, with dots.
@@ -72,6 +73,7 @@ pub fn Finding.line(self, path: Str) -> Text {
     :in_file_name(package) => "file name mentions {package}"
     :in_file_contents(package) => "file mentions {package}"
     :unfamiliar_attribute(name) => "unfamiliar attribute {quoted(name)} was copied unchanged"
+    :native_methods => "has native methods, whose library needs the new name"
     :wrong_path(read_from) => {
       shown = printf.replace_control_chars(read_from)
       "was read from {shown}, which isn't the path that its name gives"

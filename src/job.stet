@@ -1,4 +1,5 @@
 // One run of the command, as far as it can be done without touching the disk.
+import ./body_format
 import ./class_file
 import ./findings { Finding }
 import ./layout
@@ -49,13 +50,16 @@ spec fn line_if(is_due: Bool, finding: Finding, path: Str) -> [u8] {
 }
 
 pub fn Job.add_class(edit self, input: InputFile) -> OutputFile {
-  // The output is the renamed class. The report gains a line for each finding, one if the class was
-  // at the wrong path, and one for the folder above its package, if that's new and has an old name.
+  // The output is the renamed class. The report gains a line for each finding, one if the class
+  // moves and has a native method, one if it was at the wrong path, and one for the folder above
+  // its package, if that's new and has an old name.
   claim if succeeds {
     moves = (old @settings).moves
     file = class_file.read(input.contents)
     renamed = renamer.rename(file, old @settings)
-    location = layout.locate_class(input.path, file.name, packages.rename_class(moves, file.name))
+    new_name = packages.rename_class(moves, file.name)
+    location = layout.locate_class(input.path, file.name, new_name)
+    needs_new_library = new_name != file.name and body_format.has_native_method(input.contents)
     is_misplaced = not input.path.is_empty() and not layout.is_path_of(file.name, input.path)
     in_root = findings.first_package_in(moves, layout.as_name(location.root))
     root_line = if not (old @roots).has(location.root) and in_root is some(package) {
@@ -68,6 +72,7 @@ pub fn Job.add_class(edit self, input: InputFile) -> OutputFile {
       and @report.bytes
         == old @report.bytes
           + lines(renamed.findings, result.path)
+          + line_if(needs_new_library, :native_methods, result.path)
           + line_if(is_misplaced, :wrong_path(input.path), result.path)
           + root_line
       and every root: Text {

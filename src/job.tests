@@ -143,3 +143,39 @@ test "the path that a class was read from can't forge a line of the report" {
   expect work.report
     == "A.class: was read from a�b.class, which isn't the path that its name gives\n"
 }
+
+data Member { is_native: Bool, other_flags: u16 }
+
+// A field has no native flag, but it may have that bit set.
+fn member_table(members: [Member]) -> Text {
+  entries = members.map(member => {
+    flags = (member.other_flags & 0xfeff) | if member.is_native { 0x0100 } else { 0 }
+    "{flags} text:m text:I 1 Synthetic( )"
+  })
+
+  "{members.size} {entries.join(" ")}"
+}
+
+test "just a class that moves and has a native method is reported" (
+  fields: List<Member>,
+  methods: List<Member>,
+  is_moved: Bool,
+) {
+  name = if is_moved { "com/old/N" } else { "com/older/N" }
+  var work = new_job()
+  _ = work.add_class(input_file("", class(name, member_table(fields), member_table(methods))))
+  line = "v2/N.class: has native methods, whose library needs the new name\n"
+  expect work.report == if is_moved and methods.any(it => it.is_native) { line } else { "" }
+}
+
+test "the line for native methods follows a class's others, and comes before its folder's" {
+  bytes = class("com/old/N", methods: "1 hex:0100 text:m text:()V 1 Odd( )")
+  var work = new_job()
+  _ = work.add_class(input_file("com.old/com/old/N.class", bytes))
+  expect work.report == """
+    com.old/v2/N.class: unfamiliar attribute "Odd" was copied unchanged
+    com.old/v2/N.class: has native methods, whose library needs the new name
+    com.old/: file name mentions com.old
+
+    """
+}
