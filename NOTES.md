@@ -8,7 +8,7 @@
 5. An unfamiliar attribute is copied byte for byte, and I'm told of it, and of any text that may
    still mention an old name.
 6. I get all of the output or none of it, and no file of mine is overwritten.
-7. I'm told of each class that was at the wrong path.
+7. I'm told of each class that was at the wrong path, and each moved class with a native method.
 
 ## Other rules
 - All renames apply at once, and only one to each name, so two packages can swap. Naming one OLD

@@ -92,8 +92,16 @@ pub spec fn Unread.continues(self, earlier: Unread) -> Bool {
   @unfamiliar.has_all(earlier.unfamiliar)
 }
 
-// Reads a count, and then that many fields, methods or components of a record.
-pub fn read_members(edit input: Reader, constants: [Constant], kind: Owner, edit unread: Unread) {
+const native_flag: u16 = 0x0100
+
+// Reads a count, and then that many fields, methods or components of a record. Returns whether any
+// of them is a native method.
+pub fn read_members(
+  edit input: Reader,
+  constants: [Constant],
+  kind: Owner,
+  edit unread: Unread,
+) -> ignorable Bool {
   proved require pool.describes(constants, input.bytes)
   spec bytes = (old input).bytes
   spec table = (old input).position
@@ -107,15 +115,24 @@ pub fn read_members(edit input: Reader, constants: [Constant], kind: Owner, edit
       )
   }
 
+  claim if succeeds {
+    result == (kind is :method and body_format.has_native_among(bytes, table, u16_at(bytes, table)))
+  }
+
+  var has_native = false
   for index in 0..input.u16() {
     invariant input.position == body_format.member_start(bytes, kind, table, index)
     invariant has_read(input, unread, body_format.member_parts(bytes, kind, table, index))
+    invariant has_native == (kind is :method and body_format.has_native_among(bytes, table, index))
 
-    if kind is not :record_component { input.skip(2) }  // The access flags.
+    flags = if kind is :record_component { 0 } else { input.u16() }
+    if kind is :method and (flags & native_flag) != 0 { has_native = true }
     input.text(:simple_name)
     input.text(:descriptor)
     read(edit input, constants, kind, edit unread)
   }
+
+  has_native
 }
 
 // Reads a count, and then that many attributes.

@@ -16,6 +16,7 @@ pub type ClassFile {
   pub readonly body_start: Size,
   pub readonly references: List<Reference>,
   pub readonly unread: Unread,
+  pub readonly has_native_method: Bool,
 }
   claim pool.describes(@constants, @bytes)
   claim @body_start == format.pool_end(@bytes) and @body_start <= @bytes.size
@@ -25,6 +26,7 @@ pub type ClassFile {
     attributes.is_noted(part, @bytes, @references, @unread)
   }
   claim every reference in @references { @constants.get(reference.number) is some(:text(_)) }
+  claim @has_native_method == body_format.has_native_method(@bytes)
 
 pub fn read(bytes: [u8]) -> ClassFile {
   claim if succeeds { result.bytes == bytes }
@@ -37,7 +39,7 @@ pub fn read(bytes: [u8]) -> ClassFile {
   spec after_pool = input
 
   var unread = Unread {}
-  name = read_body(edit input, constants, edit unread)
+  Body { name, has_native_method } = read_body(edit input, constants, edit unread)
   if input.position != bytes.size { fail Damage.trailing_bytes }
 
   if not input.references.all(reference => constants.get(reference.number) is some(:text(_))) {
@@ -45,16 +47,27 @@ pub fn read(bytes: [u8]) -> ClassFile {
   }
 
   proof pool.still_lists_references(after_pool, input, constants.size)
-  ClassFile { bytes, name, constants, body_start, references: input.references, unread }
+  ClassFile {
+    bytes,
+    name,
+    constants,
+    body_start,
+    references: input.references,
+    unread,
+    has_native_method,
+  }
 }
 
-// Reads all that follows the constant pool, and returns the class's name.
-fn read_body(edit input: Reader, constants: [Constant], edit unread: Unread) -> List<u8> {
+data Body { name: List<u8>, has_native_method: Bool }
+
+// Reads all that follows the constant pool.
+fn read_body(edit input: Reader, constants: [Constant], edit unread: Unread) -> Body {
   proved require pool.describes(constants, input.bytes)
   proved require input.position == format.pool_end(input.bytes)
   claim input.continues(old input)
   claim if succeeds {
     attributes.has_read(input, unread, body_format.parts(input.bytes))
+      and result.has_native_method == body_format.has_native_method(input.bytes)
   }
 
   input.skip(2)  // The access flags.
@@ -64,9 +77,9 @@ fn read_body(edit input: Reader, constants: [Constant], edit unread: Unread) -> 
   input.skip(2)                     // The superclass.
   input.skip(2 * Int(input.u16()))  // The interfaces.
   attributes.read_members(edit input, constants, :field, edit unread)
-  attributes.read_members(edit input, constants, :method, edit unread)
+  has_native_method = attributes.read_members(edit input, constants, :method, edit unread)
   attributes.read(edit input, constants, :class, edit unread)
-  name
+  Body { name, has_native_method }
 }
 
 fn is_class_name(name: [u8]) -> Bool {

@@ -104,6 +104,7 @@ pub fn Job.add_class(edit self, input: InputFile) -> OutputFile {
     @note(location.path, finding)
   }
 
+  if file.has_native_method and new_name != file.name { @note(location.path, :native_methods) }
   if layout.is_misplaced(input.path, file.name) { @note(location.path, :wrong_path(input.path)) }
   @add_root(location.root)
   OutputFile { path: location.path, contents: renamed.bytes }
