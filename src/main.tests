@@ -204,6 +204,39 @@ test "a class below a folder isn't reported, nor a native method in one that sta
   })
 }
 
+const zip_start: [u8; 4] = ['P', 'K', 3, 4]
+
+test "an archive is copied and reported, whatever its name" with scenarios {
+  with_tool(() => {
+    archive = concat([zip_start, "abc"])
+    write_file("in/com/old/data.bin", archive)
+    write_file("in/lib/app.jar", archive)
+    write_file("in/lib/plain.jar", "PK is not an archive\n")
+    expect run_command("-r com.old=v2 in -o out") == CommandResult {
+      stdout: """
+        v2/data.bin: compressed file was copied unchanged, and may hide old names
+        lib/app.jar: compressed file was copied unchanged, and may hide old names
+
+        """,
+      stderr: "repackage: changed 0 of 0 classes, and copied 3 other files\n",
+    }
+
+    expect read_file_bytes("out/lib/app.jar") == archive
+  })
+}
+
+test "an archive's line comes between those for its name and its contents" with scenarios {
+  with_tool(() => {
+    write_file("in/com.old.zip", concat([zip_start, " com/old/A.class"]))
+    expect run_command("-r com.old=v2 in -o out").stdout == """
+      com.old.zip: file name mentions com.old
+      com.old.zip: compressed file was copied unchanged, and may hide old names
+      com.old.zip: file mentions com.old
+
+      """
+  })
+}
+
 // This is how ObjectOutputStream starts an object. The name's length, 49, is the digit 1.
 test "a serialized object's class is reported, though its length runs into it" with scenarios {
   with_tool(() => {
