@@ -20,6 +20,7 @@ pub type Finding =
   | in_file_name(package: Text)
   | in_file_contents(package: Text)
   | unfamiliar_attribute(name: List<u8>)
+  | compressed_file
   | native_methods
   | wrong_path(read_from: Text)
 
@@ -73,6 +74,7 @@ pub fn Finding.line(self, path: Str) -> Text {
     :in_file_name(package) => "file name mentions {package}"
     :in_file_contents(package) => "file mentions {package}"
     :unfamiliar_attribute(name) => "unfamiliar attribute {quoted(name)} was copied unchanged"
+    :compressed_file => "compressed file was copied unchanged, and may hide old names"
     :native_methods => "has native methods, whose library needs the new name"
     :wrong_path(read_from) => {
       shown = printf.replace_control_chars(read_from)

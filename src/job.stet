@@ -49,6 +49,10 @@ spec fn line_if(is_due: Bool, finding: Finding, path: Str) -> [u8] {
   if is_due { finding.line(path).bytes } else { [] }
 }
 
+spec fn line_for(found: Finding?, path: Str) -> [u8] {
+  if found is some(finding) { finding.line(path).bytes } else { [] }
+}
+
 pub fn Job.add_class(edit self, input: InputFile) -> OutputFile {
   // The output is the renamed class. The report gains a line for each finding, one if the class
   // moves and has a native method, one if it was at the wrong path, and one for the folder above
@@ -62,19 +66,14 @@ pub fn Job.add_class(edit self, input: InputFile) -> OutputFile {
     needs_new_library = new_name != file.name and body_format.has_native_method(input.contents)
     is_misplaced = not input.path.is_empty() and not layout.is_path_of(file.name, input.path)
     in_root = findings.first_package_in(moves, layout.as_name(location.root))
-    root_line = if not (old @roots).has(location.root) and in_root is some(package) {
-      Finding.in_file_name(package).line(location.root).bytes
-    } else {
-      []
-    }
-
+    root_line = line_for(in_root.map(package => Finding.in_file_name(package)), location.root)
     result == OutputFile { path: location.path, contents: renamed.bytes }
       and @report.bytes
         == old @report.bytes
           + lines(renamed.findings, result.path)
           + line_if(needs_new_library, :native_methods, result.path)
           + line_if(is_misplaced, :wrong_path(input.path), result.path)
-          + root_line
+          + (if (old @roots).has(location.root) { [] } else { root_line })
       and every root: Text {
         @roots.has(root) == ((old @roots).has(root) or root == location.root)
       }
@@ -122,6 +121,20 @@ fn Job.add_root(edit self, root: Str) {
 pub fn Job.add_resource(edit self, take input: InputFile) -> OutputFile {
   claim if succeeds { result.contents == (old input).contents }
   claim @report.starts_with(old @report)
+
+  // The report gains a line if the path has an old name, one if it's a zip or a gzip file, and one
+  // if the contents have an old name.
+  claim if succeeds {
+    in_name = (old self).package_left_in((old input).path, result.path != (old input).path)
+    in_contents = findings.first_package_in_file((old @settings).moves, result.contents)
+    is_compressed = result.contents is [0x50, 0x4b, 0x03, 0x04, ..] | [0x1f, 0x8b, ..]
+    @report.bytes
+      == old @report.bytes
+        + line_for(in_name.map(package => Finding.in_file_name(package)), result.path)
+        + line_if(is_compressed, :compressed_file, result.path)
+        + line_for(in_contents.map(package => Finding.in_file_contents(package)), result.path)
+  }
+
   claim if succeeds
       and mention_rules.has_old_name(@settings.moves, modified_utf8.from_utf8(result.contents)) {
     any package: Text {

@@ -74,6 +74,19 @@ test "an old name in a binary file is reported, whatever its length" {
 
 expect not reports_contents("a line\nxcom.old.A")
 
+// Just the whole mark of a zip or a gzip file counts, and only at the start.
+test reports_contents {
+  [0x50, 0x4b, 0x03, 0x04]    => true
+  [0x1f, 0x8b]                => true
+  [0x1f, 0x8b, 0x08, 0x00]    => true
+  []                          => false
+  [0x1f]                      => false
+  [0x1f, 0x9d]                => false
+  [0x50, 0x4b, 0x03]          => false
+  [0x50, 0x4b, 0x05, 0x06]    => false
+  [0, 0x50, 0x4b, 0x03, 0x04] => false
+}
+
 // The name `old` stands for com/old, which becomes v2.
 type Name = old | v2 | v
 type Names = List<Name> where 1 <= it.size <= 3
