@@ -8,7 +8,8 @@
 5. An unfamiliar attribute is copied byte for byte, and I'm told of it, and of any text that may
    still mention an old name.
 6. I get all of the output or none of it, and no file of mine is overwritten.
-7. I'm told of each class that was at the wrong path, and each moved class with a native method.
+7. I'm told of each class that was at the wrong path, each moved class with a native method, and each
+   zip or gzip file that was copied.
 
 ## Other rules
 - All renames apply at once, and only one to each name, so two packages can swap. Naming one OLD
@@ -19,6 +20,9 @@
   is reported if it mentions one, apart from the package that it moved with and the folder above that.
 - A file is binary if it has a control character that isn't white space. There a mention may also
   start one byte after any control character, since that byte may be its length.
+- A file counts as zip or gzip if it starts with the bytes 50 4b 03 04 or 1f 8b, whatever its name.
+- A class's lines for native methods and for a wrong path follow its others, in that order, and come
+  before its folder's. A compressed file's line comes between those for its name and its contents.
 - Module names, source file names and member names (even `$SwitchMap$com$old$Color`) never change.
   The first two are reported if they mention an old package.
 - A string in an annotation counts as a string. So does a class name that a compiler stored as one,

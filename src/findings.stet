@@ -61,6 +61,14 @@ fn without_lengths(contents: [u8]) -> List<u8> {
   blanked
 }
 
+const zip_mark: [u8; 4] = [0x50, 0x4b, 0x03, 0x04]
+const gzip_mark: [u8; 2] = [0x1f, 0x8b]
+
+// The search can't see into such a file. A jar is a zip file.
+pub fn is_compressed(contents: [u8]) -> Bool {
+  contents.starts_with(zip_mark) or contents.starts_with(gzip_mark)
+}
+
 // Returns the report's line for a finding in the output file at `path`.
 pub fn Finding.line(self, path: Str) -> Text {
   message = match self {

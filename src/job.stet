@@ -150,6 +150,8 @@ pub fn Job.add_resource(edit self, take input: InputFile) -> OutputFile {
     @note(path, :in_file_name(package))
   }
 
+  if findings.is_compressed(input.contents) { @note(path, :compressed_file) }
+
   if findings.first_package_in_file(@settings.moves, input.contents) is some(package) {
     @note(path, :in_file_contents(package))
   }
