@@ -237,6 +237,42 @@ test "an archive's line comes between those for its name and its contents" with 
   })
 }
 
+test "a property that's set with -D is reported, and never changed" with scenarios {
+  with_tool(() => {
+    script = "java -Dcom.old.debug=true -jar app.jar\n"
+    write_file("in/run.sh", script)
+    expect run_command("--strings -r com.old=v2 in -o out").stdout
+      == "run.sh: file mentions com.old\n"
+    expect read_file_bytes("out/run.sh") == script.bytes
+  })
+}
+
+test "a pattern whose dots are escaped is reported" with scenarios {
+  with_tool(() => {
+    write_file("in/a.txt", `^com\.old\..*` + "\n")
+    write_file("in/b.properties", `skip=com\\.old\\.A` + "\n")
+    expect run_command("-r com.old=v2 in -o out").stdout
+      == "a.txt: file mentions com.old\nb.properties: file mentions com.old\n"
+  })
+}
+
+test "those spellings count only for a whole name that moves" with scenarios {
+  with_tool(() => {
+    write_file("in/a.txt", `-Dcom.older.debug -Xcom.old telecom\.old com\.older` + "\n")
+    write_file("in/b.txt", `-Dcom.old.api.debug com\.old\.api\.A` + "\n")
+    expect run_command("-r com.old.api=com.old.api -r com.old=v2 in -o out")
+      == CommandResult { stderr: "repackage: changed 0 of 0 classes, and copied 2 other files\n" }
+  })
+}
+
+test "a package that's spelled plainly is the one named" with scenarios {
+  with_tool(() => {
+    write_file("in/run.sh", "java -Dcom.old.debug org.lib.Main\n")
+    expect run_command("-r org.lib=v3 -r com.old=v2 in -o out").stdout
+      == "run.sh: file mentions org.lib\n"
+  })
+}
+
 // This is how ObjectOutputStream starts an object. The name's length, 49, is the digit 1.
 test "a serialized object's class is reported, though its length runs into it" with scenarios {
   with_tool(() => {

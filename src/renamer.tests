@@ -131,6 +131,16 @@ test "a changed string is reported, with any mention that's left in it" {
     """
 }
 
+test "a string in another spelling is quoted as it is, and never changed" {
+  settings = each(old_to_new, with_strings)
+  bytes = class_with_constants("A", `string:-Dcom.old.debug string:com\.old\..*`)
+  expect renamed(bytes, settings) == bytes
+  expect report(bytes, settings).lines() == [
+    `A: string #3 mentions com.old: "-Dcom.old.debug"`,
+    `A: string #5 mentions com.old: "com\\.old\\..*"`,
+  ]
+}
+
 test "a changed string whose hash is in the code is reported" {
   hash = modified_utf8.java_hash("com.old.A").hex(8)
   bytes = class("A", methods: "1 string:com.old.A text:m text:()V 1 Code( 1 1 0 4 hex:{hash} 0 0 )")
