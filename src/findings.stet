@@ -31,17 +31,23 @@ pub fn package_of(mention: Mention) -> Text {
 
 // An old package that `text` may mention. There's always one if it mentions a package that moves.
 pub fn first_package_in(moves: [Move], text: [u8]) -> Text? {
-  claim if mention_rules.has_old_name(moves, text) { result is not none }
-  claim if result is not none { mention_rules.has_whole_name(moves, text) }
+  claim if mention_rules.has_old_name_in_any_spelling(moves, text) { result is not none }
+  claim if result is not none {
+    mention_rules.has_whole_name(moves, text)
+      or mention_rules.has_whole_name(moves, mention_rules.respelled(text))
+  }
 
   mentions.find(moves, text).first().map(mention => package_of(mention))
 }
 
+pub spec fn file_has_old_name(moves: [Move], contents: [u8]) -> Bool {
+  mention_rules.has_old_name(moves, modified_utf8.from_utf8(contents))
+    or mention_rules.has_old_name(moves, modified_utf8.from_utf8(mention_rules.respelled(contents)))
+}
+
 // The same for the contents of a file that isn't a class.
 pub fn first_package_in_file(moves: [Move], contents: [u8]) -> Text? {
-  claim if mention_rules.has_old_name(moves, modified_utf8.from_utf8(contents)) {
-    result is not none
-  }
+  claim if file_has_old_name(moves, contents) { result is not none }
 
   if first_package_in(moves, modified_utf8.from_utf8(contents)) is some(package) { return package }
 

@@ -3,9 +3,7 @@ import ./body_format
 import ./class_file
 import ./findings { Finding }
 import ./layout
-import ./mention_rules
 import ./mentions
-import ./modified_utf8
 import ./packages
 import ./placement
 import ./reader
@@ -135,8 +133,7 @@ pub fn Job.add_resource(edit self, take input: InputFile) -> OutputFile {
         + line_for(in_contents.map(package => Finding.in_file_contents(package)), result.path)
   }
 
-  claim if succeeds
-      and mention_rules.has_old_name(@settings.moves, modified_utf8.from_utf8(result.contents)) {
+  claim if succeeds and findings.file_has_old_name(@settings.moves, result.contents) {
     any package: Text {
       @report.ends_with(Finding.in_file_contents(package).line(result.path))
     }

@@ -1,4 +1,4 @@
-import ./assembler { class }
+import ./assembler { class, class_with_constants }
 
 fn new_job() -> Job {
   Job(Settings { moves: packages.parse_moves([("com.old", "v2")]) })
@@ -189,6 +189,75 @@ test "the line for native methods follows a class's others, and comes before its
     com.old/v2/N.class: unfamiliar attribute "Odd" was copied unchanged
     com.old/v2/N.class: has native methods, whose library needs the new name
     com.old/: file name mentions com.old
+
+    """
+}
+
+table Fragment | text: Str {
+  com          | "com"
+  old          | "old"
+  package      | "com.old"
+  escaped      | `com\.old`
+  dot          | "."
+  backslash    | `\`
+  option       | "-D"
+  hyphen       | "-"
+  letter       | "D"
+  comma        | ","
+}
+
+// The ticket's own words for the other spellings.
+fn spelled_plainly(text: Str) -> Text {
+  var plain = text.replace("-D", "  ")
+  while plain.contains(`\.`) { plain = plain.replace(`\.`, ".") }
+  plain
+}
+
+// Each place that's searched for mentions.
+type Site = contents | file_name | moved_file_name | root | string | module | unused | debug_text
+
+fn report_with(site: Site, text: Str) -> Text {
+  var work = new_job()
+  _ = match site {
+    :contents => work.add_resource(input_file("a", text))
+    :file_name => work.add_resource(input_file(text, []))
+    :moved_file_name => work.add_resource(input_file("com/old/{text}", []))
+    :root => work.add_class(input_file("{text}/A.class", class("A")))
+    :string | :module =>
+      work.add_class(input_file("", class_with_constants("A", "{site.name}:{text}")))
+    :unused => work.add_class(input_file("", class_with_constants("A", "text:{text}")))
+    :debug_text =>
+      work.add_class(input_file("", class("A", attributes: "1 SourceDebugExtension( tag:{text} )")))
+  }
+
+  work.report
+}
+
+test "a text is reported just if it has a mention as it is, or when it's spelled plainly" (
+  fragments: List<Fragment>,
+) {
+  moves = new_job().settings.moves
+  text = fragments.map(fragment => fragment.text).join("")
+  is_due = [text, spelled_plainly(text)].any(it => not mentions.find(moves, it).is_empty())
+  for site in Site.all {
+    expect report_with(site, text).count("mentions com.old") == if is_due { 1 } else { 0 }
+  }
+}
+
+test "another spelling in a binary file is reported, though its length runs into it" {
+  expect reports_contents(concat([[0, 'A'], `com\.old\.A`]))
+}
+
+test "in a file's name or after a length, a package that's spelled plainly is the one named" {
+  var work = Job(Settings { moves: packages.parse_moves([("com.old", "v2"), ("org.lib", "v3")]) })
+  _ = work.add_resource(input_file("com/old/-Dcom.old org.lib", concat([
+    "-Dcom.old",
+    [0],
+    "Aorg.lib",
+  ])))
+  expect work.report == """
+    v2/-Dcom.old org.lib: file name mentions org.lib
+    v2/-Dcom.old org.lib: file mentions org.lib
 
     """
 }

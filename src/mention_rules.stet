@@ -84,6 +84,33 @@ pub spec fn is_name_at(text: [u8], at: Int) -> Bool {
   is_word_at(text, at) or text.get(at) is some('.' | '/' | '-' | 0x80..=0xff)
 }
 
+// ## Other spellings
+
+// `text` mentions a package that moves, perhaps as in -Dcom.old.debug or com\.old.
+pub spec fn has_old_name_in_any_spelling(moves: [Move], text: [u8]) -> Bool {
+  has_old_name(moves, text) or has_old_name(moves, respelled(text))
+}
+
+// `text` if each -D were two spaces, and the backslashes just before each dot were dropped.
+pub spec fn respelled(text: [u8]) -> [u8] {
+  origins(text).map(at => if is_in_option(text, at) { ' ' } else { text.get(at) else 0 })
+}
+
+// For each byte of `respelled(text)`, where it is in `text`.
+pub spec fn origins(text: [u8]) -> [Int] {
+  range_list(0, text.size).filter(at => not escapes_dot(text, at))
+}
+
+pub spec fn is_in_option(text: [u8], at: Int) -> Bool {
+  any start in at - 1..=at { text.get(start) == '-' and text.get(start + 1) == 'D' }
+}
+
+pub spec fn escapes_dot(text: [u8], at: Int) -> Bool {
+  decreases text.size - at
+
+  text.get(at) == '\\' and (text.get(at + 1) == '.' or escapes_dot(text, at + 1))
+}
+
 // ## Replacing
 
 // The old package of `move` is spelled at `start`, and gives way to the new one.
@@ -98,11 +125,16 @@ pub spec fn differs_in_whole_names(moves: [Move], text: [u8], rewritten: [u8]) -
   }
 }
 
+// No old name is left, in any spelling.
 pub spec fn replaces_every_name(moves: [Move], text: [u8], rewritten: [u8]) -> Bool {
   any replacements: List<Replacement> {
-    with_replacements(text, replacements) == rewritten and every at in 0..text.size {
-      if is_old_name_at(moves, text, at) { replaces(replacements, at) }
-    }
+    with_replacements(text, replacements) == rewritten
+      and (every at in 0..text.size {
+        if is_old_name_at(moves, text, at) { replaces(replacements, at) }
+      })
+      and every at, origin in origins(text) {
+        if is_old_name_at(moves, respelled(text), at) { replaces(replacements, origin) }
+      }
   }
 }
 

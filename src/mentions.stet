@@ -81,6 +81,13 @@ pub fn rewrite(moves: [Move], text: [u8]) -> Rewritten {
   claim rules.with_replacements(text, result.replaced) == result.text
   claim every replacement in result.replaced { replacement.is_whole_name(moves, text) }
 
+  // A name that follows -D, or has its dots escaped, is never replaced.
+  claim every replacement in result.replaced {
+    text.get(replacement.start - 1) != 'D' and every offset, byte in replacement.move.from {
+      text.get(replacement.start + offset) != '\\' or byte == '\\'
+    }
+  }
+
   // No mention is overlooked, and none is left that's beyond doubt.
   claim every at in 0..text.size {
     if rules.is_old_name_at(moves, text, at) {

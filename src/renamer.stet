@@ -64,7 +64,7 @@ pub fn rename(file: ClassFile, settings: Settings) -> Renamed {
       if format.text(file.bytes, number) is some(text) and not is_used(file, number) {
         format.text(result.bytes, number) == text
           and (rules.lists_constant(result.findings, number)
-            or not mention_rules.has_old_name(settings.moves, text))
+            or not mention_rules.has_old_name_in_any_spelling(settings.moves, text))
       }
     }
   }
@@ -295,7 +295,7 @@ fn hashes_of_changed_strings(constants: [Constant], placed: Placement) -> Set<u3
 // An unfamiliar attribute may be what uses a text that nothing else does.
 fn review_unused(constants: [Constant], placed: Placement, moves: [Move]) -> List<Finding> {
   claim every number, constant in constants {
-    if constant is :text(text) and mention_rules.has_old_name(moves, text) {
+    if constant is :text(text) and mention_rules.has_old_name_in_any_spelling(moves, text) {
       rules.lists_constant(result, number) or any use, _ in placed.numbers { use.number == number }
     }
   }

@@ -141,6 +141,32 @@ test "a string in another spelling is quoted as it is, and never changed" {
   ]
 }
 
+// Part of a string, with what --strings makes of it if com.old becomes shaded.com.old.
+table Phrase    | before: Str        | after: Str                | is_left: Bool {
+  plain         | "com.old.A"        | "shaded.com.old.A"        | false
+  value         | "-Dmain=com.old.A" | "-Dmain=shaded.com.old.A" | false
+  before_escape | `com.old\.A`       | `shaded.com.old\.A`       | false
+  option        | "-Dcom.old.debug"  | "-Dcom.old.debug"         | true
+  pattern       | `com\.old\..*`     | `com\.old\..*`            | true
+  escaped_twice | `com\\.old`        | `com\\.old`               | true
+  longer        | `-Dcom\.older`     | `-Dcom\.older`            | false
+  escapes       | `\\\.\.`           | `\\\.\.`                  | false
+}
+
+test "with --strings, just a string that's left with another spelling mentions it" (
+  phrases: List<Phrase>,
+) {
+  settings = Settings {
+    ..with_strings,
+    moves: packages.parse_moves([("com.old", "shaded.com.old")]),
+  }
+
+  before = class_with_constants("A", "string:{phrases.map(it => it.before).join(",")}")
+  after = class_with_constants("A", "string:{phrases.map(it => it.after).join(",")}")
+  expect renamed(before, settings) == after
+  expect report(before, settings).contains("#3 mentions com.old") == phrases.any(it => it.is_left)
+}
+
 test "a changed string whose hash is in the code is reported" {
   hash = modified_utf8.java_hash("com.old.A").hex(8)
   bytes = class("A", methods: "1 string:com.old.A text:m text:()V 1 Code( 1 1 0 4 hex:{hash} 0 0 )")

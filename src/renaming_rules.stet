@@ -103,7 +103,7 @@ pub spec fn lists_change(
 pub spec fn needs_no_report(text: [u8], role: Role, settings: Settings, renamed: [u8]) -> Bool {
   opaque
   moves = settings.moves
-  not mention_rules.has_old_name(moves, text) or match role {
+  not mention_rules.has_old_name_in_any_spelling(moves, text) or match role {
     :simple_name => true
     :class_name if text.first() != '[' => is_plain_name(text)
     :package_name => is_plain_name(text)
@@ -129,7 +129,7 @@ pub spec fn lists_constant(found: [Finding], number: Int) -> Bool {
 pub spec fn lists_unread(found: [Finding], unread: Unread, moves: [Move]) -> Bool {
   (every name in unread.unfamiliar { found.has(:unfamiliar_attribute(name)) })
     and every text in unread.debug_texts {
-      not mention_rules.has_old_name(moves, text)
+      not mention_rules.has_old_name_in_any_spelling(moves, text)
         or any finding in found { finding is :in_debug_text(_) }
     }
 }
