@@ -10,6 +10,7 @@
 6. I get all of the output or none of it, and no file of mine is overwritten.
 7. I'm told of each class that was at the wrong path, each moved class with a native method, and each
    zip or gzip file that was copied.
+8. The spellings `-Dcom.old` and `com\.old` are reported only at a whole name, and never rewritten.
 
 ## Other rules
 - All renames apply at once, and only one to each name, so two packages can swap. Naming one OLD
@@ -31,6 +32,11 @@
   that touches a hyphen or a character outside ASCII, continues a longer dotted or slashed name, or
   follows `//`. But a dotted package may follow a folder, as in `services/com.old.A`. A package of
   one word may not, and is renamed only if a dot or a slash and a name follow it.
+- A text is also reported if it would be with two spaces for each `-D`, and without the backslashes
+  just before each dot. The line quotes the real text, and names a package that's spelled plainly if
+  one is left.
+- `--strings` does change a plain OLD that's followed by an escaped dot, as in `com.old\.util`. That
+  also counts as a mention only if it spells a longer OLD that moves.
 - A mention of a package that stays is reported only if it may be the start of another name, as
   `com/old/api` is in `com/old/api.txt`, `com/old/api-v1` and `Lcom/old/api;`.
 - A descriptor or a signature that can't be parsed is left as it is, and so is a text constant that

@@ -5,6 +5,7 @@ import ./mention_rules
 import ./mentions { Mention }
 import ./modified_utf8
 import ./packages { Move }
+import ./spellings
 
 pub table Place | words: Str {
   string        | "string"
@@ -37,6 +38,13 @@ pub fn first_package_in(moves: [Move], text: [u8]) -> Text? {
       or mention_rules.has_whole_name(moves, mention_rules.respelled(text))
   }
 
+  first_plain_package(moves, text) else first_plain_package(moves, try spellings.respell(text))
+}
+
+fn first_plain_package(moves: [Move], text: [u8]) -> Text? {
+  claim if mention_rules.has_old_name(moves, text) { result is not none }
+  claim if result is not none { mention_rules.has_whole_name(moves, text) }
+
   mentions.find(moves, text).first().map(mention => package_of(mention))
 }
 
@@ -49,11 +57,22 @@ pub spec fn file_has_old_name(moves: [Move], contents: [u8]) -> Bool {
 pub fn first_package_in_file(moves: [Move], contents: [u8]) -> Text? {
   claim if file_has_old_name(moves, contents) { result is not none }
 
-  if first_package_in(moves, modified_utf8.from_utf8(contents)) is some(package) { return package }
+  first_plain_package_in_file(moves, contents)
+    else first_plain_package_in_file(moves, try spellings.respell(contents))
+}
+
+fn first_plain_package_in_file(moves: [Move], contents: [u8]) -> Text? {
+  claim if mention_rules.has_old_name(moves, modified_utf8.from_utf8(contents)) {
+    result is not none
+  }
+
+  if first_plain_package(moves, modified_utf8.from_utf8(contents)) is some(package) {
+    return package
+  }
 
   is_binary = contents.any(byte => byte < ' ' and not byte.is_space())
   if not is_binary { return none }
-  first_package_in(moves, modified_utf8.from_utf8(without_lengths(contents)))
+  first_plain_package(moves, modified_utf8.from_utf8(without_lengths(contents)))
 }
 
 // In a binary file, a name often comes right after its length, whose last byte may look like a

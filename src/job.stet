@@ -8,6 +8,7 @@ import ./packages
 import ./placement
 import ./reader
 import ./renamer { Settings }
+import ./spellings
 
 pub type Job {
   settings: Settings,
@@ -164,7 +165,11 @@ fn Job.package_left_in(self, path: Str, has_moved: Bool) -> Text? {
   }
 
   below_root = layout.as_name(path[layout.root_of(path, @roots).size..])
-  found = mentions.find(@settings.moves, below_root)
+  @package_after_start(below_root) else @package_after_start(try spellings.respell(below_root))
+}
+
+fn Job.package_after_start(self, name: [u8]) -> Text? {
+  found = mentions.find(@settings.moves, name)
   findings.package_of(try found.first_where(mention => mention.start > 0))
 }
 

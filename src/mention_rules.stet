@@ -92,13 +92,18 @@ pub spec fn has_old_name_in_any_spelling(moves: [Move], text: [u8]) -> Bool {
 }
 
 // `text` if each -D were two spaces, and the backslashes just before each dot were dropped.
-pub spec fn respelled(text: [u8]) -> [u8] {
-  origins(text).map(at => if is_in_option(text, at) { ' ' } else { text.get(at) else 0 })
+pub spec fn respelled(text: [u8]) -> [u8] { respelled_before(text, text.size) }
+
+pub spec fn respelled_before(text: [u8], end: Int) -> [u8] {
+  origins_before(text, end)
+    .map(at => if is_in_option(text, at) { ' ' } else { text.get(at) else 0 })
 }
 
 // For each byte of `respelled(text)`, where it is in `text`.
-pub spec fn origins(text: [u8]) -> [Int] {
-  range_list(0, text.size).filter(at => not escapes_dot(text, at))
+pub spec fn origins(text: [u8]) -> [Int] { origins_before(text, text.size) }
+
+pub spec fn origins_before(text: [u8], end: Int) -> [Int] {
+  range_list(0, end).filter(at => not escapes_dot(text, at))
 }
 
 pub spec fn is_in_option(text: [u8], at: Int) -> Bool {

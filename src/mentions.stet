@@ -3,6 +3,7 @@
 import ./descriptors { primitive_types }
 import ./mention_rules as rules { Replacement }
 import ./packages { Move }
+import ./spellings
 
 const word_bytes = ascii_set_where(byte => byte.is_letter() or byte.is_digit() or byte is '_' | '$')
 
@@ -73,6 +74,8 @@ fn may_run_on(text: [u8], at: Size, package: [u8]) -> Bool {
 pub data Rewritten {
   text: List<u8>,
   unchanged: List<Mention>,
+  // A mention that's only there in another spelling, by its place in the respelled text.
+  respelled: Mention?,
   replaced: ProofOnly<List<Replacement>>,
 }
 
@@ -95,7 +98,10 @@ pub fn rewrite(moves: [Move], text: [u8]) -> Rewritten {
     }
   }
 
-  claim if result.unchanged.is_empty() { rules.replaces_every_name(moves, text, result.text) }
+  claim if result.unchanged.is_empty() and result.respelled is none {
+    rules.replaces_every_name(moves, text, result.text)
+  }
+
   claim every mention in result.unchanged {
     not rules.is_plain(text, mention.start, mention.move.from)
   }
@@ -128,7 +134,35 @@ pub fn rewrite(moves: [Move], text: [u8]) -> Rewritten {
 
   rewritten.extend(text[copied..])
   proof extends_text(text, copied, replaced)
-  Rewritten { text: rewritten, unchanged, replaced: proof_only(replaced) }
+  respelled = first_respelled(moves, text, found)
+  Rewritten { text: rewritten, unchanged, respelled, replaced: proof_only(replaced) }
+}
+
+// Returns the first mention in the respelled text that isn't within those `found` in `text` itself.
+fn first_respelled(moves: [Move], text: [u8], found: [Mention]) -> Mention? {
+  from moves
+
+  proved require every at in 0..text.size {
+    if rules.is_old_name_at(moves, text, at) { covers(found, at) }
+  }
+
+  claim if result is none {
+    every at, origin in rules.origins(text) {
+      if rules.is_old_name_at(moves, rules.respelled(text), at) { covers(found, origin) }
+    }
+  }
+
+  plain = try spellings.respell(text)
+  origins = spellings.origins(text)
+  var is_found = List.filled(text.size, false)
+  for mention in found {
+    invariant every at, is_marked in is_found { not is_marked or covers(found, at) }
+
+    for at in mention.start..mention.end { is_found[at] = true }
+  }
+
+  find(moves, plain)
+    .first_where(mention => origins[mention.start..mention.end].any(at => not is_found[at]))
 }
 
 proof fn extends_text(text: [u8], copied: Int, replaced: [Replacement]) {

@@ -141,6 +141,15 @@ test "a string in another spelling is quoted as it is, and never changed" {
   ]
 }
 
+test "a longer OLD with an escaped dot is reported, though --strings replaces its plain start" {
+  moves = packages.parse_moves([("com.old", "v2"), ("com.old.util", "tools")])
+  bytes = class_with_constants("A", `string:com.old\.util`)
+  expect report(bytes, Settings { ..with_strings, moves }).lines() == [
+    `A: string #3 changed from "com.old\\.util" to "v2\\.util"`,
+    `A: string #3 mentions com.old.util: "v2\\.util"`,
+  ]
+}
+
 // Part of a string, with what --strings makes of it if com.old becomes shaded.com.old.
 table Phrase    | before: Str        | after: Str                | is_left: Bool {
   plain         | "com.old.A"        | "shaded.com.old.A"        | false

@@ -71,3 +71,13 @@ filler = random.Random(1).randbytes(40_000_000)
 large = run("large", strings, "--strings", attributes=[struct.pack(">HI", 3, len(filler)) + filler])
 assert large.returncode == 0, large.stderr
 assert large.stdout.count(" changed from ") == 32_765
+
+# Each string is as long as it can be, and has one spelling that --strings leaves, after many that it
+# replaces or after a long run of backslashes.
+strings = list(own_name)
+for index in range(500):
+    start = "a.b " * 10_000 if index % 2 else "\\" * 65_000
+    strings += [text(f"{start} {index} -Da\\.b"), pointer(STRING, 3 + 2 * index)]
+spelled = run("spelled", strings, "--strings")
+assert spelled.returncode == 0, spelled.stderr
+assert spelled.stdout.count(" mentions a.b: ") == 500
