@@ -32,6 +32,7 @@ pub fn find(moves: [Move], text: [u8]) -> List<Mention> {
   claim every mention in result { is_genuine(mention, moves, text) }
   claim every next in 1..result.size { result[next - 1].end <= result[next].start }
 
+  can_be_first = first_bytes(moves)
   var found = List<Mention>(), at = 0
   while at < text.size {
     // This holds too for the places that a jump to a mention's end passes over.
@@ -41,7 +42,9 @@ pub fn find(moves: [Move], text: [u8]) -> List<Mention> {
 
     invariant every mention in found { is_genuine(mention, moves, text) and mention.end <= at }
 
-    if word_start(text, at) is not none and longest_move_at(moves, text, at) is some(index) {
+    if can_be_first[text[at]]
+        and word_start(text, at) is not none
+        and longest_move_at(moves, text, at) is some(index) {
       move = moves[index]
       end = at + move.from.size
       if move.from != move.to or may_run_on(text, at, move.from) {
@@ -55,6 +58,25 @@ pub fn find(moves: [Move], text: [u8]) -> List<Mention> {
   }
 
   found
+}
+
+// For each byte, whether a mention may start with it. This rules out most places in one step.
+fn first_bytes(moves: [Move]) -> [Bool; 256] {
+  claim every move in moves {
+    every byte in 0..256 {
+      result[byte] or (move.from.first() is some(first) and first != byte and first != '/')
+    }
+  }
+
+  var can_be_first = [false; 256]
+  for move in moves {
+    match move.from.first() {
+      none | some('/') => return [true; 256]  // The command line never gives such a package.
+      some(first) => can_be_first[first] = true
+    }
+  }
+
+  can_be_first
 }
 
 // Whether the package that's spelled at `at` may be just the start of some other name in the

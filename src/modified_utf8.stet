@@ -13,7 +13,7 @@ pub fn from_utf8(text: [u8]) -> List<u8> {
     if text[at] == 0 {
       encoded.extend(encoded_nul)
       at += 1
-    } else if text.decode_char(at) is some((char, 4)) {
+    } else if text[at] >= 0xf0 and text.decode_char(at) is some((char, 4)) {
       bits = Int(char) - first_supplementary
       encoded.extend(surrogate_bytes(high_surrogates + (bits >> 10)))
       encoded.extend(surrogate_bytes(low_surrogates + (bits & 0x3ff)))
