@@ -41,6 +41,7 @@ pub fn first_package_in(moves: [Move], text: [u8]) -> Text? {
   first_plain_package(moves, text) else first_plain_package(moves, try spellings.respell(text))
 }
 
+// The same, leaving out the spellings -Dcom.old and com\.old.
 fn first_plain_package(moves: [Move], text: [u8]) -> Text? {
   claim if mention_rules.has_old_name(moves, text) { result is not none }
   claim if result is not none { mention_rules.has_whole_name(moves, text) }
@@ -53,7 +54,7 @@ pub spec fn file_has_old_name(moves: [Move], contents: [u8]) -> Bool {
     or mention_rules.has_old_name(moves, modified_utf8.from_utf8(mention_rules.respelled(contents)))
 }
 
-// The same for the contents of a file that isn't a class.
+// An old package that the contents of a file that isn't a class may mention.
 pub fn first_package_in_file(moves: [Move], contents: [u8]) -> Text? {
   claim if file_has_old_name(moves, contents) { result is not none }
 

@@ -209,9 +209,8 @@ fn new_text(text: [u8], role: Role, settings: Settings) -> NewText {
 
   if role is :literal and settings.renames_strings {
     rewritten = mentions.rewrite(settings.moves, text)
-    leftover = (rewritten.unchanged.first() else rewritten.respelled).map(
-      mention => findings.package_of(mention)
-    )
+    left = rewritten.unchanged.first() else rewritten.respelled
+    leftover = left.map(mention => findings.package_of(mention))
     return NewText { text: rewritten.text, leftover }
   }
 
