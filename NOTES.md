@@ -1,5 +1,15 @@
 # Notes
 
+## Open questions
+- Is 2 GB 2^31 bytes or 2,000,000,000? I took 2^31, counting the contents of a jar's files.
+- If `META-INF/LICENSE` is the same in the second and third inputs and differs in the first, the
+  third equals an earlier copy, but that copy isn't in the output. Rule 10 wins, so both get a line.
+- A service file's line may be no class name at all, as `factory=com.old.A` is. Rule 5 wins, so a
+  mention that's left there is reported.
+- Java finds the manifest and signatures in any case, as in `META-INF/a.sf`. Should we? Today only
+  the capitals count.
+- Two modular jars each have a `module-info.class`, so they're refused. Should one be left out?
+
 ## Rules that must always hold
 1. Every place where a class file names a class of a moved package names its new package afterward.
 2. My strings don't change unless I ask, even one that shares its constant with a class name.
@@ -11,6 +21,10 @@
 7. I'm told of each class that was at the wrong path, each moved class with a native method, and each
    zip or gzip file that was copied.
 8. The spellings `-Dcom.old` and `com\.old` are reported only at a whole name, and never rewritten.
+9. A jar gives the same files as its unpacked folder, and an output jar holds just what the output
+   folder would. The same inputs always give the same bytes.
+10. No input file is lost in silence: it's in the output, or an equal copy is, or the report names it.
+11. Every provider that an input listed for a service is still listed for it, under their new names.
 
 ## Other rules
 - All renames apply at once, and only one to each name, so two packages can swap. Naming one OLD
@@ -48,3 +62,19 @@
   and otherwise the old one.
 - Any class file version is accepted, but a kind of constant that Java 25 doesn't have is refused.
 - Empty folders, file modes and times aren't copied.
+- Inputs are read in the order named, classes first. A jar's entries are read in the order of their
+  paths, as a folder's files are. Two entries with one path are two files for one output path.
+- A message calls an entry `lib.jar!/com/old/A.class`. An entry that's marked as a link is a plain
+  file, as it is to Java. A path such as `C:/a` counts as absolute.
+- A jar is damaged if its two records of an entry disagree, if entries overlap, if a folder's entry
+  has contents, or if there are bytes after its end.
+- An output jar is refused (exit 1) if a path has a zero byte or is over 65,535 bytes, or if its
+  paths and headers would take it to 4 GB. Its entries are all dated 1 February 1980.
+- A file that ends in `.class` is a class, even in `META-INF/services/`. A file that a rename moves
+  into `META-INF` isn't a service file, and isn't left out for another.
+- In a service file or a manifest, a line ends at LF, CR or both, and white space is any byte up to
+  the space. `Main-Class` may be in any case. A name there that's written with slashes keeps them.
+- A wrapped `Main-Class` has up to 72 bytes before each line ending, and no character is split. A
+  mention elsewhere in the manifest is reported even if it's continued on the next line.
+- A copy that equals an earlier one still gets any line that's its own, as for a wrong path. The
+  summary counts the first copy. A "left out" line isn't repeated for an input that's named twice.
