@@ -27,18 +27,28 @@ fn Sample.packed(self) -> List<u8> {
 fn Sample.is_late(self) -> Bool { @sizes is not :before | :before_wide }
 
 fn Sample.numbers(self) -> List<u8> {
-  concat([crc.crc32(0, @contents).le_bytes(), if @sizes is :before_wide {
-    List.filled(8, u8(0xff))
-  } else {
-    concat([four(@packed().size), four(@contents.size)])
-  }])
+  concat([
+    crc.crc32(0, @contents).le_bytes(),
+    if @sizes is :before_wide {
+      List.filled(8, u8(0xff))
+    } else {
+      concat([four(@packed().size), four(@contents.size)])
+    },
+  ])
 }
 
 // An unknown field, and then any Zip64 field.
 fn Sample.extra(self, start: [u8]) -> List<u8> {
   unknown = concat([two(0xcafe), two(1), "x"])
   if @sizes is not :before_wide { return unknown }
-  concat([unknown, two(1), two(16 + start.size), eight(@contents.size), eight(@packed().size), start])
+  concat([
+    unknown,
+    two(1),
+    two(16 + start.size),
+    eight(@contents.size),
+    eight(@packed().size),
+    start,
+  ])
 }
 
 fn Sample.header(self, numbers: [u8], extra: [u8]) -> List<u8> {
@@ -61,7 +71,17 @@ fn Sample.in_body(self) -> List<u8> {
 fn Sample.in_directory(self, start: Int) -> List<u8> {
   extra = @extra(eight(start))
   short_start = four(if @sizes is :before_wide { 0xffff_ffff } else { start })
-  concat([mark(1), two(20), @header(@numbers(), extra), two(1), eight(0), short_start, @path, extra, "c"])
+  concat([
+    mark(1),
+    two(20),
+    @header(@numbers(), extra),
+    two(1),
+    eight(0),
+    short_start,
+    @path,
+    extra,
+    "c",
+  ])
 }
 
 pub fn jar_of(samples: [Sample], is_wide: Bool = false, comment: [u8] = []) -> List<u8> {

@@ -4,6 +4,8 @@ import error
 import file_trees
 import io
 import system
+import ./jar_format { BadJar }
+import ./jar_reader
 import ./job { InputFile, Job, Refusal }
 import ./packages
 import ./renamer { Settings }
@@ -23,7 +25,7 @@ data Options {
   strings: Bool,    // rename packages inside string literals too
 }
 
-type Inputs = List<cli.File> where it.size > 0, "name a class file or a folder"
+type Inputs = List<cli.File> where it.size > 0, "name a jar, a class file or a folder"
 type Renames = List<(Text, Text)> where it.size > 0, "give at least one"
 
 Options is cli.Cli {
@@ -43,19 +45,54 @@ const output_options = system.TreeOptions {
 }
 
 // A file to be read. `origin` and `path` are as in an InputFile.
-data Source { location: Path, origin: Text, path: Text }
+data Source { location: Location, origin: Text, path: Text }
+
+type Location =
+  | on_disk(Path)
+  | in_jar(jar: Frozen<List<u8>>, jar_reader.Entry)
+  | already_read(List<u8>)
 
 fn Source.read(self) -> InputFile {
-  InputFile { origin: @origin, path: @path, contents: io.read(@location) }
+  contents = match @location {
+    :on_disk(path) => io.read(path)
+    :in_jar(jar, entry) => entry.unpack(jar.value) catch fault {
+      fail Refusal { origin: @origin, reason: fault.problem.message }
+    }
+    :already_read(contents) => copy contents
+  }
+
+  InputFile { origin: @origin, path: @path, contents }
 }
 
 fn Source.is_class(self) -> Bool { @path.is_empty() or @path.ends_with(".class") }
 
 fn list_sources(input: cli.File) -> List<Source> {
-  if io.stat(input.path())?.kind != :folder {
-    return [Source { location: input.path(), origin: input.text(), path: "" }]
-  }
+  if io.stat(input.path())?.kind == :folder { return list_folder(input) }
 
+  // It may be a pipe, which can only be read once.
+  contents = io.read(input.path())
+  if jar_reader.is_jar(contents) { return list_jar(input.text(), Frozen.of(contents)) }
+  [Source { location: :already_read(contents), origin: input.text(), path: "" }]
+}
+
+fn list_jar(name: Str, jar: Frozen<List<u8>>) -> List<Source> {
+  entries = jar_reader.list_files(jar.value) catch fault { fail refusal_of(name, fault) }
+  entries.map(entry => Source {
+    location: :in_jar(jar, entry),
+    origin: name_in_jar(name, entry.path),
+    path: entry.path,
+  })
+}
+
+// This is how Java names an entry.
+fn name_in_jar(jar: Str, path: Str) -> Text { "{jar}!/{path}" }
+
+fn refusal_of(jar: Str, fault: BadJar) -> Refusal {
+  origin = if fault.entry is some(path) { name_in_jar(jar, path) } else { Text(jar) }
+  Refusal { origin, reason: fault.problem.message }
+}
+
+fn list_folder(input: cli.File) -> List<Source> {
   var sources = List<Source>()
   for entry in io.walk(input.path(), _ => true) {
     origin = "{input.text().trim_suffix("/")}/{entry.name}"
@@ -64,7 +101,7 @@ fn list_sources(input: cli.File) -> List<Source> {
       fail Refusal { origin, reason: "it's a link or a special file" }
     }
 
-    sources.push(Source { location: entry.path, origin, path: entry.name })
+    sources.push(Source { location: :on_disk(entry.path), origin, path: entry.name })
   }
 
   sources

@@ -3,8 +3,10 @@ import server/scenarios {
   CommandResult, check_all_or_nothing, check_concurrent, read_file_bytes, remove_file, run_command,
   start_command, write_file,
 }
+import codec
 import ./assembler { class, class_with_constants }
 import ./class_file
+import ./jar_samples { Sample, entry, jar_of }
 import ./pool
 
 fn widget(package: Str) -> List<u8> { class("{package}/Widget") }
@@ -393,4 +395,88 @@ test "two runs with one output act as if one came after the other" with scenario
   with_tool(() => check_concurrent("-r com.old=a lib -o out", "-r com.old=b lib -o out", busy: [
     "busy",
   ]))
+}
+
+// ## Jars
+
+fn write_hex(path: Str, hex: Str) {
+  write_file(path, codec.from_hex(hex) else panic("that isn't hex"))
+}
+
+test "a deflated entry is unpacked, and moves with its package" with scenarios {
+  jar = "504b030414000000080000002100341841720d0000000a0000000d000000636f6d2f6f6c642f612e747874022c"
+    + "393f572f3f27452f310900504b0102140014000000080000002100341841720d0000000a0000000d0000000000"
+    + "000000000000000000000000636f6d2f6f6c642f612e747874504b050600000000010001003b00000038000000"
+    + "0000"
+  with_tool(() => {
+    write_hex("lib.jar", jar)
+    expect run_command("-r com.old=v2 lib.jar -o out") == CommandResult {
+      stdout: "v2/a.txt: file mentions com.old\n",
+      stderr: "repackage: changed 0 of 0 classes, and copied 1 other file\n",
+    }
+
+    expect read_file_bytes("out/v2/a.txt") == "com.old.ab".bytes
+  })
+}
+
+test "an entry with a wrong checksum is refused by name" with scenarios {
+  jar = "504b030414000000000000002100351841720a0000000a0000000d000000636f6d2f6f6c642f612e747874636f"
+    + "6d2e6f6c642e6162504b0102140014000000000000002100351841720a0000000a0000000d0000000000000000"
+    + "000000000000000000636f6d2f6f6c642f612e747874504b050600000000010001003b000000350000000000"
+  with_tool(() => {
+    write_hex("lib.jar", jar)
+    expect run_command("-r com.old=v2 app lib.jar -o out")
+      == failure(1, "lib.jar!/com/old/a.txt: its checksum is wrong")
+    expect read_file_bytes("out/app/Main.class") is none
+  })
+}
+
+test "an entry's path can't lead out of the output folder" with scenarios {
+  with_tool(() => {
+    write_file("lib.jar", jar_of([entry("../a.txt", "com.old.ab")]))
+    expect run_command("-r com.old=v2 lib.jar -o out") == failure(
+      1,
+      "lib.jar!/../a.txt: its path is absolute, or has a backslash, a zero byte, or an empty, . or .. part",
+    )
+
+    expect read_file_bytes("a.txt") is none
+  })
+}
+
+test "a named file is a jar if it starts with PK, whatever it's called" with scenarios {
+  with_tool(() => {
+    write_file("A.class", jar_of([entry("com/old/Widget.class", widget("com/old"))]))
+    write_file("app.jar", app("com/old"))
+    expect run_command("-r com.old=v2 A.class app.jar -o out")
+      == CommandResult { stderr: "repackage: changed 2 of 2 classes\n" }
+    expect read_file_bytes("out/v2/Widget.class") == widget("v2")
+
+    write_file("plain.jar", "PK is not an archive\n")
+    expect run_command("-r a=b plain.jar -o other") == failure(1, "plain.jar: it's damaged")
+  })
+}
+
+test "a jar inside a jar is copied and reported" with scenarios {
+  with_tool(() => {
+    inner = jar_of([entry("a.txt")])
+    write_file("app.jar", jar_of([entry("lib/inner.jar", inner)]))
+    expect run_command("-r com.old=v2 app.jar -o out").stdout
+      == "lib/inner.jar: compressed file was copied unchanged, and may hide old names\n"
+    expect read_file_bytes("out/lib/inner.jar") == inner
+  })
+}
+
+test "a jar gives the same files and report as its folder, whatever its order" with scenarios {
+  with_compiled_sample(() => {
+    var samples = compiled_before.map(((path, bytes)) => entry(path, bytes))
+    for path in ["a0", "a/x", "é", "a.txt", "a-b/x", "B"] {
+      write_file("sample/{path}", "acme.lib")
+      samples.push(Sample { ..entry(path, "acme.lib"), is_deflated: true, sizes: :after })
+    }
+
+    write_file("sample.jar", jar_of(samples.reversed()))
+    expect run_command("-r acme.lib=shaded.v2 --strings sample.jar -o out")
+      == run_command("-r acme.lib=shaded.v2 --strings sample -o expected")
+    for (path, bytes) in compiled_after { expect read_file_bytes("out/{path}") == bytes }
+  })
 }
