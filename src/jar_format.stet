@@ -18,6 +18,8 @@ pub const deflated: u16 = 8
 
 pub const max_unpacked_bytes = 1 << 31
 
+pub const manifest_path = "META-INF/MANIFEST.MF"
+
 pub table Problem | message: Str {
   damaged         | "it's damaged"
   encrypted       | "it's encrypted"
@@ -26,6 +28,8 @@ pub table Problem | message: Str {
   wrong_size      | "its size is wrong"
   bad_path        | "its path is absolute, or has a backslash, a zero byte, or an empty, . or .. part"
   too_large       | "it's over 2 GB unpacked"
+  path_unfit      | "a path in a jar can't have a zero byte, or be over 65,535 bytes"
+  headers_unfit   | "with its paths and headers, it would be 4 GB or more"
 }
 
 // Why a jar is refused. `entry` is the path of the entry at fault, if one is.

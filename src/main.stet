@@ -1,4 +1,4 @@
-// The command: it reads the command line and the inputs, and saves the output folder.
+// The command: it reads the command line and the inputs, and saves the output.
 import cli
 import error
 import file_trees
@@ -6,22 +6,24 @@ import io
 import system
 import ./jar_format { BadJar }
 import ./jar_reader
-import ./job { InputFile, Job, Refusal }
+import ./jar_writer
+import ./job { InputFile, Job, OutputFile, Refusal }
 import ./packages
 import ./renamer { Settings }
 
-// The output folder is all that's written, and it's saved in one call.
+// The output is all that's written, and it's saved in one call.
 claim never uses files except [
   files.read,
   file_trees.save_tree_with,
   file_trees.TreeWriter.add_file,
+  io.save_new,
 ]
 
 // Renames packages inside compiled Java class files.
 data Options {
   inputs: Inputs,
   rename: Renames,  // move the package OLD, and those below it, to NEW
-  out: cli.File,    // the folder to create
+  out: cli.File,    // the folder to create, or the jar if it ends in .jar
   strings: Bool,    // rename packages inside string literals too
 }
 
@@ -29,7 +31,7 @@ type Inputs = List<cli.File> where it.size > 0, "name a jar, a class file or a f
 type Renames = List<(Text, Text)> where it.size > 0, "give at least one"
 
 Options is cli.Cli {
-  inputs as "INPUT", rename as "-r --rename OLD=NEW", out as "-o --out FOLDER"
+  inputs as "INPUT", rename as "-r --rename OLD=NEW", out as "-o --out OUTPUT"
 }
 
 // The default limits are meant for untrusted archives. Here the output is about as large as the
@@ -109,10 +111,12 @@ fn list_folder(input: cli.File) -> List<Source> {
 
 type OutputInsideInput {}
 
-// The output folder appears whole or not at all.
+// The output appears whole or not at all.
 fn run(options: Options) -> Job {
-  claim file_trees.save_tree_with.calls.size <= 1
-  claim if succeeds { file_trees.save_tree_with returned _ }
+  claim file_trees.save_tree_with.calls.size + io.save_new.calls.size <= 1
+  claim if succeeds {
+    file_trees.save_tree_with returned _ or io.save_new returned _
+  }
 
   moves = packages.parse_moves(options.rename)
   var work = Job(Settings { moves, renames_strings: options.strings })
@@ -123,15 +127,33 @@ fn run(options: Options) -> Job {
   }
 
   sources.sort_by(source => not source.is_class())  // A Job needs the classes first.
-  file_trees.save_tree_with(options.out.path(), output_options, tree => {
-    for source in sources {
-      input = source.read()
-      output = if source.is_class() { work.add_class(input) } else { work.add_resource(input) }
-      tree.add_file(output.path, add => add(output.contents))
+  if options.out.text().ends_with(".jar") {
+    save_jar(options.out.path(), sources, edit work) catch BadJar(fault) {
+      fail refusal_of(options.out.text(), fault)
     }
-  })
+  } else {
+    file_trees.save_tree_with(options.out.path(), output_options, tree => {
+      rename_all(sources, edit work, file => tree.add_file(file.path, add => add(file.contents)))
+    })
+  }
 
   work
+}
+
+fn save_jar(out: Path, sources: [Source], edit work: Job) {
+  // This only saves time. It's save_new that never replaces a file.
+  if io.exists(out) { fail io.error(out, :exists) }
+
+  var jar = jar_writer.Writer()
+  rename_all(sources, edit work, file => jar.add(file.path, file.contents))
+  io.save_new(out, jar.finish())
+}
+
+fn rename_all<E>(sources: [Source], edit work: Job, save: fn(OutputFile) fails E) {
+  for source in sources {
+    input = source.read()
+    save(if source.is_class() { work.add_class(input) } else { work.add_resource(input) })
+  }
 }
 
 const exit_refused: u8 = 1

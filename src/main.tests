@@ -480,3 +480,62 @@ test "a jar gives the same files and report as its folder, whatever its order" w
     for (path, bytes) in compiled_after { expect read_file_bytes("out/{path}") == bytes }
   })
 }
+
+// The files of the jar at `path`, in order of their paths.
+fn files_in(path: Str) -> List<(Text, List<u8>)> {
+  jar = read_file_bytes(path) else panic("{path} wasn't written")
+  jar_reader.list_files(jar).map(file => (Text(file.path), file.unpack(jar)))
+}
+
+test "an output that ends in .jar is a jar, with the same bytes each time" with scenarios {
+  with_compiled_sample(() => {
+    expect run_command("-r acme.lib=shaded.v2 --strings sample -o out.jar")
+      == run_command("-r acme.lib=shaded.v2 --strings sample -o out")
+    expect files_in("out.jar")
+      == compiled_after.map(((path, bytes)) => (Text(path), copy bytes)).sorted()
+
+    scenarios.wait(25h)
+    expect run_command("-r acme.lib=shaded.v2 --strings sample -o again.jar").exit_code == 0
+    expect read_file_bytes("again.jar") == read_file_bytes("out.jar")
+  })
+}
+
+test "an output jar replaces nothing, not even an empty folder" with scenarios {
+  with_tool(() => {
+    write_file("out.jar", "mine")
+    expect run_command("-r com.old=v2 lib -o out.jar") == failure(2, "out.jar: it already exists")
+    expect read_file_bytes("out.jar") == "mine".bytes
+
+    write_file("empty.jar/last", "")
+    remove_file("empty.jar/last")
+    expect run_command("-r com.old=v2 lib -o empty.jar")
+      == failure(2, "empty.jar: it already exists")
+  })
+}
+
+test "no jar is written if two files clash" with scenarios {
+  with_tool(() => {
+    write_file("a/com/old/a.txt", "one\n")
+    write_file("b/v2/a.txt", "two\n")
+    expect run_command("-r com.old=v2 a b -o out.jar")
+      == failure(1, "b/v2/a.txt: it would be written to v2/a.txt, and so would a/com/old/a.txt")
+    expect read_file_bytes("out.jar") is none
+  })
+}
+
+test "a class whose path a jar can't hold is refused" with scenarios {
+  with_tool(() => {
+    name = "A".repeat(65_530)
+    write_file("A.class", class(name))
+    expect run_command("-r a=b A.class -o out.jar").exit_code == 1
+    expect read_file_bytes("out.jar") is none
+  })
+}
+
+test "whatever fails, the output jar is whole or absent" with scenarios {
+  with_tool(() => check_all_or_nothing("-r com.old=v2 lib app -o out.jar"))
+}
+
+test "of two runs with one output jar, the first to finish keeps it" with scenarios {
+  with_tool(() => check_concurrent("-r com.old=a lib -o out.jar", "-r com.old=b lib -o out.jar"))
+}

@@ -1,0 +1,45 @@
+import ./jar_reader
+
+fn pack(paths: [Str]) -> List<u8> {
+  var writer = Writer()
+  for path in paths { writer.add(path, []) }
+  writer.finish()
+}
+
+// The entries' paths, as a reader that starts at the front finds them.
+fn paths_in_order(jar: [u8]) -> List<Text> {
+  jar.find_all_bytes(['P', 'K', 3, 4])
+    .map(at => jar[at + 30..][..jar.load_le16(at + 26)].utf8_lossy())
+}
+
+test "the manifest is the first file, and each folder comes once, before what's in it" {
+  expect paths_in_order(pack(["a/b/c", "META-INF/LICENSE", "d", "META-INF/MANIFEST.MF", "a/e"]))
+    == ["META-INF/", "META-INF/MANIFEST.MF", "a/", "a/b/", "a/b/c", "META-INF/LICENSE", "d", "a/e"]
+}
+
+test "what's written reads back the same" (files: List<(List<u8>, List<u8>)>) {
+  var writer = Writer(), expected = List<(Text, List<u8>)>()
+  for index, (bytes, contents) in files {
+    name = system.decode_file_name(bytes.filter(byte => byte is not 0 | '/' | '\\'))
+    path = "{index.zero_pad(5)}/a{name}"
+    writer.add(path, contents)
+    expected.push((path, contents))
+  }
+
+  jar = writer.finish()
+  expect jar_reader.list_files(jar).map(file => (Text(file.path), file.unpack(jar))) == expected
+}
+
+test "a path is marked as UTF-8 just if it is" {
+  expect pack(["é"]).le16(6) == 0x0800
+  expect pack([system.decode_file_name([0xe9])]).le16(6) == 0
+}
+
+test "a path may fill its field, and can't have a zero byte" {
+  expect pack(["a".repeat(65_535)]) succeeds
+  expect pack(["a".repeat(65_536)]) fails BadJar { problem: :path_unfit, .. }
+  expect pack(["a\u{0}b"]) fails BadJar { problem: :path_unfit, .. }
+}
+
+expect narrowed(0xffff_fffe) == 0xffff_fffe
+expect narrowed(0xffff_ffff) fails BadJar { problem: :headers_unfit, .. }
