@@ -1,4 +1,5 @@
 // One run of the command, as far as it can be done without touching the disk.
+import sha256
 import ./body_format
 import ./class_file
 import ./findings { Finding }
@@ -12,8 +13,8 @@ import ./spellings
 
 pub type Job {
   settings: Settings,
-  // For each path in the output, the input that it came from.
-  origins: Map<Text, Text> = Map(),
+  // The file at each path in the output.
+  occupants: Map<Text, Occupant> = Map(),
   // For each folder in the output, an input that goes below it.
   folder_origins: Map<Text, Text> = Map(),
   // The folders in which the packages of the classes so far start.
@@ -23,6 +24,17 @@ pub type Job {
   resource_count: Int = 0,
   // A line for each finding so far.
   pub readonly report: Text = "",
+}
+
+// Files are compared by their SHA-256, so that an output folder needn't be held in memory.
+type Digest = [u8; 32]
+
+data Occupant {
+  // The input that it came from.
+  origin: Text,
+  digest: Digest,
+  // What has been reported of it, or of its equal copies.
+  findings: Set<Finding> = Set(),
 }
 
 pub data InputFile {
@@ -44,15 +56,30 @@ spec fn lines(found: [Finding], path: Str) -> [u8] {
   found.flat_map(finding => finding.line(path).bytes)
 }
 
-spec fn line_if(is_due: Bool, finding: Finding, path: Str) -> [u8] {
-  if is_due { finding.line(path).bytes } else { [] }
+spec fn due_if(is_due: Bool, finding: Finding) -> [Finding] {
+  if is_due { [finding] } else { [] }
 }
 
-spec fn line_for(found: Finding?, path: Str) -> [u8] {
-  if found is some(finding) { finding.line(path).bytes } else { [] }
+spec fn due_for(found: Finding?) -> [Finding] {
+  if found is some(finding) { [finding] } else { [] }
 }
 
-pub fn Job.add_class(edit self, input: InputFile) -> OutputFile {
+// The lines for `found`, less any that an earlier copy of the file at `path` got.
+spec fn Job.new_lines(self, found: [Finding], path: Str) -> [u8] {
+  earlier = @occupants.get(path) else return lines(found, path)
+  lines(found.filter(finding => not earlier.findings.has(finding)), path)
+}
+
+// `output` is this file if its path was free. If not, it's none, and an equal file is there.
+spec fn Job.is_kept(self, output: OutputFile?, path: Str, contents: [u8]) -> Bool {
+  match @occupants.get(path) {
+    none => output is some(file) and file.path == path and file.contents == contents
+    some(earlier) => output is none and earlier.digest == sha256.sha256(contents)
+  }
+}
+
+// Returns none for a copy of a class that's already in the output.
+pub fn Job.add_class(edit self, input: InputFile) -> OutputFile? {
   // The output is the renamed class. The report gains a line for each finding, one if the class
   // moves and has a native method, one if it was at the wrong path, and one for the folder above
   // its package, if that's new and has an old name.
@@ -65,13 +92,14 @@ pub fn Job.add_class(edit self, input: InputFile) -> OutputFile {
     needs_new_library = new_name != file.name and body_format.has_native_method(input.contents)
     is_misplaced = not input.path.is_empty() and not layout.is_path_of(file.name, input.path)
     in_root = findings.first_package_in(moves, layout.as_name(location.root))
-    root_line = line_for(in_root.map(package => Finding.in_file_name(package)), location.root)
-    result == OutputFile { path: location.path, contents: renamed.bytes }
+    root_line = lines(due_for(in_root.map(package => Finding.in_file_name(package))), location.root)
+    due = renamed.findings
+      + due_if(needs_new_library, :native_methods)
+      + due_if(is_misplaced, :wrong_path(input.path))
+    (old self).is_kept(result, location.path, renamed.bytes)
       and @report.bytes
         == old @report.bytes
-          + lines(renamed.findings, result.path)
-          + line_if(needs_new_library, :native_methods, result.path)
-          + line_if(is_misplaced, :wrong_path(input.path), result.path)
+          + (old self).new_lines(due, location.path)
           + (if (old @roots).has(location.root) { [] } else { root_line })
       and every root: Text {
         @roots.has(root) == ((old @roots).has(root) or root == location.root)
@@ -93,18 +121,17 @@ pub fn Job.add_class(edit self, input: InputFile) -> OutputFile {
 
   new_name = packages.rename_class(@settings.moves, file.name)
   location = layout.locate_class(input.path, file.name, new_name)
-  @reserve(location.path, input.origin)
+  var found = renamed.findings
+  if file.has_native_method and new_name != file.name { found.push(:native_methods) }
+  if layout.is_misplaced(input.path, file.name) { found.push(:wrong_path(input.path)) }
+
+  occupant = Occupant { origin: input.origin, digest: sha256.sha256(renamed.bytes) }
+  is_first = @admit(location.path, occupant, found)
+  @add_root(location.root)
+  if not is_first { return none }
+
   @class_count += 1
   if renamed.bytes != input.contents { @changed_count += 1 }
-  for index, finding in renamed.findings {
-    invariant @report.bytes == old @report.bytes + lines(renamed.findings[..index], location.path)
-
-    @note(location.path, finding)
-  }
-
-  if file.has_native_method and new_name != file.name { @note(location.path, :native_methods) }
-  if layout.is_misplaced(input.path, file.name) { @note(location.path, :wrong_path(input.path)) }
-  @add_root(location.root)
   OutputFile { path: location.path, contents: renamed.bytes }
 }
 
@@ -112,48 +139,53 @@ pub fn Job.add_class(edit self, input: InputFile) -> OutputFile {
 fn Job.add_root(edit self, root: Str) {
   if not @roots.add(root) { return }
   if findings.first_package_in(@settings.moves, layout.as_name(root)) is some(package) {
-    @note(root, :in_file_name(package))
+    @report.add(Finding.in_file_name(package).line(root))
   }
 }
 
 // Adds a file that isn't a class. Add these last, since the classes show where packages start.
-pub fn Job.add_resource(edit self, take input: InputFile) -> OutputFile {
-  claim if succeeds { result.contents == (old input).contents }
+// Returns none if the file adds nothing to the output.
+pub fn Job.add_resource(edit self, take input: InputFile) -> OutputFile? {
   claim @report.starts_with(old @report)
 
-  // The report gains a line if the path has an old name, one if it's a zip or a gzip file, and one
-  // if the contents have an old name.
+  // The file is unchanged. The report gains a line if the path has an old name, one if it's a zip
+  // or a gzip file, and one if the contents have an old name.
   claim if succeeds {
-    in_name = (old self).package_left_in((old input).path, result.path != (old input).path)
-    in_contents = findings.first_package_in_file((old @settings).moves, result.contents)
-    is_compressed = result.contents is [0x50, 0x4b, 0x03, 0x04, ..] | [0x1f, 0x8b, ..]
-    @report.bytes
-      == old @report.bytes
-        + line_for(in_name.map(package => Finding.in_file_name(package)), result.path)
-        + line_if(is_compressed, :compressed_file, result.path)
-        + line_for(in_contents.map(package => Finding.in_file_contents(package)), result.path)
+    moves = (old @settings).moves
+    contents = (old input).contents
+    path = layout.locate_resource((old input).path, old @roots, moves)
+    in_name = (old self).package_left_in((old input).path, path != (old input).path)
+    in_contents = findings.first_package_in_file(moves, contents)
+    due = due_for(in_name.map(package => Finding.in_file_name(package)))
+      + due_if(contents is [0x50, 0x4b, 0x03, 0x04, ..] | [0x1f, 0x8b, ..], :compressed_file)
+      + due_for(in_contents.map(package => Finding.in_file_contents(package)))
+    (old self).is_kept(result, path, contents)
+      and @report.bytes == old @report.bytes + (old self).new_lines(due, path)
   }
 
-  claim if succeeds and findings.file_has_old_name(@settings.moves, result.contents) {
-    any package: Text {
-      @report.ends_with(Finding.in_file_contents(package).line(result.path))
+  claim if succeeds and result is some(file) {
+    if findings.file_has_old_name(@settings.moves, file.contents) {
+      any package: Text {
+        @report.ends_with(Finding.in_file_contents(package).line(file.path))
+      }
     }
   }
 
   path = layout.locate_resource(input.path, @roots, @settings.moves)
-  @reserve(path, input.origin)
-  @resource_count += 1
-
+  var found = List<Finding>()
   if @package_left_in(input.path, path != input.path) is some(package) {
-    @note(path, :in_file_name(package))
+    found.push(:in_file_name(package))
   }
 
-  if findings.is_compressed(input.contents) { @note(path, :compressed_file) }
+  if findings.is_compressed(input.contents) { found.push(:compressed_file) }
 
   if findings.first_package_in_file(@settings.moves, input.contents) is some(package) {
-    @note(path, :in_file_contents(package))
+    found.push(:in_file_contents(package))
   }
 
+  occupant = Occupant { origin: input.origin, digest: sha256.sha256(input.contents) }
+  if not @admit(path, occupant, found) { return none }
+  @resource_count += 1
   OutputFile { path, contents: input.contents }
 }
 
@@ -173,26 +205,37 @@ fn Job.package_after_start(self, name: [u8]) -> Text? {
   findings.package_of(try found.first_where(mention => mention.start > 0))
 }
 
-fn Job.note(edit self, path: Str, finding: Finding) { @report.add(finding.line(path)) }
+// Gives `path` to `file` and reports what was found in it. Returns false if an equal copy is there.
+fn Job.admit(edit self, path: Str, take file: Occupant, found: [Finding]) -> Bool {
+  is_first = not @occupants.has(path)
+  if is_first { @reserve_folders(path, file.origin) }
 
-fn Job.reserve(edit self, path: Str, origin: Str) {
-  if @origins.get(path) is some(other) {
-    fail Refusal { origin, reason: "it would be written to {path}, and so would {other}" }
+  edit first = @occupants.get_or_insert(path, file)
+  if first.digest != file.digest {
+    reason = "it would be written to {path}, and so would {first.origin}"
+    fail Refusal { origin: file.origin, reason }
   }
 
+  for finding in found {
+    if not first.findings.has(finding) { @report.add(finding.line(path)) }
+  }
+
+  first.findings.extend(found)
+  is_first
+}
+
+fn Job.reserve_folders(edit self, path: Str, origin: Str) {
   if @folder_origins.get(path) is some(other) {
     fail Refusal { origin, reason: "it needs {path} to be a file, and {other} needs a folder" }
   }
 
   for folder in layout.folders_above(path) {
-    if @origins.get(folder) is some(other) {
+    if @occupants.get(folder)?.origin is some(other) {
       fail Refusal { origin, reason: "it needs {folder} to be a folder, and {other} needs a file" }
     }
 
     @folder_origins[folder] = origin
   }
-
-  @origins[path] = origin
 }
 
 pub fn Job.summary(self) -> Text {

@@ -4,6 +4,8 @@ fn new_job() -> Job {
   Job(Settings { moves: packages.parse_moves([("com.old", "v2")]) })
 }
 
+fn written(take output: OutputFile?) -> OutputFile { output else panic("nothing was written") }
+
 fn input_file(path: Str, contents: [u8]) -> InputFile { InputFile { origin: path, path, contents } }
 
 table Folder | path: Str {
@@ -29,8 +31,8 @@ test "an output path with an old name is reported, or else a folder above it is"
 
   var work = new_job()
   paths = [
-    work.add_class(input_file("{joined(above)}{name}.class", class(name))).path,
-    work.add_resource(input_file(other_path, [])).path,
+    written(work.add_class(input_file("{joined(above)}{name}.class", class(name)))).path,
+    written(work.add_resource(input_file(other_path, []))).path,
   ]
 
   listed = work.report.lines().map(line => line.cut(':').0)
@@ -99,15 +101,15 @@ fn can_share_a_folder(one: Str, other: Str) -> Bool {
 
 test "a file is refused just if it can't be saved beside the earlier ones" (files: List<Names>) {
   var work = new_job(), saved = List<Text>()
-  for names in files {
-    input = input_file(path_of(names), [])
+  for index, names in files {
+    input = input_file(path_of(names), "{index}")
     path = if names is [:old, _, ..] { "v2/{path_of(names[1..])}" } else { input.path }
     if not saved.all(other => can_share_a_folder(path, other)) {
       expect work.add_resource(input) fails Refusal { .. }
       return
     }
 
-    expect work.add_resource(input).path == path
+    expect written(work.add_resource(input)).path == path
     saved.push(path)
   }
 }
@@ -129,7 +131,7 @@ test "a class is saved where its new name says, or refused if its name is illega
   var work = new_job()
   input = input_file("", class(name))
   if pieces.all(piece => piece.is_legal) and not "/{name}/".contains("//") {
-    output = work.add_class(input)
+    output = written(work.add_class(input))
     expect output.path == "{class_file.read(output.contents).name.utf8_lossy()}.class"
   } else {
     expect work.add_class(input) fails Refusal { .. }
@@ -260,4 +262,34 @@ test "in a file's name or after a length, a package that's spelled plainly is th
     v2/-Dcom.old org.lib: file mentions org.lib
 
     """
+}
+
+test "a copy that's equal after renaming adds nothing, and a line that both get is printed once" {
+  var work = new_job()
+  odd = "1 Odd( )"
+  expect work.add_class(input_file("com/old/A.class", class("com/old/A", attributes: odd)))
+    is not none
+  expect work.add_class(input_file("v2/A.class", class("v2/A", attributes: odd))) is none
+  expect work.add_resource(input_file("v2/a.txt", "com.old")) is not none
+  expect work.add_resource(input_file("com/old/a.txt", "com.old")) is none
+  expect work.summary() == "changed 1 of 1 class, and copied 1 other file"
+  expect work.report == """
+    v2/A.class: unfamiliar attribute "Odd" was copied unchanged
+    v2/a.txt: file mentions com.old
+
+    """
+}
+
+test "an equal copy still gets a line that the first didn't, once" {
+  var work = new_job()
+  for path in ["A.class", "B.class", "B.class"] { _ = work.add_class(input_file(path, class("A"))) }
+  expect work.report == "A.class: was read from B.class, which isn't the path that its name gives\n"
+}
+
+test "two classes with one name are refused if they differ" {
+  var work = new_job()
+  _ = work.add_class(input_file("A.class", class("A")))
+  expect work.add_class(input_file("A.class", class("A", attributes: "1 Odd( )"))) fails Refusal {
+    ..,
+  }
 }

@@ -152,7 +152,8 @@ fn save_jar(out: Path, sources: [Source], edit work: Job) {
 fn rename_all<E>(sources: [Source], edit work: Job, save: fn(OutputFile) fails E) {
   for source in sources {
     input = source.read()
-    save(if source.is_class() { work.add_class(input) } else { work.add_resource(input) })
+    output = if source.is_class() { work.add_class(input) } else { work.add_resource(input) }
+    if output is some(file) { save(file) }
   }
 }
 

@@ -319,8 +319,17 @@ test "a report that can't be printed isn't lost in silence" with scenarios {
   })
 }
 
+test "two classes that come out equal are saved once" with scenarios {
+  with_tool(() => {
+    expect run_command("-r com.old=com.older app lib -o out")
+      == CommandResult { stderr: "repackage: changed 2 of 2 classes\n" }
+    expect read_file_bytes("out/com/older/Widget.class") == widget("com/older")
+  })
+}
+
 test "one bad input stops the run, and nothing is written" with scenarios {
   with_tool(() => {
+    write_file("lib/com/older/Widget.class", class_with_constants("com/older/Widget", "string:x"))
     expect run_command("-r com.old=com.older app lib -o out") == failure(
       1,
       "lib/com/older/Widget.class: it would be written to com/older/Widget.class, and so would lib/com/old/Widget.class",
