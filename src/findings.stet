@@ -24,6 +24,8 @@ pub type Finding =
   | compressed_file
   | native_methods
   | wrong_path(read_from: Text)
+  | signature_left_out(input: Text)
+  | copy_left_out(input: Text)
 
 // The old package that a mention names, with dots.
 pub fn package_of(mention: Mention) -> Text {
@@ -114,6 +116,9 @@ pub fn Finding.line(self, path: Str) -> Text {
       shown = printf.replace_control_chars(read_from)
       "was read from {shown}, which isn't the path that its name gives"
     }
+    :signature_left_out(input) => "signature in {printf.replace_control_chars(input)} was left out"
+    :copy_left_out(input) =>
+      "the copy in {printf.replace_control_chars(input)} differs, and was left out"
   }
 
   "{printf.replace_control_chars(path)}: {message}\n"

@@ -5,6 +5,7 @@ import ./class_file
 import ./findings { Finding }
 import ./layout
 import ./mentions
+import ./meta_inf
 import ./packages
 import ./placement
 import ./reader
@@ -24,6 +25,8 @@ pub type Job {
   resource_count: Int = 0,
   // A line for each finding so far.
   pub readonly report: Text = "",
+  // The line for each file that was left out. With its digest, so that only a repeat is dropped.
+  left_out: Set<(Text, Digest)> = Set(),
 }
 
 // Files are compared by their SHA-256, so that an output folder needn't be held in memory.
@@ -33,11 +36,15 @@ data Occupant {
   // The input that it came from.
   origin: Text,
   digest: Digest,
+  // Whether it's kept in place of any later metadata with the same path.
+  is_metadata: Bool = false,
   // What has been reported of it, or of its equal copies.
   findings: Set<Finding> = Set(),
 }
 
 pub data InputFile {
+  // The jar or the folder that it's in, as that was named.
+  container: Text,
   // What to call it in a message.
   origin: Text,
   // Its path below the folder that was named. This is empty if the file itself was named.
@@ -143,14 +150,32 @@ fn Job.add_root(edit self, root: Str) {
   }
 }
 
+spec fn Job.left_out_line(self, input: InputFile) -> Text? {
+  path = layout.locate_resource(input.path, @roots, @settings.moves)
+  match meta_inf.kind_of(input.path) {
+    :signature => Finding.signature_left_out(input.container).line(input.path)
+    :metadata
+      if @occupants.get(path) is some(first)
+        and first.is_metadata
+        and first.digest != sha256.sha256(input.contents) =>
+          Finding.copy_left_out(input.container).line(path)
+    else => none
+  }
+}
+
 // Adds a file that isn't a class. Add these last, since the classes show where packages start.
 // Returns none if the file adds nothing to the output.
 pub fn Job.add_resource(edit self, take input: InputFile) -> OutputFile? {
   claim @report.starts_with(old @report)
 
-  // The file is unchanged. The report gains a line if the path has an old name, one if it's a zip
+  // A file that's left out gets that line and no other.
+  claim if succeeds and (old self).left_out_line(old input) is some(line) {
+    result is none and @report == old @report and @left_out.any(((listed, _)) => listed == line)
+  }
+
+  // Any other is unchanged. The report gains a line if the path has an old name, one if it's a zip
   // or a gzip file, and one if the contents have an old name.
-  claim if succeeds {
+  claim if succeeds and (old self).left_out_line(old input) is none {
     moves = (old @settings).moves
     contents = (old input).contents
     path = layout.locate_resource((old input).path, old @roots, moves)
@@ -171,7 +196,20 @@ pub fn Job.add_resource(edit self, take input: InputFile) -> OutputFile? {
     }
   }
 
+  kind = meta_inf.kind_of(input.path)
+  digest = sha256.sha256(input.contents)
+  if kind is :signature {
+    @leave_out(input.path, digest, :signature_left_out(input.container))
+    return none
+  }
+
   path = layout.locate_resource(input.path, @roots, @settings.moves)
+  occupant = Occupant { origin: input.origin, digest, is_metadata: kind is :metadata }
+  if @gives_way(path, occupant) {
+    @leave_out(path, digest, :copy_left_out(input.container))
+    return none
+  }
+
   var found = List<Finding>()
   if @package_left_in(input.path, path != input.path) is some(package) {
     found.push(:in_file_name(package))
@@ -183,10 +221,19 @@ pub fn Job.add_resource(edit self, take input: InputFile) -> OutputFile? {
     found.push(:in_file_contents(package))
   }
 
-  occupant = Occupant { origin: input.origin, digest: sha256.sha256(input.contents) }
   if not @admit(path, occupant, found) { return none }
   @resource_count += 1
   OutputFile { path, contents: input.contents }
+}
+
+// Of several different files below META-INF that have one path, the first is kept.
+fn Job.gives_way(self, path: Str, file: Occupant) -> Bool {
+  first = @occupants.get(path) else return false
+  first.is_metadata and file.is_metadata and first.digest != file.digest
+}
+
+fn Job.leave_out(edit self, path: Str, digest: Digest, why: Finding) {
+  @left_out.add((why.line(path), digest))
 }
 
 // An old package that a resource's `path` mentions. If it has moved, that leaves out the package
@@ -236,6 +283,13 @@ fn Job.reserve_folders(edit self, path: Str, origin: Str) {
 
     @folder_origins[folder] = origin
   }
+}
+
+// The files that were left out come last.
+pub fn Job.whole_report(self) -> Text {
+  var whole = @report
+  for (line, _) in @left_out { whole.add(line) }
+  whole
 }
 
 pub fn Job.summary(self) -> Text {

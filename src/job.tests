@@ -6,7 +6,9 @@ fn new_job() -> Job {
 
 fn written(take output: OutputFile?) -> OutputFile { output else panic("nothing was written") }
 
-fn input_file(path: Str, contents: [u8]) -> InputFile { InputFile { origin: path, path, contents } }
+fn input_file(path: Str, contents: [u8]) -> InputFile {
+  InputFile { container: "in", origin: path, path, contents }
+}
 
 table Folder | path: Str {
   package    | "com/old/"

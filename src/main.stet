@@ -8,6 +8,7 @@ import ./jar_format { BadJar }
 import ./jar_reader
 import ./jar_writer
 import ./job { InputFile, Job, OutputFile, Refusal }
+import ./meta_inf
 import ./packages
 import ./renamer { Settings }
 
@@ -46,8 +47,8 @@ const output_options = system.TreeOptions {
   allow_empty_target: true,
 }
 
-// A file to be read. `origin` and `path` are as in an InputFile.
-data Source { location: Location, origin: Text, path: Text }
+// A file to be read. Its other fields are as in an InputFile.
+data Source { location: Location, container: Text, origin: Text, path: Text }
 
 type Location =
   | on_disk(Path)
@@ -63,10 +64,10 @@ fn Source.read(self) -> InputFile {
     :already_read(contents) => copy contents
   }
 
-  InputFile { origin: @origin, path: @path, contents }
+  InputFile { container: @container, origin: @origin, path: @path, contents }
 }
 
-fn Source.is_class(self) -> Bool { @path.is_empty() or @path.ends_with(".class") }
+fn Source.is_class(self) -> Bool { meta_inf.kind_of(@path) is :class }
 
 fn list_sources(input: cli.File) -> List<Source> {
   if io.stat(input.path())?.kind == :folder { return list_folder(input) }
@@ -74,13 +75,14 @@ fn list_sources(input: cli.File) -> List<Source> {
   // It may be a pipe, which can only be read once.
   contents = io.read(input.path())
   if jar_reader.is_jar(contents) { return list_jar(input.text(), Frozen.of(contents)) }
-  [Source { location: :already_read(contents), origin: input.text(), path: "" }]
+  [Source { location: :already_read(contents), container: "", origin: input.text(), path: "" }]
 }
 
 fn list_jar(name: Str, jar: Frozen<List<u8>>) -> List<Source> {
   entries = jar_reader.list_files(jar.value) catch fault { fail refusal_of(name, fault) }
   entries.map(entry => Source {
     location: :in_jar(jar, entry),
+    container: name,
     origin: name_in_jar(name, entry.path),
     path: entry.path,
   })
@@ -103,7 +105,12 @@ fn list_folder(input: cli.File) -> List<Source> {
       fail Refusal { origin, reason: "it's a link or a special file" }
     }
 
-    sources.push(Source { location: :on_disk(entry.path), origin, path: entry.name })
+    sources.push(Source {
+      location: :on_disk(entry.path),
+      container: input.text(),
+      origin,
+      path: entry.name,
+    })
   }
 
   sources
@@ -170,7 +177,7 @@ fn main() -> u8 {
   // saved the output and printed the whole report.
   claim if result == 0 { run returned _ or cli.report returned 0 }
   claim if result == 0 {
-    every run returned finished { io.printed() == finished.report.bytes }
+    every run returned finished { io.printed() == finished.whole_report().bytes }
   }
 
   options = cli.read<Options>("repackage") catch e { return cli.report(e) }
@@ -185,7 +192,7 @@ fn main() -> u8 {
     }
   }
 
-  io.write_stdout(finished.report) catch e {
+  io.write_stdout(finished.whole_report()) catch e {
     return exit_with(
       exit_report_lost,
       "the output was saved, but its report was lost: {e.unquoted()}",

@@ -548,3 +548,61 @@ test "whatever fails, the output jar is whole or absent" with scenarios {
 test "of two runs with one output jar, the first to finish keeps it" with scenarios {
   with_tool(() => check_concurrent("-r com.old=a lib -o out.jar", "-r com.old=b lib -o out.jar"))
 }
+
+// ## META-INF
+
+test "signatures and later copies are left out, and listed last in the order read" with scenarios {
+  with_tool(() => {
+    write_file("a/META-INF/A.SF", "Name: com/old/A.class\n")
+    write_file("a/META-INF/LICENSE", "one\n")
+    write_file("b.jar", jar_of([
+      entry("notes.txt", "com.old\n"),
+      entry("META-INF/Z.RSA"),
+      entry("META-INF/LICENSE", "two, for com.old\n"),
+      entry("META-INF/A.SF", "Name: com/old/A.class\n"),
+    ]))
+
+    expect run_command("-r com.old=v2 a/ ./b.jar -o out.jar") == CommandResult {
+      stdout: """
+        notes.txt: file mentions com.old
+        META-INF/A.SF: signature in a/ was left out
+        META-INF/A.SF: signature in ./b.jar was left out
+        META-INF/LICENSE: the copy in ./b.jar differs, and was left out
+        META-INF/Z.RSA: signature in ./b.jar was left out
+
+        """,
+      stderr: "repackage: changed 0 of 0 classes, and copied 2 other files\n",
+    }
+
+    expect files_in("out.jar") == [("META-INF/LICENSE", "one\n"), ("notes.txt", "com.old\n")]
+  })
+}
+
+test "a copy that isn't in the output is listed, even if it equals another that was left out"
+    with scenarios {
+  with_tool(() => {
+    for (input, text) in [("a", "one"), ("b", "two"), ("c", "two"), ("d", "one")] {
+      write_file("{input}/META-INF/LICENSE", text)
+    }
+
+    expect run_command("-r com.old=v2 a b c d b -o out").stdout == """
+      META-INF/LICENSE: the copy in b differs, and was left out
+      META-INF/LICENSE: the copy in c differs, and was left out
+
+      """
+  })
+}
+
+test "a class, or a file from anywhere but the top META-INF, is never left out" with scenarios {
+  with_tool(() => {
+    write_file("a/META-INF/versions/9/A.class", class("A"))
+    write_file("b/META-INF/versions/9/A.class", class_with_constants("A", "string:x"))
+    write_file("c/lib/META-INF/LICENSE", "one")
+    write_file("d/lib/META-INF/LICENSE", "two")
+    write_file("e/META-INF/LICENSE", "one")
+    write_file("f/moved/LICENSE", "two")
+    for inputs in ["a b", "c d", "e f", "f e"] {
+      expect run_command("-r moved=META-INF {inputs} -o out").exit_code == 1
+    }
+  })
+}

@@ -1,0 +1,36 @@
+// What a file is to Java, going by its path from the top of its input.
+
+pub type Kind =
+  | class
+  | signature
+  | metadata  // any other file below META-INF
+  | resource
+
+const signature_endings: List<Text> = [".SF", ".RSA", ".DSA", ".EC"]
+
+// `path` is empty if the file itself was named.
+pub fn kind_of(path: Str) -> Kind {
+  if path.is_empty() or path.ends_with(".class") { return :class }
+
+  below = path.strip_prefix("META-INF/") else return :resource
+  if not below.has('/') and signature_endings.any(ending => below.ends_with(ending)) {
+    return :signature
+  }
+
+  :metadata
+}
+
+test kind_of {
+  ""                                      => :class
+  "META-INF/versions/9/module-info.class" => :class
+  "META-INF/A.SF"                         => :signature
+  "META-INF/A.RSA"                        => :signature
+  "META-INF/A.DSA"                        => :signature
+  "META-INF/A.EC"                         => :signature
+  "META-INF/A.SF.txt"                     => :metadata
+  "META-INF/SPEC"                         => :metadata
+  "META-INF/keys/A.SF"                    => :metadata
+  "A.SF"                                  => :resource
+  "META-INF"                              => :resource
+  "lib/META-INF/A.SF"                     => :resource
+}
