@@ -6,14 +6,16 @@ import ./findings { Finding }
 import ./layout
 import ./mentions
 import ./meta_inf
+import ./modified_utf8
 import ./packages
 import ./placement
 import ./reader
 import ./renamer { Settings }
+import ./services
 import ./spellings
 
 pub type Job {
-  settings: Settings,
+  pub readonly settings: Settings,
   // The file at each path in the output.
   occupants: Map<Text, Occupant> = Map(),
   // For each folder in the output, an input that goes below it.
@@ -163,8 +165,8 @@ spec fn Job.left_out_line(self, input: InputFile) -> Text? {
   }
 }
 
-// Adds a file that isn't a class. Add these last, since the classes show where packages start.
-// Returns none if the file adds nothing to the output.
+// Adds a file that isn't a class or a service file. Add these after the classes, which show where
+// packages start. Returns none if the file adds nothing to the output.
 pub fn Job.add_resource(edit self, take input: InputFile) -> OutputFile? {
   claim @report.starts_with(old @report)
 
@@ -210,20 +212,38 @@ pub fn Job.add_resource(edit self, take input: InputFile) -> OutputFile? {
     return none
   }
 
-  var found = List<Finding>()
-  if @package_left_in(input.path, path != input.path) is some(package) {
-    found.push(:in_file_name(package))
-  }
-
-  if findings.is_compressed(input.contents) { found.push(:compressed_file) }
-
-  if findings.first_package_in_file(@settings.moves, input.contents) is some(package) {
-    found.push(:in_file_contents(package))
-  }
-
+  in_name = @package_left_in(input.path, path != input.path)
+  found = @review_file(in_name, input.contents, input.contents)
   if not @admit(path, occupant, found) { return none }
   @resource_count += 1
   OutputFile { path, contents: input.contents }
+}
+
+// Adds all the service files that have one path after renaming, as one file.
+pub fn Job.add_service(edit self, inputs: [InputFile]) -> OutputFile? {
+  require not inputs.is_empty()
+
+  moves = @settings.moves
+  path = services.new_path(moves, inputs[0].path)
+  joined = services.join(inputs.map(input => services.rename(moves, input.contents)))
+  rest_of_path = modified_utf8.from_utf8(services.rename_path(moves, inputs[0].path).rest)
+  found = @review_file(findings.first_package_in(moves, rest_of_path), joined.text, joined.rest)
+  occupant = Occupant { origin: inputs[0].origin, digest: sha256.sha256(joined.text) }
+  if not @admit(path, occupant, found) { return none }
+  @resource_count += 1
+  OutputFile { path, contents: joined.text }
+}
+
+// What's reported of a file that isn't a class. `rest` is its contents, less any class names.
+fn Job.review_file(self, in_name: Text?, contents: [u8], rest: [u8]) -> List<Finding> {
+  var found = List<Finding>()
+  if in_name is some(package) { found.push(:in_file_name(package)) }
+  if findings.is_compressed(contents) { found.push(:compressed_file) }
+  if findings.first_package_in_file(@settings.moves, rest) is some(package) {
+    found.push(:in_file_contents(package))
+  }
+
+  found
 }
 
 // Of several different files below META-INF that have one path, the first is kept.

@@ -37,14 +37,7 @@ pub fn is_misplaced(path: Str, name: [u8]) -> Bool {
 // A class finds a resource by a path relative to its own package, so the two move together.
 pub fn locate_resource(path: Str, roots: Set<Text>, moves: [Move]) -> Text {
   root = root_of(path, roots)
-
-  // It's the moves that are converted, since a path's bytes may not survive the trip there and
-  // back.
-  in_utf8 = moves.map(move => Move {
-    from: modified_utf8.to_utf8(move.from),
-    to: modified_utf8.to_utf8(move.to),
-  })
-
+  in_utf8 = packages.in_utf8(moves)
   renamed = packages.rename_class(in_utf8, system.raw_name_bytes(path[root.size..]))
   "{root}{system.decode_file_name(renamed)}"
 }

@@ -11,6 +11,7 @@ import ./job { InputFile, Job, OutputFile, Refusal }
 import ./meta_inf
 import ./packages
 import ./renamer { Settings }
+import ./services
 
 // The output is all that's written, and it's saved in one call.
 claim never uses files except [
@@ -67,7 +68,7 @@ fn Source.read(self) -> InputFile {
   InputFile { container: @container, origin: @origin, path: @path, contents }
 }
 
-fn Source.is_class(self) -> Bool { meta_inf.kind_of(@path) is :class }
+fn Source.kind(self) -> meta_inf.Kind { meta_inf.kind_of(@path) }
 
 fn list_sources(input: cli.File) -> List<Source> {
   if io.stat(input.path())?.kind == :folder { return list_folder(input) }
@@ -133,7 +134,7 @@ fn run(options: Options) -> Job {
     sources.append(list_sources(input))
   }
 
-  sources.sort_by(source => not source.is_class())  // A Job needs the classes first.
+  sources.sort_by(source => source.kind() is not :class)  // A Job needs the classes first.
   if options.out.text().ends_with(".jar") {
     save_jar(options.out.path(), sources, edit work) catch BadJar(fault) {
       fail refusal_of(options.out.text(), fault)
@@ -157,9 +158,22 @@ fn save_jar(out: Path, sources: [Source], edit work: Job) {
 }
 
 fn rename_all<E>(sources: [Source], edit work: Job, save: fn(OutputFile) fails E) {
+  moves = copy work.settings.moves
+  var unjoined = sources
+    .filter(source => source.kind() is :service)
+    .group_by(source => services.new_path(moves, source.path))
+
   for source in sources {
-    input = source.read()
-    output = if source.is_class() { work.add_class(input) } else { work.add_resource(input) }
+    output = match source.kind() {
+      :class => work.add_class(source.read())
+      :service => {
+        // All of a service's files are added in the first one's place.
+        files = unjoined.swap_remove(services.new_path(moves, source.path)) else continue
+        work.add_service(files.map(file => file.read()))
+      }
+      :signature | :metadata | :resource => work.add_resource(source.read())
+    }
+
     if output is some(file) { save(file) }
   }
 }

@@ -117,20 +117,20 @@ test "strings change on request" with scenarios {
 
 test "other files are copied, and move with their package" with scenarios {
   with_tool(() => {
-    write_file("lib/META-INF/services/com.old.Service", "com.old.Widget\n")
+    write_file("lib/META-INF/plugins/com.old.Service", "com.old.Widget\n")
     write_file("lib/com/old/words.txt", "com.older")
     write_file("lib/9/com/old/A.txt", "nine")
     write_file("lib/9/com/old/Widget.class", widget("com/old"))
     expect run_command("-r com.old=v2.com.old lib -o out") == CommandResult {
       stdout: """
-        META-INF/services/com.old.Service: file name mentions com.old
-        META-INF/services/com.old.Service: file mentions com.old
+        META-INF/plugins/com.old.Service: file name mentions com.old
+        META-INF/plugins/com.old.Service: file mentions com.old
 
         """,
       stderr: "repackage: changed 2 of 3 classes, and copied 3 other files\n",
     }
 
-    expect read_file_bytes("out/META-INF/services/com.old.Service") == "com.old.Widget\n".bytes
+    expect read_file_bytes("out/META-INF/plugins/com.old.Service") == "com.old.Widget\n".bytes
     expect read_file_bytes("out/v2/com/old/words.txt") == "com.older".bytes
     expect read_file_bytes("out/9/v2/com/old/A.txt") == "nine".bytes
   })
@@ -603,6 +603,64 @@ test "a class, or a file from anywhere but the top META-INF, is never left out" 
     write_file("f/moved/LICENSE", "two")
     for inputs in ["a b", "c d", "e f", "f e"] {
       expect run_command("-r moved=META-INF {inputs} -o out").exit_code == 1
+    }
+  })
+}
+
+test "two libraries' service files are joined, and their names get no line" with scenarios {
+  with_tool(() => {
+    write_file("a/META-INF/A.SF", "Name: com/old/A.class\n")
+    write_file("a/META-INF/LICENSE", "one\n")
+    write_file("a/META-INF/services/com.old.Codec", "com.old.Fast")
+    write_file("a/notes.txt", "com.old\n")
+    write_file("b/META-INF/LICENSE", "two, for com.old\n")
+    write_file("b/META-INF/services/com.old.Codec", "com.old.Slow\ncom.older.Other\n")
+    write_file("b/notes.txt", "com.old\n")
+    expect run_command("-r com.old=shaded.com.old a b -o out") == CommandResult {
+      stdout: """
+        notes.txt: file mentions com.old
+        META-INF/A.SF: signature in a was left out
+        META-INF/LICENSE: the copy in b differs, and was left out
+
+        """,
+      stderr: "repackage: changed 0 of 0 classes, and copied 3 other files\n",
+    }
+
+    expect read_file_bytes("out/META-INF/A.SF") is none
+    expect read_file_bytes("out/META-INF/LICENSE") == "one\n".bytes
+    expect read_file_bytes("out/notes.txt") == "com.old\n".bytes
+    expect read_file_bytes("out/META-INF/services/shaded.com.old.Codec")
+      == "shaded.com.old.Fast\nshaded.com.old.Slow\ncom.older.Other\n".bytes
+  })
+}
+
+test "a joined service file is reported as one, in the first's place" with scenarios {
+  with_tool(() => {
+    write_file("a/META-INF/sisu/v2.Codec", "org.Plain\n")
+    write_file("a/notes.txt", "com.old")
+    write_file("b/META-INF/sisu/com.old.Codec", "# -Dcom.old.debug\n")
+    write_file("c/META-INF/sisu/com.old.Codec", "com.old.Fast # org.lib\n")
+    expect run_command("-r com.old=v2 -r org.lib=v3 a b c -o out").stdout
+      == "META-INF/sisu/v2.Codec: file mentions org.lib\nnotes.txt: file mentions com.old\n"
+    expect read_file_bytes("out/META-INF/sisu/v2.Codec")
+      == "org.Plain\n# -Dcom.old.debug\nv2.Fast # org.lib\n".bytes
+  })
+}
+
+test "a mention in a service file's line is reported if that isn't a class name" with scenarios {
+  with_tool(() => {
+    write_file("a/META-INF/services/org.Module", "extensionClasses=com.old.A\n")
+    expect run_command("-r com.old=v2 a -o out").stdout
+      == "META-INF/services/org.Module: file mentions com.old\n"
+  })
+}
+
+test "a service file isn't left out for a file that was moved to its path" with scenarios {
+  with_tool(() => {
+    write_file("a/moved/org.Codec", "words")
+    write_file("b/META-INF/services/org.Codec", "org.Fast")
+    for inputs in ["a b", "b a"] {
+      expect run_command("-r moved=META-INF.services {inputs} -o out").exit_code == 1
     }
   })
 }

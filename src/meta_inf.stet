@@ -3,6 +3,7 @@
 pub type Kind =
   | class
   | signature
+  | service
   | metadata  // any other file below META-INF
   | resource
 
@@ -13,11 +14,11 @@ pub fn kind_of(path: Str) -> Kind {
   if path.is_empty() or path.ends_with(".class") { return :class }
 
   below = path.strip_prefix("META-INF/") else return :resource
-  if not below.has('/') and signature_endings.any(ending => below.ends_with(ending)) {
-    return :signature
+  match below.split('/').list() {
+    [name] if signature_endings.any(ending => name.ends_with(ending)) => :signature
+    ["services" | "sisu", _] => :service
+    else => :metadata
   }
-
-  :metadata
 }
 
 test kind_of {
@@ -30,6 +31,11 @@ test kind_of {
   "META-INF/A.SF.txt"                     => :metadata
   "META-INF/SPEC"                         => :metadata
   "META-INF/keys/A.SF"                    => :metadata
+  "META-INF/services/a.EC"                => :service
+  "META-INF/sisu/a.B"                     => :service
+  "META-INF/services"                     => :metadata
+  "META-INF/services/a/B"                 => :metadata
+  "lib/META-INF/services/a.B"             => :resource
   "A.SF"                                  => :resource
   "META-INF"                              => :resource
   "lib/META-INF/A.SF"                     => :resource

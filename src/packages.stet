@@ -37,11 +37,19 @@ fn parse_package(name: Str) -> List<u8> {
   modified_utf8.from_utf8(slashed)
 }
 
-fn is_package_part(part: Str) -> Bool {
-  not part.is_empty()
-    and part.bytes.all(
-      byte => byte.is_letter() or byte.is_digit() or byte is '_' | '$' | '-' or byte >= 0x80
-    )
+fn is_package_part(part: Str) -> Bool { not part.is_empty() and part.bytes.all(is_package_byte) }
+
+pub fn is_package_byte(byte: u8) -> Bool {
+  byte.is_letter() or byte.is_digit() or byte is '_' | '$' | '-' or byte >= 0x80
+}
+
+// For a path or a text file. It's the moves that are converted, since other bytes may not survive
+// the trip there and back.
+pub fn in_utf8(moves: [Move]) -> List<Move> {
+  moves.map(move => Move {
+    from: modified_utf8.to_utf8(move.from),
+    to: modified_utf8.to_utf8(move.to),
+  })
 }
 
 // The standard allows any other byte in the name of a class or a package (JVMS 4.2.2).
@@ -121,6 +129,20 @@ pub fn rename_class(moves: [Move], name: [u8]) -> List<u8> {
 
   at = find_move(moves, name) else return name
   moves[at].to + name[moves[at].from.size..]
+}
+
+spec fn with_slashes(name: [u8]) -> [u8] {
+  name.map(byte => if byte == '.' { '/' } else { byte })
+}
+
+// The same for a name such as com.old.Widget. Java's launcher takes slashes too, so those are kept.
+pub fn rename_dotted_class(moves: [Move], name: [u8]) -> List<u8> {
+  claim with_slashes(result) == with_slashes(new_name(moves, with_slashes(name)))
+  claim if not name.has('/') { not result.has('/') }
+
+  at = find_move(moves, name.map(byte => if byte == '.' { '/' } else { byte })) else return name
+  rest = name[moves[at].from.size..]
+  moves[at].to.map(byte => if byte == '/' { rest[0] } else { byte }) + rest
 }
 
 // Returns the new name of a package such as com/old/util.

@@ -1,0 +1,48 @@
+// A service file has the name of a class, and lists the classes that provide it, one on each line.
+import system
+import ./dotted_names { Edited }
+import ./packages { Move }
+
+// Renames the last part of a service file's path.
+pub fn rename_path(moves: [Move], path: Str) -> Edited {
+  bytes = system.raw_name_bytes(path)
+  name = bytes.cut_last('/').1 else bytes
+  var edited = Edited {}
+  edited.keep(bytes[..bytes.size - name.size])
+  edited.add_name(packages.in_utf8(moves), name)
+  edited
+}
+
+pub fn new_path(moves: [Move], path: Str) -> Text {
+  system.decode_file_name(rename_path(moves, path).text)
+}
+
+const line_ends = ascii_set("\r\n")
+
+pub fn rename(moves: [Move], contents: [u8]) -> Edited {
+  in_utf8 = packages.in_utf8(moves)
+  var edited = Edited {}, unread = contents
+  while not unread.is_empty() {
+    line = unread.first_items(unread.find_in_or_end(line_ends) + 1)
+    name_end = line.find_or_end('#')
+    edited.add_spaced_name(in_utf8, line[..name_end])
+    edited.keep(line[name_end..])
+    unread = unread[line.size..]
+  }
+
+  edited
+}
+
+// Joins the renamed files of one service, less any that equals an earlier one.
+pub fn join(files: [Edited]) -> Edited {
+  var joined = Edited {}, seen = Set<List<u8>>(), needs_line_feed = false
+  for file in files {
+    if not seen.add(file.text) { continue }
+    if needs_line_feed { joined.keep("\n") }
+    joined.text.extend(file.text)
+    joined.rest.extend(file.rest)
+    needs_line_feed = not file.text.ends_with("\n")
+  }
+
+  joined
+}
