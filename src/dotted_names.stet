@@ -1,6 +1,8 @@
 // Renames classes where a text file names them, as a service file or a manifest does.
 import ./packages { Move }
 
+pub const line_ends = ascii_set("\r\n")
+
 // What Java trims from around a name.
 const white_space = ascii_set_where(byte => byte <= ' ')
 

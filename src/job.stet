@@ -4,6 +4,7 @@ import ./body_format
 import ./class_file
 import ./findings { Finding }
 import ./layout
+import ./manifest
 import ./mentions
 import ./meta_inf
 import ./modified_utf8
@@ -87,7 +88,7 @@ spec fn Job.is_kept(self, output: OutputFile?, path: Str, contents: [u8]) -> Boo
   }
 }
 
-// Returns none for a copy of a class that's already in the output.
+// This and the other `add` methods return none if there's nothing to add to the output.
 pub fn Job.add_class(edit self, input: InputFile) -> OutputFile? {
   // The output is the renamed class. The report gains a line for each finding, one if the class
   // moves and has a native method, one if it was at the wrong path, and one for the folder above
@@ -152,42 +153,57 @@ fn Job.add_root(edit self, root: Str) {
   }
 }
 
-spec fn Job.left_out_line(self, input: InputFile) -> Text? {
-  path = layout.locate_resource(input.path, @roots, @settings.moves)
-  match meta_inf.kind_of(input.path) {
-    :signature => Finding.signature_left_out(input.container).line(input.path)
-    :metadata
-      if @occupants.get(path) is some(first)
-        and first.is_metadata
-        and first.digest != sha256.sha256(input.contents) =>
-          Finding.copy_left_out(input.container).line(path)
-    else => none
+// What's due for a file that isn't a class: a line if its path has an old name, one if it's a zip
+// or a gzip file, and one if the rest of its contents have an old name.
+spec fn due_for_file(in_name: Text?, contents: [u8], in_rest: Text?) -> [Finding] {
+  due_for(in_name.map(package => Finding.in_file_name(package)))
+    + due_if(contents is [0x50, 0x4b, 0x03, 0x04, ..] | [0x1f, 0x8b, ..], :compressed_file)
+    + due_for(in_rest.map(package => Finding.in_file_contents(package)))
+}
+
+// This job is `before`, with a line at the end for a file that's left out, and no other.
+spec fn Job.has_left_out(self, before: Job, line: Str) -> Bool {
+  @report == before.report and any listed in @left_out { listed.0 == line }
+}
+
+// This job is `before`, after it took in `input`, whose new path and contents are given.
+spec fn Job.has_added(
+  self,
+  before: Job,
+  input: InputFile,
+  path: Str,
+  contents: [u8],
+  due: [Finding],
+  output: OutputFile?,
+) -> Bool {
+  if before.occupants.get(path) is some(first) and first.digest != sha256.sha256(contents) {
+    first.is_metadata
+      and meta_inf.kind_of(input.path) is :manifest | :metadata
+      and output is none
+      and @has_left_out(before, Finding.copy_left_out(input.container).line(path))
+  } else {
+    before.is_kept(output, path, contents)
+      and @report.bytes == before.report.bytes + before.new_lines(due, path)
   }
 }
 
-// Adds a file that isn't a class or a service file. Add these after the classes, which show where
-// packages start. Returns none if the file adds nothing to the output.
+// Adds a file that's copied unchanged, unless it's a signature. Add these after the classes, which
+// show where packages start.
 pub fn Job.add_resource(edit self, take input: InputFile) -> OutputFile? {
+  claim if succeeds and result is some(file) { file.contents == (old input).contents }
   claim @report.starts_with(old @report)
-
-  // A file that's left out gets that line and no other.
-  claim if succeeds and (old self).left_out_line(old input) is some(line) {
-    result is none and @report == old @report and @left_out.any(((listed, _)) => listed == line)
-  }
-
-  // Any other is unchanged. The report gains a line if the path has an old name, one if it's a zip
-  // or a gzip file, and one if the contents have an old name.
-  claim if succeeds and (old self).left_out_line(old input) is none {
+  claim if succeeds {
+    file = old input
     moves = (old @settings).moves
-    contents = (old input).contents
-    path = layout.locate_resource((old input).path, old @roots, moves)
-    in_name = (old self).package_left_in((old input).path, path != (old input).path)
-    in_contents = findings.first_package_in_file(moves, contents)
-    due = due_for(in_name.map(package => Finding.in_file_name(package)))
-      + due_if(contents is [0x50, 0x4b, 0x03, 0x04, ..] | [0x1f, 0x8b, ..], :compressed_file)
-      + due_for(in_contents.map(package => Finding.in_file_contents(package)))
-    (old self).is_kept(result, path, contents)
-      and @report.bytes == old @report.bytes + (old self).new_lines(due, path)
+    path = layout.locate_resource(file.path, old @roots, moves)
+    in_name = (old self).package_left_in(file.path, path != file.path)
+    due = due_for_file(in_name, file.contents, findings.first_package_in_file(moves, file.contents))
+    if meta_inf.kind_of(file.path) is :signature {
+      result is none
+        and @has_left_out(old self, Finding.signature_left_out(file.container).line(file.path))
+    } else {
+      @has_added(old self, file, path, file.contents, due, result)
+    }
   }
 
   claim if succeeds and result is some(file) {
@@ -198,25 +214,31 @@ pub fn Job.add_resource(edit self, take input: InputFile) -> OutputFile? {
     }
   }
 
-  kind = meta_inf.kind_of(input.path)
-  digest = sha256.sha256(input.contents)
-  if kind is :signature {
-    @leave_out(input.path, digest, :signature_left_out(input.container))
+  if meta_inf.kind_of(input.path) is :signature {
+    @leave_out(input.path, sha256.sha256(input.contents), :signature_left_out(input.container))
     return none
   }
 
   path = layout.locate_resource(input.path, @roots, @settings.moves)
-  occupant = Occupant { origin: input.origin, digest, is_metadata: kind is :metadata }
-  if @gives_way(path, occupant) {
-    @leave_out(path, digest, :copy_left_out(input.container))
-    return none
-  }
-
   in_name = @package_left_in(input.path, path != input.path)
   found = @review_file(in_name, input.contents, input.contents)
-  if not @admit(path, occupant, found) { return none }
-  @resource_count += 1
-  OutputFile { path, contents: input.contents }
+  @add_file(input, path, found)
+}
+
+pub fn Job.add_manifest(edit self, input: InputFile) -> OutputFile? {
+  claim if succeeds {
+    moves = (old @settings).moves
+    edited = manifest.rename(moves, input.contents)
+    path = layout.locate_resource(input.path, old @roots, moves)
+    in_name = (old self).package_left_in(input.path, path != input.path)
+    due = due_for_file(in_name, edited.text, findings.first_package_in_file(moves, edited.rest))
+    @has_added(old self, input, path, edited.text, due, result)
+  }
+
+  edited = manifest.rename(@settings.moves, input.contents)
+  path = layout.locate_resource(input.path, @roots, @settings.moves)
+  found = @review_file(@package_left_in(input.path, path != input.path), edited.text, edited.rest)
+  @add_file(InputFile { ..input, contents: edited.text }, path, found)
 }
 
 // Adds all the service files that have one path after renaming, as one file.
@@ -224,14 +246,35 @@ pub fn Job.add_service(edit self, inputs: [InputFile]) -> OutputFile? {
   require not inputs.is_empty()
 
   moves = @settings.moves
-  path = services.new_path(moves, inputs[0].path)
+  first = inputs[0]
   joined = services.join(inputs.map(input => services.rename(moves, input.contents)))
-  rest_of_path = modified_utf8.from_utf8(services.rename_path(moves, inputs[0].path).rest)
+  rest_of_path = modified_utf8.from_utf8(services.rename_path(moves, first.path).rest)
   found = @review_file(findings.first_package_in(moves, rest_of_path), joined.text, joined.rest)
-  occupant = Occupant { origin: inputs[0].origin, digest: sha256.sha256(joined.text) }
+  @add_file(
+    InputFile { ..first, contents: joined.text },
+    services.new_path(moves, first.path),
+    found,
+  )
+}
+
+// Adds a file that isn't a class, and already has its new contents.
+fn Job.add_file(edit self, take input: InputFile, path: Str, found: [Finding]) -> OutputFile? {
+  claim @report.starts_with(old @report)
+  claim if succeeds {
+    @has_added(old self, old input, path, (old input).contents, found, result)
+  }
+
+  digest = sha256.sha256(input.contents)
+  is_metadata = meta_inf.kind_of(input.path) is :manifest | :metadata
+  occupant = Occupant { origin: input.origin, digest, is_metadata }
+  if @gives_way(path, occupant) {
+    @leave_out(path, digest, :copy_left_out(input.container))
+    return none
+  }
+
   if not @admit(path, occupant, found) { return none }
   @resource_count += 1
-  OutputFile { path, contents: joined.text }
+  OutputFile { path, contents: input.contents }
 }
 
 // What's reported of a file that isn't a class. `rest` is its contents, less any class names.

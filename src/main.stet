@@ -171,6 +171,7 @@ fn rename_all<E>(sources: [Source], edit work: Job, save: fn(OutputFile) fails E
         files = unjoined.swap_remove(services.new_path(moves, source.path)) else continue
         work.add_service(files.map(file => file.read()))
       }
+      :manifest => work.add_manifest(source.read())
       :signature | :metadata | :resource => work.add_resource(source.read())
     }
 

@@ -664,3 +664,47 @@ test "a service file isn't left out for a file that was moved to its path" with 
     }
   })
 }
+
+test "a jar that's written can be read again, and is never replaced" with scenarios {
+  with_tool(() => {
+    write_file(
+      "in/META-INF/MANIFEST.MF",
+      "Manifest-Version: 1.0\r\nMain-Class: com.o\r\n ld.Main\r\n\r\n",
+    )
+    write_file("in/META-INF/services/com.old.Codec", "# was com.old.Slow\n com.old.Fast \r\n")
+    write_file("in/com/old/a.txt", "see com.old.A\n")
+    expect run_command("-r com.old=v2 in -o out.jar").stdout
+      == "META-INF/services/v2.Codec: file mentions com.old\nv2/a.txt: file mentions com.old\n"
+    expect files_in("out.jar") == [
+      ("META-INF/MANIFEST.MF", "Manifest-Version: 1.0\r\nMain-Class: v2.Main\r\n\r\n"),
+      ("META-INF/services/v2.Codec", "# was com.old.Slow\n v2.Fast \r\n"),
+      ("v2/a.txt", "see com.old.A\n"),
+    ]
+
+    expect run_command("-r v2=v3 -r com.old=x out.jar -o back").stdout
+      == "META-INF/services/v3.Codec: file mentions com.old\nv3/a.txt: file mentions com.old\n"
+
+    saved = read_file_bytes("out.jar")
+    expect run_command("-r com.old=v4 in -o out.jar") == failure(2, "out.jar: it already exists")
+    expect read_file_bytes("out.jar") == saved
+  })
+}
+
+test "manifests are compared after renaming, and only the top one is renamed" with scenarios {
+  with_tool(() => {
+    write_file("a/META-INF/MANIFEST.MF", "Main-Class: com.old.Main\n")
+    write_file("a/lib/META-INF/MANIFEST.MF", "Main-Class: com.old.Main\n")
+    write_file("b/META-INF/MANIFEST.MF", "Main-Class: v2.com.old.Main\n")
+    write_file("c/META-INF/MANIFEST.MF", "Premain-Class: com.old.Agent\n")
+    expect run_command("-r com.old=v2.com.old a b c -o out").stdout == """
+      lib/META-INF/MANIFEST.MF: file mentions com.old
+      META-INF/MANIFEST.MF: the copy in c differs, and was left out
+
+      """
+
+    expect read_file_bytes("out/META-INF/MANIFEST.MF") == "Main-Class: v2.com.old.Main\n".bytes
+    expect read_file_bytes("out/lib/META-INF/MANIFEST.MF") == "Main-Class: com.old.Main\n".bytes
+    expect run_command("-r com.old=v2 c -o other").stdout
+      == "META-INF/MANIFEST.MF: file mentions com.old\n"
+  })
+}

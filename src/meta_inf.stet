@@ -1,9 +1,11 @@
 // What a file is to Java, going by its path from the top of its input.
+import ./jar_format
 
 pub type Kind =
   | class
   | signature
   | service
+  | manifest
   | metadata  // any other file below META-INF
   | resource
 
@@ -12,6 +14,7 @@ const signature_endings: List<Text> = [".SF", ".RSA", ".DSA", ".EC"]
 // `path` is empty if the file itself was named.
 pub fn kind_of(path: Str) -> Kind {
   if path.is_empty() or path.ends_with(".class") { return :class }
+  if path == jar_format.manifest_path { return :manifest }
 
   below = path.strip_prefix("META-INF/") else return :resource
   match below.split('/').list() {
@@ -24,6 +27,7 @@ pub fn kind_of(path: Str) -> Kind {
 test kind_of {
   ""                                      => :class
   "META-INF/versions/9/module-info.class" => :class
+  "META-INF/MANIFEST.MF"                  => :manifest
   "META-INF/A.SF"                         => :signature
   "META-INF/A.RSA"                        => :signature
   "META-INF/A.DSA"                        => :signature

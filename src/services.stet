@@ -17,13 +17,11 @@ pub fn new_path(moves: [Move], path: Str) -> Text {
   system.decode_file_name(rename_path(moves, path).text)
 }
 
-const line_ends = ascii_set("\r\n")
-
 pub fn rename(moves: [Move], contents: [u8]) -> Edited {
   in_utf8 = packages.in_utf8(moves)
   var edited = Edited {}, unread = contents
   while not unread.is_empty() {
-    line = unread.first_items(unread.find_in_or_end(line_ends) + 1)
+    line = unread.first_items(unread.find_in_or_end(dotted_names.line_ends) + 1)
     name_end = line.find_or_end('#')
     edited.add_spaced_name(in_utf8, line[..name_end])
     edited.keep(line[name_end..])
