@@ -708,3 +708,88 @@ test "manifests are compared after renaming, and only the top one is renamed" wi
       == "META-INF/MANIFEST.MF: file mentions com.old\n"
   })
 }
+
+// ## Merging, against a model
+
+// The model renames com.old to v2. `sharing` is what becomes of a later file that differs.
+type Sharing = joined | first_kept | refused | signature
+
+table Spot    | path: Str                     | new_path: Str            | sharing: Sharing {
+  signature   | "META-INF/A.SF"               | "META-INF/A.SF"          | :signature
+  license     | "META-INF/LICENSE"            | "META-INF/LICENSE"       | :first_kept
+  old_service | "META-INF/services/com.old.S" | "META-INF/services/v2.S" | :joined
+  new_service | "META-INF/services/v2.S"      | "META-INF/services/v2.S" | :joined
+  old_text    | "com/old/a.txt"               | "v2/a.txt"               | :refused
+  new_text    | "v2/a.txt"                    | "v2/a.txt"               | :refused
+}
+
+table Words | text: Str          | as_service: Str {
+  old       | "com.old.A"        | "v2.A"
+  new       | "v2.A"             | "v2.A"
+  comment   | "v2.B # com.old\n" | "v2.B # com.old\n"
+}
+
+data Input { files: Map<Spot, Words>, is_jar: Bool }
+type SomeInputs = List<Input> where 1 <= it.size <= 4
+
+data Merged { files: List<(Text, List<u8>)>, report: Text }
+
+// Returns none if the inputs have to be refused.
+fn merged_by_model(inputs: [Input]) -> Merged? {
+  var copies = Map<Text, List<Text>>(), left_out = ""
+  for index, input in inputs {
+    for spot in Spot.all {
+      words = input.files.get(spot) else continue
+      if spot.sharing is :signature {
+        left_out.add("{spot.path}: signature in in{index} was left out\n")
+        continue
+      }
+
+      edit earlier = copies.get_or_insert(spot.new_path, [])
+      if spot.sharing is :joined {
+        earlier.push_unique(words.as_service)
+      } else if earlier.is_empty() {
+        earlier.push(words.text)
+      } else if earlier[0] != words.text {
+        if spot.sharing is :refused { return none }
+        left_out.add("{spot.path}: the copy in in{index} differs, and was left out\n")
+      }
+    }
+  }
+
+  var files = List<(Text, List<u8>)>(), report = ""
+  for path, texts in copies {
+    whole = texts.join("\n").replace("\n\n", "\n")
+    files.push((path, whole.bytes))
+    if whole.contains("com.old") { report.add("{path}: file mentions com.old\n") }
+  }
+
+  Merged { files: files.sorted(), report: report + left_out }
+}
+
+fn write_input(name: Str, input: Input) {
+  if input.is_jar or input.files.is_empty() {
+    write_file(name, jar_of(input.files.map((spot, words) => entry(spot.path, words.text))))
+  } else {
+    for spot, words in input.files { write_file("{name}/{spot.path}", words.text) }
+  }
+}
+
+test "jars and folders merge as the model says, into a jar or a folder" (inputs: SomeInputs)
+    with scenarios {
+  scenarios.run(main, autostart: false, () => {
+    names = List.filled_by(inputs.size, index => "in{index}")
+    for index, input in inputs { write_input(names[index], input) }
+    to_jar = run_command("-r com.old=v2 {names.join(" ")} -o out.jar")
+    expect run_command("-r com.old=v2 {names.join(" ")} -o out") == to_jar
+
+    expected = merged_by_model(inputs) else {
+      expect to_jar.exit_code == 1 and read_file_bytes("out.jar") is none
+      return
+    }
+
+    expect to_jar.exit_code == 0 and to_jar.stdout == expected.report
+    expect files_in("out.jar") == expected.files
+    for (path, contents) in expected.files { expect read_file_bytes("out/{path}") == contents }
+  })
+}
