@@ -44,6 +44,10 @@ pub fn list_files(jar: [u8]) -> List<Entry> {
 
 // `jar` has to be the one that listed this entry.
 pub fn Entry.unpack(self, jar: [u8]) -> List<u8> {
+  claim if succeeds {
+    result.size == @header.size and crc.crc32(0, result) == @header.checksum
+  }
+
   packed = jar[@data_start..][..@header.packed_size]
   contents = if @header.method == format.stored {
     copy packed

@@ -2,13 +2,14 @@
 import sha256
 import ./body_format
 import ./class_file
+import ./dotted_names { Edited }
 import ./findings { Finding }
 import ./layout
 import ./manifest
 import ./mentions
 import ./meta_inf
 import ./modified_utf8
-import ./packages
+import ./packages { Move }
 import ./placement
 import ./reader
 import ./renamer { Settings }
@@ -28,9 +29,14 @@ pub type Job {
   resource_count: Int = 0,
   // A line for each finding so far.
   pub readonly report: Text = "",
-  // The line for each file that was left out. With its digest, so that only a repeat is dropped.
+  // The line and the digest of each file that was left out, in order.
   left_out: Set<(Text, Digest)> = Set(),
 }
+  // A file that's in the output stays as it is, and one that was left out stays listed.
+  claim every method {
+    (every path, file in old @occupants { @occupants.get(path)?.digest == file.digest })
+      and every listed in old @left_out { @left_out.has(listed) }
+  }
 
 // Files are compared by their SHA-256, so that an output folder needn't be held in memory.
 type Digest = [u8; 32]
@@ -80,9 +86,10 @@ spec fn Job.new_lines(self, found: [Finding], path: Str) -> [u8] {
   lines(found.filter(finding => not earlier.findings.has(finding)), path)
 }
 
-// `output` is this file if its path was free. If not, it's none, and an equal file is there.
-spec fn Job.is_kept(self, output: OutputFile?, path: Str, contents: [u8]) -> Bool {
-  match @occupants.get(path) {
+// These contents are now at `path`. Either it was free and `output` is that file, or they were
+// there already and it's none.
+spec fn Job.has_kept(self, before: Job, path: Str, contents: [u8], output: OutputFile?) -> Bool {
+  @occupants.get(path)?.digest == sha256.sha256(contents) and match before.occupants.get(path) {
     none => output is some(file) and file.path == path and file.contents == contents
     some(earlier) => output is none and earlier.digest == sha256.sha256(contents)
   }
@@ -101,16 +108,15 @@ pub fn Job.add_class(edit self, input: InputFile) -> OutputFile? {
     location = layout.locate_class(input.path, file.name, new_name)
     needs_new_library = new_name != file.name and body_format.has_native_method(input.contents)
     is_misplaced = not input.path.is_empty() and not layout.is_path_of(file.name, input.path)
-    in_root = findings.first_package_in(moves, layout.as_name(location.root))
-    root_line = lines(due_for(in_root.map(package => Finding.in_file_name(package))), location.root)
     due = renamed.findings
       + due_if(needs_new_library, :native_methods)
       + due_if(is_misplaced, :wrong_path(input.path))
-    (old self).is_kept(result, location.path, renamed.bytes)
+    @has_kept(old self, location.path, renamed.bytes, result)
+      and identical(@left_out, old @left_out)
       and @report.bytes
         == old @report.bytes
           + (old self).new_lines(due, location.path)
-          + (if (old @roots).has(location.root) { [] } else { root_line })
+          + (if (old @roots).has(location.root) { [] } else { root_line(moves, location.root) })
       and every root: Text {
         @roots.has(root) == ((old @roots).has(root) or root == location.root)
       }
@@ -145,8 +151,20 @@ pub fn Job.add_class(edit self, input: InputFile) -> OutputFile? {
   OutputFile { path: location.path, contents: renamed.bytes }
 }
 
+spec fn root_line(moves: [Move], root: Str) -> [u8] {
+  package = findings.first_package_in(moves, layout.as_name(root)) else return []
+  Finding.in_file_name(package).line(root).bytes
+}
+
 // A root never moves, so an old name in it is reported, once for all the files below it.
 fn Job.add_root(edit self, root: Str) {
+  claim @report.bytes
+    == old @report.bytes
+      + (if (old @roots).has(root) { [] } else { root_line(@settings.moves, root) })
+  claim every other: Text {
+    @roots.has(other) == ((old @roots).has(other) or other == root)
+  }
+
   if not @roots.add(root) { return }
   if findings.first_package_in(@settings.moves, layout.as_name(root)) is some(package) {
     @report.add(Finding.in_file_name(package).line(root))
@@ -163,7 +181,9 @@ spec fn due_for_file(in_name: Text?, contents: [u8], in_rest: Text?) -> [Finding
 
 // This job is `before`, with a line at the end for a file that's left out, and no other.
 spec fn Job.has_left_out(self, before: Job, line: Str) -> Bool {
-  @report == before.report and any listed in @left_out { listed.0 == line }
+  @report == before.report
+    and (any listed in @left_out { listed.0 == line })
+    and every listed in @left_out { listed.0 == line or before.left_out.has(listed) }
 }
 
 // This job is `before`, after it took in `input`, whose new path and contents are given.
@@ -182,7 +202,8 @@ spec fn Job.has_added(
       and output is none
       and @has_left_out(before, Finding.copy_left_out(input.container).line(path))
   } else {
-    before.is_kept(output, path, contents)
+    @has_kept(before, path, contents, output)
+      and identical(@left_out, before.left_out)
       and @report.bytes == before.report.bytes + before.new_lines(due, path)
   }
 }
@@ -244,10 +265,19 @@ pub fn Job.add_manifest(edit self, input: InputFile) -> OutputFile? {
 // Adds all the service files that have one path after renaming, as one file.
 pub fn Job.add_service(edit self, inputs: [InputFile]) -> OutputFile? {
   require not inputs.is_empty()
+  claim if succeeds {
+    moves = (old @settings).moves
+    first = inputs[0]
+    joined = rename_and_join(moves, inputs)
+    rest_of_path = modified_utf8.from_utf8(services.rename_path(moves, first.path).rest)
+    in_name = findings.first_package_in(moves, rest_of_path)
+    due = due_for_file(in_name, joined.text, findings.first_package_in_file(moves, joined.rest))
+    @has_added(old self, first, services.new_path(moves, first.path), joined.text, due, result)
+  }
 
   moves = @settings.moves
   first = inputs[0]
-  joined = services.join(inputs.map(input => services.rename(moves, input.contents)))
+  joined = rename_and_join(moves, inputs)
   rest_of_path = modified_utf8.from_utf8(services.rename_path(moves, first.path).rest)
   found = @review_file(findings.first_package_in(moves, rest_of_path), joined.text, joined.rest)
   @add_file(
@@ -255,6 +285,14 @@ pub fn Job.add_service(edit self, inputs: [InputFile]) -> OutputFile? {
     services.new_path(moves, first.path),
     found,
   )
+}
+
+fn rename_and_join(moves: [Move], inputs: [InputFile]) -> Edited {
+  claim every input in inputs {
+    services.has_lines(result.text, services.rename(moves, input.contents).text)
+  }
+
+  services.join(inputs.map(input => services.rename(moves, input.contents)))
 }
 
 // Adds a file that isn't a class, and already has its new contents.
@@ -279,6 +317,9 @@ fn Job.add_file(edit self, take input: InputFile, path: Str, found: [Finding]) -
 
 // What's reported of a file that isn't a class. `rest` is its contents, less any class names.
 fn Job.review_file(self, in_name: Text?, contents: [u8], rest: [u8]) -> List<Finding> {
+  claim result
+    == due_for_file(in_name, contents, findings.first_package_in_file(@settings.moves, rest))
+
   var found = List<Finding>()
   if in_name is some(package) { found.push(:in_file_name(package)) }
   if findings.is_compressed(contents) { found.push(:compressed_file) }
@@ -317,21 +358,58 @@ fn Job.package_after_start(self, name: [u8]) -> Text? {
 
 // Gives `path` to `file` and reports what was found in it. Returns false if an equal copy is there.
 fn Job.admit(edit self, path: Str, take file: Occupant, found: [Finding]) -> Bool {
-  is_first = not @occupants.has(path)
-  if is_first { @reserve_folders(path, file.origin) }
+  proved require file.findings.is_empty()
+  claim @report.starts_with(old @report)
+  claim if succeeds {
+    result == not (old @occupants).has(path)
+      and @occupants.get(path)?.digest == (old file).digest
+      and @report.bytes == old @report.bytes + (old self).new_lines(found, path)
+  }
 
-  edit first = @occupants.get_or_insert(path, file)
+  claim if succeeds and (old @occupants).get(path) is some(first) {
+    first.digest == (old file).digest
+  }
+
+  // No path is taken but this one, and only what was found counts as reported.
+  claim every other: Text {
+    other == path or identical(@occupants.get(other), (old @occupants).get(other))
+  }
+
+  claim if succeeds and @occupants.get(path) is some(now) {
+    every finding: Finding {
+      now.findings.has(finding)
+        == (found.has(finding)
+          or ((old @occupants).get(path) is some(first) and first.findings.has(finding)))
+    }
+  }
+
+  edit first = @occupants.get(path) else {
+    @reserve_folders(path, file.origin)
+    @note_all(path, found)
+    file.findings.extend(found)
+    @occupants[path] = file
+    return true
+  }
+
   if first.digest != file.digest {
     reason = "it would be written to {path}, and so would {first.origin}"
     fail Refusal { origin: file.origin, reason }
   }
 
-  for finding in found {
-    if not first.findings.has(finding) { @report.add(finding.line(path)) }
-  }
-
+  unreported = found.filter(finding => not first.findings.has(finding))
   first.findings.extend(found)
-  is_first
+  @note_all(path, unreported)
+  false
+}
+
+fn Job.note_all(edit self, path: Str, found: [Finding]) {
+  claim @report.bytes == old @report.bytes + lines(found, path)
+
+  for index, finding in found {
+    invariant @report.bytes == old @report.bytes + lines(found[..index], path)
+
+    @report.add(finding.line(path))
+  }
 }
 
 fn Job.reserve_folders(edit self, path: Str, origin: Str) {
@@ -350,6 +428,9 @@ fn Job.reserve_folders(edit self, path: Str, origin: Str) {
 
 // The files that were left out come last.
 pub fn Job.whole_report(self) -> Text {
+  claim result.starts_with(@report)
+  claim every listed in @left_out { result.contains(listed.0) }
+
   var whole = @report
   for (line, _) in @left_out { whole.add(line) }
   whole

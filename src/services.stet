@@ -31,12 +31,39 @@ pub fn rename(moves: [Move], contents: [u8]) -> Edited {
   edited
 }
 
+// `part` is in `text`, and neither its first line nor its last runs into another.
+pub spec fn has_lines(text: [u8], part: [u8]) -> Bool {
+  any start in 0..=text.size { has_lines_at(text, start, part) }
+}
+
+spec fn has_lines_at(text: [u8], start: Int, part: [u8]) -> Bool {
+  end = start + part.size
+  0 <= start
+    and end <= text.size
+    and text[start..end] == part
+    and text.get(start - 1) is none | some('\n')
+    and (part.last() == '\n' or text.get(end) is none | some('\n'))
+}
+
 // Joins the renamed files of one service, less any that equals an earlier one.
 pub fn join(files: [Edited]) -> Edited {
+  // No provider is lost.
+  claim every file in files { has_lines(result.text, file.text) }
+
   var joined = Edited {}, seen = Set<List<u8>>(), needs_line_feed = false
-  for file in files {
+  spec var starts = SpecMap<[u8], Int>()
+  for index, file in files {
+    invariant every done in files[..index] { seen.has(done.text) }
+    invariant needs_line_feed or joined.text.last() is none | some('\n')
+    invariant every text in seen {
+      starts.get(text) is some(start)
+        and has_lines_at(joined.text, start, text)
+        and (needs_line_feed or text.last() == '\n' or start + text.size < joined.text.size)
+    }
+
     if not seen.add(file.text) { continue }
     if needs_line_feed { joined.keep("\n") }
+    spec starts = starts.with_entry(file.text, joined.text.size)
     joined.text.extend(file.text)
     joined.rest.extend(file.rest)
     needs_line_feed = not file.text.ends_with("\n")
