@@ -405,11 +405,7 @@ fn Job.admit(edit self, path: Str, take file: Occupant, found: [Finding]) -> Boo
 fn Job.note_all(edit self, path: Str, found: [Finding]) {
   claim @report.bytes == old @report.bytes + lines(found, path)
 
-  for index, finding in found {
-    invariant @report.bytes == old @report.bytes + lines(found[..index], path)
-
-    @report.add(finding.line(path))
-  }
+  for finding in found { @report.add(finding.line(path)) }
 }
 
 fn Job.reserve_folders(edit self, path: Str, origin: Str) {
