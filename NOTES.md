@@ -1,14 +1,12 @@
 # Notes
 
 ## Open questions
-- Is 2 GB 2^31 bytes or 2,000,000,000? I took 2^31, counting the contents of a jar's files.
-- If `META-INF/LICENSE` is the same in the second and third inputs and differs in the first, the
-  third equals an earlier copy, but that copy isn't in the output. Rule 10 wins, so both get a line.
-- A service file's line may be no class name at all, as `factory=com.old.A` is. Rule 5 wins, so a
-  mention that's left there is reported.
-- Java finds the manifest and signatures in any case, as in `META-INF/a.sf`. Should we? Today only
-  the capitals count.
-- Two modular jars each have a `module-info.class`, so they're refused. Should one be left out?
+- Should `--skip` be able to drop a service's providers? Skipping a service file that lists one would
+  break rule 11, which the ticket doesn't name. Rule 11 wins, so that PATH can't be used (exit 2),
+  unless the files that stay list the same providers for that service. This often stops
+  `--skip META-INF`.
+- Should `--skip` get a jar past an entry that's encrypted, has another compression or has an unsafe
+  path, or past the 2 GB limit? I took these as damage, so the jar is still refused.
 
 ## Rules that must always hold
 1. Every place where a class file names a class of a moved package names its new package afterward.
@@ -25,6 +23,8 @@
    folder would. The same inputs always give the same bytes.
 10. No input file is lost in silence: it's in the output, or an equal copy is, or the report names it.
 11. Every provider that an input listed for a service is still listed for it, under their new names.
+12. `--skip` leaves out only files at or below a PATH that I gave, and lists each one.
+13. The other files come out as they would if the skipped ones had never been in the inputs.
 
 ## Other rules
 - All renames apply at once, and only one to each name, so two packages can swap. Naming one OLD
@@ -78,3 +78,14 @@
   mention elsewhere in the manifest is reported even if it's continued on the next line.
 - A copy that equals an earlier one still gets any line that's its own, as for a wrong path. The
   summary counts the first copy. A "left out" line isn't repeated for an input that's named twice.
+- If `META-INF/LICENSE` is the same in the second and third inputs and differs in the first, both get
+  a "left out" line.
+- A service file's line may be no class name at all, as `factory=com.old.A` is. A mention that's left
+  there is reported, and it doesn't count as a provider when the file is skipped.
+- A skipped file that ends in `.class` is listed before the other files that were left out, since
+  classes are read first. Two skipped entries of a jar that have one path get a line each.
+- A skipped file in a folder isn't opened, unless it's a service file. The folders below a PATH are
+  still listed, so they have to be readable.
+- In a PATH, a backslash is an ordinary character, since a file in a folder may have one in its name.
+  Capitals and small letters differ, and `C:/a` counts as absolute.
+- Skipping a provider's class, or the main class, doesn't change the files that name it.
