@@ -26,6 +26,7 @@ pub type Finding =
   | wrong_path(read_from: Text)
   | signature_left_out(input: Text)
   | copy_left_out(input: Text)
+  | skipped(input: Text)
 
 // The old package that a mention names, with dots.
 pub fn package_of(mention: Mention) -> Text {
@@ -119,6 +120,7 @@ pub fn Finding.line(self, path: Str) -> Text {
     :signature_left_out(input) => "signature in {printf.replace_control_chars(input)} was left out"
     :copy_left_out(input) =>
       "the copy in {printf.replace_control_chars(input)} differs, and was left out"
+    :skipped(input) => "file in {printf.replace_control_chars(input)} was left out, as asked"
   }
 
   "{printf.replace_control_chars(path)}: {message}\n"

@@ -4,6 +4,7 @@ import cursor { Cursor }
 import system
 import ./inflate
 import ./jar_format as format { BadJar, Problem }
+import ./layout
 
 // What both of an entry's headers say.
 data Header { flags: u16, method: u16, checksum: u32, packed_size: Size, size: Size }
@@ -163,11 +164,7 @@ fn read_header(edit input: Cursor) -> Header {
 }
 
 fn is_safe_path(path: [u8]) -> Bool {
-  has_drive = path is ['a'..='z' | 'A'..='Z', ':', '/', ..]
-  not has_drive
-    and not path.has('\\')
-    and not path.has(0)
-    and path.split('/').all(part => part is not [] | ['.'] | ['.', '.'])
+  layout.is_plain_path(path) and not path.has('\\') and not path.has(0)
 }
 
 fn check_supported(header: Header) {

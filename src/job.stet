@@ -29,8 +29,8 @@ pub type Job {
   resource_count: Int = 0,
   // A line for each finding so far.
   pub readonly report: Text = "",
-  // The line and the digest of each file that was left out, in order.
-  left_out: Set<(Text, Digest)> = Set(),
+  // The line and the identity of each file that was left out, in order.
+  left_out: Set<(Text, Identity)> = Set(),
 }
   // A file that's in the output stays as it is, and one that was left out stays listed.
   claim every method {
@@ -40,6 +40,9 @@ pub type Job {
 
 // Files are compared by their SHA-256, so that an output folder needn't be held in memory.
 type Digest = [u8; 32]
+
+// What tells apart two files that get the same line. A skipped file's contents aren't compared.
+type Identity = contents(Digest) | position(Int)
 
 data Occupant {
   // The input that it came from.
@@ -295,6 +298,12 @@ fn rename_and_join(moves: [Move], inputs: [InputFile]) -> Edited {
   services.join(inputs.map(input => services.rename(moves, input.contents)))
 }
 
+// Lists a file that the user asked to leave out. `position` is its place among its container's
+// files.
+pub fn Job.skip(edit self, container: Str, path: Str, position: Int) {
+  @left_out.add((Finding.skipped(container).line(path), :position(position)))
+}
+
 // Adds a file that isn't a class, and already has its new contents.
 fn Job.add_file(edit self, take input: InputFile, path: Str, found: [Finding]) -> OutputFile? {
   claim @report.starts_with(old @report)
@@ -337,7 +346,7 @@ fn Job.gives_way(self, path: Str, file: Occupant) -> Bool {
 }
 
 fn Job.leave_out(edit self, path: Str, digest: Digest, why: Finding) {
-  @left_out.add((why.line(path), digest))
+  @left_out.add((why.line(path), :contents(digest)))
 }
 
 // An old package that a resource's `path` mentions. If it has moved, that leaves out the package

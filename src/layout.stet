@@ -62,6 +62,12 @@ pub fn folders_above(path: Str) -> List<Str> {
   folders
 }
 
+// Whether `path` is relative, and has no empty, . or .. part.
+pub fn is_plain_path(path: [u8]) -> Bool {
+  has_drive = path is ['a'..='z' | 'A'..='Z', ':', '/', ..]
+  not has_drive and path.split('/').all(part => part is not [] | ['.'] | ['.', '.'])
+}
+
 pub fn as_name(path: Str) -> List<u8> { modified_utf8.from_utf8(system.raw_name_bytes(path)) }
 
 fn as_path(name: [u8]) -> Text { system.decode_file_name(modified_utf8.to_utf8(name)) }

@@ -12,6 +12,7 @@ import ./meta_inf
 import ./packages
 import ./renamer { Settings }
 import ./services
+import ./skips { BadSkip, Skips }
 
 // The output is all that's written, and it's saved in one call.
 claim never uses files except [
@@ -24,16 +25,20 @@ claim never uses files except [
 // Renames packages inside compiled Java class files.
 data Options {
   inputs: Inputs,
-  rename: Renames,  // move the package OLD, and those below it, to NEW
-  out: cli.File,    // the folder to create, or the jar if it ends in .jar
-  strings: Bool,    // rename packages inside string literals too
+  rename: Renames,   // move the package OLD, and those below it, to NEW
+  out: cli.File,     // the folder to create, or the jar if it ends in .jar
+  strings: Bool,     // rename packages inside string literals too
+  skip: List<Text>,  // leave out the file or the folder at PATH in each input
 }
 
 type Inputs = List<cli.File> where it.size > 0, "name a jar, a class file or a folder"
 type Renames = List<(Text, Text)> where it.size > 0, "give at least one"
 
 Options is cli.Cli {
-  inputs as "INPUT", rename as "-r --rename OLD=NEW", out as "-o --out OUTPUT"
+  inputs as "INPUT",
+  rename as "-r --rename OLD=NEW",
+  out as "-o --out OUTPUT",
+  skip as "--skip PATH"
 }
 
 // The default limits are meant for untrusted archives. Here the output is about as large as the
@@ -48,8 +53,8 @@ const output_options = system.TreeOptions {
   allow_empty_target: true,
 }
 
-// A file to be read. Its other fields are as in an InputFile.
-data Source { location: Location, container: Text, origin: Text, path: Text }
+// A file to be read, and its place among its container's files. The rest is as in an InputFile.
+data Source { location: Location, position: Int = 0, container: Text, origin: Text, path: Text }
 
 type Location =
   | on_disk(Path)
@@ -81,12 +86,18 @@ fn list_sources(input: cli.File) -> List<Source> {
 
 fn list_jar(name: Str, jar: Frozen<List<u8>>) -> List<Source> {
   entries = jar_reader.list_files(jar.value) catch fault { fail refusal_of(name, fault) }
-  entries.map(entry => Source {
-    location: :in_jar(jar, entry),
-    container: name,
-    origin: name_in_jar(name, entry.path),
-    path: entry.path,
-  })
+  var sources = List<Source>()
+  for position, entry in entries {
+    sources.push(Source {
+      location: :in_jar(jar, entry),
+      position,
+      container: name,
+      origin: name_in_jar(name, entry.path),
+      path: entry.path,
+    })
+  }
+
+  sources
 }
 
 // This is how Java names an entry.
@@ -108,6 +119,7 @@ fn list_folder(input: cli.File) -> List<Source> {
 
     sources.push(Source {
       location: :on_disk(entry.path),
+      position: sources.size,
       container: input.text(),
       origin,
       path: entry.name,
@@ -127,6 +139,7 @@ fn run(options: Options) -> Job {
   }
 
   moves = packages.parse_moves(options.rename)
+  skipped = Skips(options.skip)
   var work = Job(Settings { moves, renames_strings: options.strings })
   var sources = List<Source>()
   for input in options.inputs {
@@ -136,34 +149,46 @@ fn run(options: Options) -> Job {
 
   sources.sort_by(source => source.kind() is not :class)  // A Job needs the classes first.
   if options.out.text().ends_with(".jar") {
-    save_jar(options.out.path(), sources, edit work) catch BadJar(fault) {
+    save_jar(options.out.path(), sources, skipped, edit work) catch BadJar(fault) {
       fail refusal_of(options.out.text(), fault)
     }
   } else {
     file_trees.save_tree_with(options.out.path(), output_options, tree => {
-      rename_all(sources, edit work, file => tree.add_file(file.path, add => add(file.contents)))
+      rename_all(
+        sources,
+        skipped,
+        edit work,
+        file => tree.add_file(file.path, add => add(file.contents)),
+      )
     })
   }
 
   work
 }
 
-fn save_jar(out: Path, sources: [Source], edit work: Job) {
+fn save_jar(out: Path, sources: [Source], skipped: Skips, edit work: Job) {
   // This only saves time. It's save_new that never replaces a file.
   if io.exists(out) { fail io.error(out, :exists) }
 
   var jar = jar_writer.Writer()
-  rename_all(sources, edit work, file => jar.add(file.path, file.contents))
+  rename_all(sources, skipped, edit work, file => jar.add(file.path, file.contents))
   io.save_new(out, jar.finish())
 }
 
-fn rename_all<E>(sources: [Source], edit work: Job, save: fn(OutputFile) fails E) {
+fn rename_all<E>(sources: [Source], skipped: Skips, edit work: Job, save: fn(OutputFile) fails E) {
   moves = copy work.settings.moves
   var unjoined = sources
-    .filter(source => source.kind() is :service)
+    .filter(source => source.kind() is :service and not skipped.covers(source.path))
     .group_by(source => services.new_path(moves, source.path))
 
   for source in sources {
+    if skipped.covers(source.path) {
+      // Only unpacking an entry shows whether it's damaged.
+      if source.location is :in_jar(_, _) { _ = source.read() }
+      work.skip(source.container, source.path, source.position)
+      continue
+    }
+
     output = match source.kind() {
       :class => work.add_class(source.read())
       :service => {
@@ -200,6 +225,7 @@ fn main() -> u8 {
     return match e {
       Refusal(refusal) => exit_with(exit_refused, "{refusal.origin}: {refusal.reason}")
       packages.BadMove(move) => exit_with(exit_trouble, "{move}")
+      BadSkip(skip) => exit_with(exit_trouble, "can't skip \"{skip.path}\": {skip.reason}")
       OutputInsideInput(_) =>
         exit_with(exit_trouble, "the output can't be an input, or be inside one")
       io.Error(failure) => exit_with(exit_trouble, failure.unquoted())

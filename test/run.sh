@@ -39,6 +39,8 @@ expect_text err 'already exists'
 ln -s a/X.class classes/link.class
 expect_exit 1 "$PROGRAM" -r a=b classes -o refused
 expect_text err 'link'
+expect_exit 1 "$PROGRAM" -r a=b --skip link.class classes -o refused
+expect_text err 'link'
 rm classes/link.class
 
 mkfifo classes/pipe.class
