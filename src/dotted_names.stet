@@ -38,4 +38,10 @@ pub fn Edited.add_name(edit self, moves: [Move], name: [u8]) {
   }
 }
 
+// Returns none if `spaced` is blank, or can't be a class's name.
+pub fn name_in(spaced: [u8]) -> [u8]? {
+  name = spaced.trim_chars(white_space)
+  if not name.is_empty() and name.all(can_be_in_name) { name } else { none }
+}
+
 fn can_be_in_name(byte: u8) -> Bool { packages.is_package_byte(byte) or byte is '.' | '/' }

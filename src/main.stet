@@ -9,7 +9,7 @@ import ./jar_reader
 import ./jar_writer
 import ./job { InputFile, Job, OutputFile, Refusal }
 import ./meta_inf
-import ./packages
+import ./packages { Move }
 import ./renamer { Settings }
 import ./services
 import ./skips { BadSkip, Skips }
@@ -147,6 +147,7 @@ fn run(options: Options) -> Job {
     sources.append(list_sources(input))
   }
 
+  check_providers_stay(moves, sources, skipped)
   sources.sort_by(source => source.kind() is not :class)  // A Job needs the classes first.
   if options.out.text().ends_with(".jar") {
     save_jar(options.out.path(), sources, skipped, edit work) catch BadJar(fault) {
@@ -166,6 +167,38 @@ fn run(options: Options) -> Job {
   work
 }
 
+// No service may lose a provider, so its file can be skipped only if the others list them all.
+fn check_providers_stay(moves: [Move], sources: [Source], skipped: Skips) {
+  for _, files in files_by_service(moves, sources) {
+    if not files.any(file => skipped.covers(file.path)) { continue }
+
+    var kept = Set<List<u8>>()
+    for file in files {
+      if not skipped.covers(file.path) { kept.extend(file.new_providers(moves)) }
+    }
+
+    for file in files {
+      path = skipped.find(file.path) else continue
+      providers = file.new_providers(moves)
+      lost = providers.first_where(provider => not kept.has(provider)) else continue
+      fail BadSkip {
+        path,
+        reason: "the provider {lost.utf8_lossy()} in {file.origin} would be lost",
+      }
+    }
+  }
+}
+
+fn Source.new_providers(self, moves: [Move]) -> List<List<u8>> {
+  services.new_providers(moves, @read().contents)
+}
+
+fn files_by_service(moves: [Move], sources: [Source]) -> Map<Text, List<Source>> {
+  sources
+    .filter(source => source.kind() is :service)
+    .group_by(source => services.new_path(moves, source.path))
+}
+
 fn save_jar(out: Path, sources: [Source], skipped: Skips, edit work: Job) {
   // This only saves time. It's save_new that never replaces a file.
   if io.exists(out) { fail io.error(out, :exists) }
@@ -177,10 +210,7 @@ fn save_jar(out: Path, sources: [Source], skipped: Skips, edit work: Job) {
 
 fn rename_all<E>(sources: [Source], skipped: Skips, edit work: Job, save: fn(OutputFile) fails E) {
   moves = copy work.settings.moves
-  var unjoined = sources
-    .filter(source => source.kind() is :service and not skipped.covers(source.path))
-    .group_by(source => services.new_path(moves, source.path))
-
+  var unjoined = files_by_service(moves, sources)
   for source in sources {
     if skipped.covers(source.path) {
       // Only unpacking an entry shows whether it's damaged.
@@ -194,7 +224,9 @@ fn rename_all<E>(sources: [Source], skipped: Skips, edit work: Job, save: fn(Out
       :service => {
         // All of a service's files are added in the first one's place.
         files = unjoined.swap_remove(services.new_path(moves, source.path)) else continue
-        work.add_service(files.map(file => file.read()))
+        work.add_service(
+          files.filter(file => not skipped.covers(file.path)).map(file => file.read())
+        )
       }
       :manifest => work.add_manifest(source.read())
       :signature | :metadata | :resource => work.add_resource(source.read())

@@ -868,6 +868,39 @@ test "a skipped file needn't be readable" with scenarios {
   })
 }
 
+test "a PATH can't be used if a service would lose a provider" with scenarios {
+  with_tool(() => {
+    write_file("a/META-INF/services/com.old.Codec", "com.old.Fast\ncom.old.Slow\n")
+    write_file("b/META-INF/services/v2.Codec", "v2.Fast\n# v2.Slow\n")
+    write_file("b/META-INF/services/v2.Other", "v2.Slow\n")
+    for path in ["META-INF", "META-INF/services", "META-INF/services/com.old.Codec"] {
+      lost = if path.ends_with("Codec") { "v2.Slow" } else { "v2.Fast" }
+      expect run_command("-r com.old=v2 --skip {path} a b -o out.jar") == failure(
+        2,
+        "can't skip \"{path}\": the provider {lost} in a/META-INF/services/com.old.Codec would be lost",
+      )
+    }
+
+    expect read_file_bytes("out.jar") is none
+  })
+}
+
+test "a service file is skipped if it lists no provider but those that stay" with scenarios {
+  with_tool(() => {
+    write_file("a/META-INF/services/com.old.Codec", "com.old.Fast # com.old\n")
+    write_file("a/META-INF/sisu/org.Module", "# com.old.A\n\nfactory=com.old.A\n")
+    write_file("b/META-INF/services/v2.Codec", "v2.Slow\r\n v2.Fast")
+    options = "--skip META-INF/services/com.old.Codec --skip META-INF/sisu"
+    expect run_command("-r com.old=v2 {options} a b -o out.jar").stdout == """
+      META-INF/services/com.old.Codec: file in a was left out, as asked
+      META-INF/sisu/org.Module: file in a was left out, as asked
+
+      """
+
+    expect files_in("out.jar") == [("META-INF/services/v2.Codec", "v2.Slow\r\n v2.Fast")]
+  })
+}
+
 // ## Merging, against a model
 
 // The model renames com.old to v2. `sharing` is what becomes of a later file that differs.

@@ -31,6 +31,17 @@ pub fn rename(moves: [Move], contents: [u8]) -> Edited {
   edited
 }
 
+// The new names of the providers that a service file lists.
+pub fn new_providers(moves: [Move], contents: [u8]) -> List<List<u8>> {
+  renamed = rename(moves, contents).text
+  var providers = List<List<u8>>()
+  for line in renamed.split_in(dotted_names.line_ends) {
+    if dotted_names.name_in(line.cut('#').0) is some(name) { providers.push(name) }
+  }
+
+  providers
+}
+
 // `part` is in `text`, and neither its first line nor its last runs into another.
 pub spec fn has_lines(text: [u8], part: [u8]) -> Bool {
   any start in 0..=text.size { has_lines_at(text, start, part) }

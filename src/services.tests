@@ -68,3 +68,12 @@ test "just the providers that were listed still are, under their new names" (
   expect Set.of(providers(joined(texts.map(text => text[..])))) == Set.of(expected)
   for text in texts { expect renamed(text).replace("shaded.", "") == text }
 }
+
+fn listed(text: Str) -> Text { new_providers(moves(), text).join(" ").utf8_lossy() }
+
+test listed {
+  ""                                      => ""
+  "# com.old.A\n \t\r\n"                  => ""
+  "factory=com.old.A"                     => ""
+  "\tcom.old.A$B # org.C\rorg.D\r\n\n𐐀.E" => "shaded.com.old.A$B org.D é.𐐁.E"
+}
