@@ -915,23 +915,63 @@ table Spot    | path: Str                     | new_path: Str            | shari
   new_text    | "v2/a.txt"                    | "v2/a.txt"               | :refused
 }
 
-table Words | text: Str          | as_service: Str {
-  old       | "com.old.A"        | "v2.A"
-  new       | "v2.A"             | "v2.A"
-  comment   | "v2.B # com.old\n" | "v2.B # com.old\n"
+table Words | text: Str          | as_service: Str    | provider: Str {
+  old       | "com.old.A"        | "v2.A"             | "v2.A"
+  new       | "v2.A"             | "v2.A"             | "v2.A"
+  comment   | "v2.B # com.old\n" | "v2.B # com.old\n" | "v2.B"
 }
+
+table Skip    | path: Str {
+  meta_inf    | "META-INF"
+  signature   | "META-INF/A.SF"
+  license     | "META-INF/LICENSE/"
+  old_service | "META-INF/services/com.old.S"
+  new_service | "META-INF/services/v2.S"
+  old_package | "com/old/"
+  new_text    | "v2/a.txt"
+  half_a_part | "com/ol"
+  not_at_top  | "a.txt"
+}
+
+fn is_skipped(path: Str, given: [Skip]) -> Bool {
+  parts = path.split('/').list()
+  given.any(skip => {
+    wanted = skip.path.trim_suffix("/").split('/').list()
+    parts.first_items(wanted.size) == wanted
+  })
+}
+
+fn skip_options(given: [Skip]) -> Text { given.map(skip => "--skip {skip.path}").join(" ") }
 
 data Input { files: Map<Spot, Words>, is_jar: Bool }
 type SomeInputs = List<Input> where 1 <= it.size <= 4
 
 data Merged { files: List<(Text, List<u8>)>, report: Text }
 
+fn providers_left(inputs: [Input], given: [Skip]) -> Set<Text> {
+  var providers = Set<Text>()
+  for input in inputs {
+    for spot, words in input.files {
+      if spot.sharing is :joined and not is_skipped(spot.path, given) {
+        providers.add(words.provider)
+      }
+    }
+  }
+
+  providers
+}
+
 // Returns none if the inputs have to be refused.
-fn merged_by_model(inputs: [Input]) -> Merged? {
+fn merged_by_model(inputs: [Input], given: [Skip]) -> Merged? {
   var copies = Map<Text, List<Text>>(), left_out = ""
   for index, input in inputs {
     for spot in Spot.all {
       words = input.files.get(spot) else continue
+      if is_skipped(spot.path, given) {
+        left_out.add("{spot.path}: file in in{index} was left out, as asked\n")
+        continue
+      }
+
       if spot.sharing is :signature {
         left_out.add("{spot.path}: signature in in{index} was left out\n")
         continue
@@ -967,15 +1007,20 @@ fn write_input(name: Str, input: Input) {
   }
 }
 
-test "jars and folders merge as the model says, into a jar or a folder" (inputs: SomeInputs)
-    with scenarios {
+fn check_against_model(inputs: [Input], given: [Skip]) {
   scenarios.run(main, autostart: false, () => {
     names = List.filled_by(inputs.size, index => "in{index}")
     for index, input in inputs { write_input(names[index], input) }
-    to_jar = run_command("-r com.old=v2 {names.join(" ")} -o out.jar")
-    expect run_command("-r com.old=v2 {names.join(" ")} -o out") == to_jar
+    command = "-r com.old=v2 {skip_options(given)} {names.join(" ")}"
+    to_jar = run_command("{command} -o out.jar")
+    expect run_command("{command} -o out") == to_jar
 
-    expected = merged_by_model(inputs) else {
+    if providers_left(inputs, given) != providers_left(inputs, []) {
+      expect to_jar.exit_code == 2 and read_file_bytes("out.jar") is none
+      return
+    }
+
+    expected = merged_by_model(inputs, given) else {
       expect to_jar.exit_code == 1 and read_file_bytes("out.jar") is none
       return
     }
@@ -983,5 +1028,56 @@ test "jars and folders merge as the model says, into a jar or a folder" (inputs:
     expect to_jar.exit_code == 0 and to_jar.stdout == expected.report
     expect files_in("out.jar") == expected.files
     for (path, contents) in expected.files { expect read_file_bytes("out/{path}") == contents }
+  })
+}
+
+test "jars and folders merge as the model says, into a jar or a folder" (inputs: SomeInputs)
+    with scenarios {
+  check_against_model(inputs, [])
+}
+
+type SomeSkips = List<Skip> where 1 <= it.size <= 3
+
+test "files are skipped as the model says" (inputs: SomeInputs, given: SomeSkips) with scenarios {
+  check_against_model(inputs, given)
+}
+
+// Each of these bears on what becomes of another.
+fn entangled_files() -> List<Sample> {
+  [
+    entry("9/com/old/A.class", class("com/old/A")),
+    entry("9/com/old/a.txt", "com.old"),
+    entry("9/v2/a.txt", "another"),
+    entry("A.class", class("com/old/A", attributes: "1 Odd( )")),
+    entry("META-INF/MANIFEST.MF", "Main-Class: com.old.A\n"),
+    entry("META-INF/MANIFEST.MF", "Main-Class: com.old.B\n"),
+    entry("META-INF/services/com.old.S", "# com.old"),
+    entry("META-INF/services/org.S", "# com.old"),
+    entry("META-INF/services/v2.S", "# v2"),
+    entry("com/old/A.class", class("com/old/A")),
+    entry("v2", "a file in a folder's place"),
+  ]
+}
+
+test "the other files come out as if the skipped ones had never been there" (
+  are_skipped: [Bool; 11],
+) with scenarios {
+  files = entangled_files()
+  var given = Set<Text>()
+  for index, file in files {
+    if are_skipped[index] { given.add(file.path.utf8_lossy()) }
+  }
+
+  scenarios.run(main, autostart: false, () => {
+    write_file("in.jar", jar_of(files))
+    options = given.map(path => "--skip {path}").join(" ")
+    skipping = run_command("-r com.old=v2 {options} in.jar -o out.jar")
+
+    write_file("in.jar", jar_of(files.filter(file => not given.has(file.path.utf8_lossy()))))
+    without = run_command("-r com.old=v2 in.jar -o expected.jar")
+    expect read_file_bytes("out.jar") == read_file_bytes("expected.jar")
+    expect (skipping.exit_code, skipping.stderr) == (without.exit_code, without.stderr)
+    expect skipping.stdout.lines().filter(line => not line.ends_with(", as asked"))
+      == without.stdout.lines()
   })
 }
