@@ -298,9 +298,17 @@ fn rename_and_join(moves: [Move], inputs: [InputFile]) -> Edited {
   services.join(inputs.map(input => services.rename(moves, input.contents)))
 }
 
+pub spec fn Job.lists_as_skipped(self, container: Str, path: Str) -> Bool {
+  any listed in @left_out { listed.0 == Finding.skipped(container).line(path) }
+}
+
 // Lists a file that the user asked to leave out. `position` is its place among its container's
 // files.
 pub fn Job.skip(edit self, container: Str, path: Str, position: Int) {
+  // It gets its line, and has no other effect.
+  claim @has_left_out(old self, Finding.skipped(container).line(path))
+  claim identical(self, Job { ..old self, left_out: @left_out })
+
   @left_out.add((Finding.skipped(container).line(path), :position(position)))
 }
 

@@ -209,6 +209,22 @@ fn save_jar(out: Path, sources: [Source], skipped: Skips, edit work: Job) {
 }
 
 fn rename_all<E>(sources: [Source], skipped: Skips, edit work: Job, save: fn(OutputFile) fails E) {
+  // Only the files that were asked for are skipped, and none of those is renamed or copied.
+  claim before Job.skip(_, _, path, _) { skipped.covers(path) }
+  claim before Job.add_class(_, file) { not skipped.covers(file.path) }
+  claim before Job.add_manifest(_, file) { not skipped.covers(file.path) }
+  claim before Job.add_resource(_, file) { not skipped.covers(file.path) }
+  claim before Job.add_service(_, files) {
+    every file in files { not skipped.covers(file.path) }
+  }
+
+  // Each one is listed.
+  claim if succeeds {
+    every source in sources {
+      if skipped.covers(source.path) { work.lists_as_skipped(source.container, source.path) }
+    }
+  }
+
   moves = copy work.settings.moves
   var unjoined = files_by_service(moves, sources)
   for source in sources {

@@ -1,12 +1,27 @@
 // Which files the user asked to leave out, going by their paths from the top of an input.
 import ./layout
 
-pub type Skips { paths: Set<Text> }
+pub type Skips { pub readonly paths: Set<Text> }
 
 // A PATH that can't be used.
 pub data BadSkip { path: Text, reason: Text }
 
+// `file` is `path`, or is in the folder `path`. A file that was itself named has an empty path.
+pub spec fn is_at_or_below(file: [u8], path: [u8]) -> Bool {
+  not path.is_empty() and file.starts_with(path) and file.get(path.size) is none | some('/')
+}
+
+spec fn without_end_slash(typed: [u8]) -> [u8] {
+  if typed.last() == '/' { typed[..typed.size - 1] } else { typed }
+}
+
 pub fn Skips.new(given: [Text]) -> Skips {
+  claim if succeeds {
+    every path: Text {
+      result.paths.has(path) == any typed in given { path.bytes == without_end_slash(typed) }
+    }
+  }
+
   var paths = Set<Text>()
   for typed in given {
     path = typed.strip_suffix("/") else typed
@@ -22,11 +37,24 @@ pub fn Skips.new(given: [Text]) -> Skips {
 
 // The PATH that `file` is at or below, if there is one.
 pub fn Skips.find(self, file: Str) -> Str? {
-  for end in 1..=file.size {
+  claim if result is some(path) { @paths.has(path) and is_at_or_below(file, path) }
+  claim if result is none {
+    every path in @paths { not is_at_or_below(file, path) }
+  }
+
+  for end in 1..file.size + 1 {
+    invariant every path in @paths {
+      if is_at_or_below(file, path) { path.size >= end }
+    }
+
     if file.get(end) is none | some('/') and @paths.has(file[..end]) { return file[..end] }
   }
 
   none
 }
 
-pub fn Skips.covers(self, file: Str) -> Bool { @find(file) is not none }
+pub fn Skips.covers(self, file: Str) -> Bool {
+  claim result == any path in @paths { is_at_or_below(file, path) }
+
+  @find(file) is not none
+}
