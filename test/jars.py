@@ -64,3 +64,10 @@ for count in [65_533, 65_534, 65_535, 70_000]:
         for path, contents in files.items():
             archive.writestr(path, contents)
     check_round_trip(count, files)
+
+# Every other file of the last jar is skipped by name.
+skipped = sorted(files)[::2]
+done = run(*(f"--skip={path}" for path in skipped), "70000.jar", "-o", "half.jar")
+assert done.returncode == 0, done.stderr
+assert done.stdout == "".join(f"{path}: file in 70000.jar was left out, as asked\n" for path in skipped)
+assert files_in("half.jar") == {path: files[path] for path in sorted(files)[1::2]}

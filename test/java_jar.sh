@@ -53,3 +53,16 @@ END
   printf '%s\n' META-INF/ META-INF/MANIFEST.MF | diff - first
   rm all.jar
 done
+
+# Two modular jars merge once their module-info.class files are skipped.
+for name in app lib; do
+  echo "module $name {}" > module-info.java
+  javac -d "$name-module" module-info.java
+done
+jar --update --file app.jar -C app-module .
+jar --update --file lib.jar -C lib-module .
+
+"$PROGRAM" -r com.old=v2 --skip module-info.class app.jar lib.jar -o all.jar > report
+[ "$(grep -c '^module-info.class: .* as asked$' report)" = 2 ]
+java -jar all.jar > printed
+printf '%s\n' v2.Fast v2.Slow | diff - printed
