@@ -11,6 +11,7 @@
 //
 // As in javac's output, equal constants share one number.
 import codec
+import ./modified_utf8
 
 type Assembler { pool: List<u8> = [], count: Int = 1, numbers: Map<List<u8>, u16> = Map() }
 
@@ -25,7 +26,8 @@ fn Assembler.constant(edit self, encoded: [u8]) -> [u8; 2] {
 }
 
 fn Assembler.text(edit self, text: Str) -> [u8; 2] {
-  @constant(concat([[1], u16(text.size).be_bytes(), text]))
+  encoded = modified_utf8.from_utf8(text)
+  @constant(concat([[1], u16(encoded.size).be_bytes(), encoded]))
 }
 
 fn Assembler.pointer(edit self, tag: u8, texts: [Str]) -> [u8; 2] {

@@ -1081,3 +1081,83 @@ test "the other files come out as if the skipped ones had never been there" (
       == without.stdout.lines()
   })
 }
+
+// ## Two packages that become one
+
+fn joined_line(path: Str, package: Str) -> Text {
+  "{path}: two packages that it names become {package}\n"
+}
+
+test "a class that names two packages that become one is written, and gets a line" with scenarios {
+  with_tool(() => {
+    overloads = "2 0 text:f text:(Lcom/old/A;)V 0 0 text:f text:(Lv2/A;)V 0"
+    annotations = "1 RuntimeVisibleAnnotations( 2 text:Lcom/old/T; 0 text:Lv2/T; 0 )"
+    write_file("in/Ann.class", class("Ann", attributes: annotations))
+    write_file("in/Below.class", class_with_constants("Below", "class:com/old/x/A class:v2/x/B"))
+    write_file("in/Both.class", class_with_constants("Both", "class:com/old/A class:v2/A"))
+    write_file("in/Over.class", class("Over", methods: overloads))
+    expect run_command("-r com.old=v2 in -o out") == CommandResult {
+      stdout: """
+        Ann.class: two packages that it names become v2
+        Below.class: two packages that it names become v2.x
+        Both.class: two packages that it names become v2
+        Over.class: two packages that it names become v2
+
+        """,
+      stderr: "repackage: changed 4 of 4 classes\n",
+    }
+
+    both = read_file_bytes("out/Both.class") else panic("it wasn't written")
+    expect texts_in(both, text => copy text) == ["Both", "v2/A", "v2/A"]
+    expect run_command("-r com.old=v2 -r v2=com.old in -o swapped")
+      == CommandResult { stderr: "repackage: changed 4 of 4 classes\n" }
+  })
+}
+
+test "a string doesn't name a package, even with --strings" with scenarios {
+  with_tool(() => {
+    write_file("A.class", class_with_constants("A", "class:com/old/A string:v2.A string:v2/A"))
+    expect run_command("-r com.old=v2 --strings A.class -o out")
+      == CommandResult { stderr: "repackage: changed 1 of 1 class\n" }
+  })
+}
+
+test "a module's packages count, and so does a class's own" with scenarios {
+  with_tool(() => {
+    exports = "1 Module( module:m 0 0 0 2 package:com/old 0 0 package:org/old 0 0 0 0 0 )"
+    write_file("in/module-info.class", class("module-info", attributes: exports))
+    write_file("in/com/old/Base.class", class("com/old/Base"))
+    write_file("in/org/old/Sub.class", class_with_constants("org/old/Sub", "class:com/old/Base"))
+    expect run_command("-r com.old=v2 -r org.old=v2 in -o out").stdout
+      == joined_line("module-info.class", "v2") + joined_line("v2/Sub.class", "v2")
+  })
+}
+
+test "those lines are in byte order, just before the ones for native methods and a wrong path"
+    with scenarios {
+  with_tool(() => {
+    // In a class file's own encoding, the last two would be the other way round.
+    in_order = ["v2", "v2.B", "v2.a", "v2.a.b", "v2.ａ", "v2.𐐀"]
+    names = in_order.reversed().flat_map(new => ["{new}.A", "{new.replace("v2", "com.old")}.B"])
+    constants = names.map(name => "class:{name.replace(".", "/")}").join(" ")
+    methods = "1 hex:0100 text:m text:()V 1 Odd( )"
+    write_file(
+      "in/N.class",
+      assembler.assemble("33 class:com/old/N 0 {names.size} {constants} 0 {methods} 0"),
+    )
+
+    expect run_command("-r com.old=v2 in -o out").stdout
+      == "v2/N.class: unfamiliar attribute \"Odd\" was copied unchanged\n"
+        + in_order.map(package => joined_line("v2/N.class", package)).join("")
+        + "v2/N.class: has native methods, whose library needs the new name\n"
+        + "v2/N.class: was read from N.class, which isn't the path that its name gives\n"
+  })
+}
+
+test "a package's name can't forge a line of the report" with scenarios {
+  with_tool(() => {
+    bytes = class_with_constants("A", "class:com/old/a?b/A class:v2/a?b/A")
+    write_file("A.class", bytes.replace("a?b", "a\nb"))
+    expect run_command("-r com.old=v2 A.class -o out").stdout == joined_line("A.class", "v2.a�b")
+  })
+}
