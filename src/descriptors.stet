@@ -22,6 +22,16 @@ pub spec fn new_descriptor(moves: [Move], text: [u8]) -> [u8] fails Malformed {
   }
 }
 
+// The package of each class type in a descriptor.
+pub spec fn packages_in_descriptor(text: [u8]) -> [[u8]] {
+  decreases text.size
+
+  first = text.first() else return []
+  if first != 'L' { return packages_in_descriptor(text[1..]) }
+  end = text.find(';') else return []
+  [packages.package_of(text[1..end])] + packages_in_descriptor(text[end + 1..])
+}
+
 // Renames the classes in a descriptor such as (I[Lcom/old/A;)V. Returns none if it isn't one.
 pub fn rename_descriptor(moves: [Move], descriptor: [u8]) -> List<u8>? {
   claim (result is not none) == (new_descriptor(moves, descriptor) succeeds)
@@ -62,6 +72,19 @@ pub spec fn new_signature(moves: [Move], text: [u8]) -> [u8] {
   is_class = first == 'L' and text.get(end) != ':'
   name = if is_class { packages.new_name(moves, text[1..end]) } else { text[1..end] }
   [first] + name + new_signature(moves, text[end..])
+}
+
+// The package of each class whose whole name is in a signature, going by the same signs.
+pub spec fn packages_in_signature(text: [u8]) -> [[u8]] {
+  decreases text.size
+
+  first = text.first() else return []
+  if first is not 'L' | 'T' | '.' { return packages_in_signature(text[1..]) }
+
+  end = 1 + name_size(text[1..])
+  later = packages_in_signature(text[end..])
+  is_class = first == 'L' and text.get(end) != ':'
+  if is_class { [packages.package_of(text[1..end])] + later } else { later }
 }
 
 // A type parameter keeps its name, even if that has an L in it.

@@ -21,6 +21,7 @@ pub type Finding =
   | in_file_name(package: Text)
   | in_file_contents(package: Text)
   | unfamiliar_attribute(name: List<u8>)
+  | joined_packages(new_package: List<u8>)
   | compressed_file
   | native_methods
   | wrong_path(read_from: Text)
@@ -29,8 +30,10 @@ pub type Finding =
   | skipped(input: Text)
 
 // The old package that a mention names, with dots.
-pub fn package_of(mention: Mention) -> Text {
-  modified_utf8.to_utf8(mention.move.from).utf8_lossy().replace("/", ".")
+pub fn package_of(mention: Mention) -> Text { with_dots(mention.move.from) }
+
+fn with_dots(package: [u8]) -> Text {
+  modified_utf8.to_utf8(package).utf8_lossy().replace("/", ".")
 }
 
 // An old package that `text` may mention. There's always one if it mentions a package that moves.
@@ -111,6 +114,8 @@ pub fn Finding.line(self, path: Str) -> Text {
     :in_file_name(package) => "file name mentions {package}"
     :in_file_contents(package) => "file mentions {package}"
     :unfamiliar_attribute(name) => "unfamiliar attribute {quoted(name)} was copied unchanged"
+    :joined_packages(new_package) =>
+      "two packages that it names become {printf.replace_control_chars(with_dots(new_package))}"
     :compressed_file => "compressed file was copied unchanged, and may hide old names"
     :native_methods => "has native methods, whose library needs the new name"
     :wrong_path(read_from) => {

@@ -89,9 +89,17 @@ pub spec fn is_new_package(moves: [Move], package: [u8], renamed: [u8]) -> Bool 
   }
 }
 
+// A package goes wherever the classes in it go.
+pub spec fn becomes(moves: [Move], package: [u8], renamed: [u8]) -> Bool {
+  renamed + ['/'] == new_name(moves, package + ['/'])
+}
+
 spec fn is_within(package: [u8], outer: [u8]) -> Bool {
   package == outer or lies_in(package, outer)
 }
+
+// The package of a class such as com/old/Widget. It's empty if the class is in none.
+pub fn package_of(class: [u8]) -> [u8] { class[..class.find_last('/') else 0] }
 
 // Returns the position of the move with the longest package that `name` lies in.
 fn find_move(moves: [Move], name: [u8]) -> Size? {
@@ -148,9 +156,7 @@ pub fn rename_dotted_class(moves: [Move], name: [u8]) -> List<u8> {
 // Returns the new name of a package such as com/old/util.
 pub fn rename_package(moves: [Move], package: [u8]) -> List<u8> {
   claim is_new_package(moves, package, result)
-
-  // A package goes wherever the classes in it go.
-  claim result + ['/'] == new_name(moves, package + ['/'])
+  claim becomes(moves, package, result)
 
   renamed = rename_class(moves, concat([package, "/"]))
   renamed[..renamed.size - 1]

@@ -82,6 +82,14 @@ pub fn rename(file: ClassFile, settings: Settings) -> Renamed {
     }
   }
 
+  // A new package is listed just if two that the class names become it.
+  claim if succeeds {
+    every package: List<u8> {
+      result.findings.has(:joined_packages(package))
+        == rules.joins_packages(file, package, settings.moves)
+    }
+  }
+
   planned = plan(file, settings)
   bytes = writer.write(file, planned.placed)
 

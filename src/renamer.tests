@@ -305,3 +305,59 @@ test "damage never makes it panic, or write what it can't read" (position: u16, 
   written = renamed(bytes) catch reader.Damage(_) { return }
   expect meaning(written).size == meaning(bytes).size
 }
+
+// A way for a class to spell a package, which ? stands for, and whether that names it.
+table Spelling      | words: Str                                       | is_named: Bool {
+  class             | "class:?/A text:f text:I 0"                      | true
+  array             | "class:[[L?/A; text:f text:I 0"                  | true
+  package           | "package:? text:f text:I 0"                      | true
+  member            | "member:m:(ILA;[L?/A;)V text:f text:I 0"         | true
+  field             | "0 text:f text:L?/A; 0"                          | true
+  bound             | "0 text:f text:I 1 Signature( text:<L:L?/A;>V )" | true
+  argument          | "0 text:f text:I 1 Signature( text:LA<+L?/A<*>.B;>; )" | true
+  annotation        | "0 text:f text:I 1 RuntimeVisibleAnnotations( 1 text:L?/A; 0 )" | true
+  string            | "string:?/A text:f text:I 0"                     | false
+  type_in_string    | "string:L?/A; text:f text:I 0"                   | false
+  module            | "module:? text:f text:I 0"                       | false
+  member_name       | "0 text:?/A text:I 0"                            | false
+  type_variable     | "0 text:f text:I 1 Signature( text:<L?/A:>TL?/A; )" | false
+  inner_class       | "0 text:f text:I 1 Signature( text:LA.L?/A; )"   | false
+  broken_descriptor | "0 text:f text:(L?/A;X)V 0"                      | false
+  broken_signature  | "0 text:f text:I 1 Signature( text:L?/A;< )"     | false
+  unused            | "text:L?/A; text:f text:I 0"                     | false
+}
+
+type Part = a | b | ab
+type Package = List<Part> where 1 <= it.size <= 2
+
+fn slashed(parts: [Part]) -> Text { parts.map(part => part.name).join("/") }
+
+fn moved_by_model(package: Package, moves: Map<Package, Package>) -> Text {
+  for size in reverse 1..package.size + 1 {
+    if moves.get(package[..size]) is some(new) { return slashed(new + package[size..]) }
+  }
+
+  slashed(package)
+}
+
+test "a class gets a line for just each package that two of those it names become" (
+  own: Package,
+  spelled: List<(Spelling, Package)>,
+  moves: Map<Package, Package>,
+  renames_strings: Bool,
+) {
+  var named = Set.of([own])
+  for (spelling, package) in spelled {
+    if spelling.is_named { named.add(package) }
+  }
+
+  afterward = named.map(package => moved_by_model(package, moves).replace("/", "."))
+  joined = Set.of(afterward).filter(new => afterward.count(other => other == new) > 1)
+
+  fields = spelled.map(((spelling, package)) => spelling.words.replace("?", slashed(package)))
+  bytes = class("{slashed(own)}/A", fields: "{fields.size} {fields.join(" ")}")
+  pairs = moves.map((from, to) => (slashed(from), slashed(to)))
+  printed = report(bytes, Settings { moves: packages.parse_moves(pairs), renames_strings })
+  expect printed.lines().filter(line => line.contains("two packages")).join("\n")
+    == joined.keys().sorted().map(new => "A: two packages that it names become {new}").join("\n")
+}

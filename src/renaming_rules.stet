@@ -1,6 +1,7 @@
 // What renaming a class has to do, and what it has to report. `renamer.rename` claims these.
 import ./attributes { Unread }
 import ./body_format
+import ./class_file { ClassFile }
 import ./class_rules
 import ./descriptors
 import ./findings { Finding }
@@ -68,6 +69,39 @@ pub spec fn renames_body(before: [u8], after: [u8], settings: Settings) -> Bool 
       :fixed(start, end) => class_rules.keeps_bytes(before, after, start, end)
       :unfamiliar(_) => true
     }
+  }
+}
+
+// The packages that a text names, or names classes in. A string names none, and nor does a type
+// that's left as it is because it can't be parsed.
+pub spec fn packages_in(text: [u8], role: Role, moves: [Move]) -> [[u8]] {
+  opaque
+  match role {
+    :class_name if text.first() != '[' => [packages.package_of(text)]
+    :package_name => [text]
+    :class_name | :descriptor if descriptors.new_descriptor(moves, text) succeeds =>
+      descriptors.packages_in_descriptor(text)
+    :signature if descriptors.rename_signature(moves, text) is not none =>
+      descriptors.packages_in_signature(text)
+    else => []
+  }
+}
+
+pub spec fn names_package(file: ClassFile, package: [u8], moves: [Move]) -> Bool {
+  any reference in file.references {
+    file.constants.get(reference.number) is some(:text(text))
+      and packages_in(text, reference.role, moves).has(package)
+  }
+}
+
+// Two different packages that `file` names are both called `new_package` afterward.
+pub spec fn joins_packages(file: ClassFile, new_package: [u8], moves: [Move]) -> Bool {
+  any one: [u8], other: [u8] {
+    one != other
+      and names_package(file, one, moves)
+      and names_package(file, other, moves)
+      and packages.becomes(moves, one, new_package)
+      and packages.becomes(moves, other, new_package)
   }
 }
 
