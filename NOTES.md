@@ -25,6 +25,8 @@
 11. Every provider that an input listed for a service is still listed for it, under their new names.
 12. `--skip` leaves out only files at or below a PATH that I gave, and lists each one.
 13. The other files come out as they would if the skipped ones had never been in the inputs.
+14. No class file has two of the packages that it names made one without a line, and no other class
+    file gets that line.
 
 ## Other rules
 - All renames apply at once, and only one to each name, so two packages can swap. Naming one OLD
@@ -56,6 +58,8 @@
 - A descriptor or a signature that can't be parsed is left as it is, and so is a text constant that
   nothing known uses. Each is reported if it mentions an old package. So is a class's or a package's
   name with `.`, `;` or `[` in it, and a descriptor with a dot, though these are renamed if they can be.
+- A type that can't be parsed, an unused text and a module's name don't count as naming a package, for
+  the line about two that become one. Those lines are in the order of the new packages' UTF-8.
 - An attribute with a standard name is unfamiliar on an owner that the standard doesn't give it to.
   On the right owner, a layout that can't be read refuses the class.
 - An unfamiliar attribute that refers to a constant sees the new text if all known uses changed it,

@@ -6,6 +6,9 @@ import ./signature_grammar as grammar { name_size }
 pub const primitive_types = ascii_set("BCDFIJSZV")
 const name_enders = ascii_set(";<>.:")
 
+// A name or a type after renaming, and the packages that it named before.
+pub data Rewritten { text: List<u8>, old_packages: List<[u8]> }
+
 // What a descriptor becomes. It's made of brackets, primitive types and class types, and each class
 // type is an L, a whole class name and a semicolon.
 pub spec fn new_descriptor(moves: [Move], text: [u8]) -> [u8] fails Malformed {
@@ -33,17 +36,19 @@ pub spec fn packages_in_descriptor(text: [u8]) -> [[u8]] {
 }
 
 // Renames the classes in a descriptor such as (I[Lcom/old/A;)V. Returns none if it isn't one.
-pub fn rename_descriptor(moves: [Move], descriptor: [u8]) -> List<u8>? {
+pub fn rename_descriptor(moves: [Move], descriptor: [u8]) -> Rewritten? {
   claim (result is not none) == (new_descriptor(moves, descriptor) succeeds)
-  claim if result is some(text) { text == new_descriptor(moves, descriptor) }
+  claim if result is some(it) { it.text == new_descriptor(moves, descriptor) }
+  claim if result is some(it) { it.old_packages == packages_in_descriptor(descriptor) }
 
-  var renamed = List<u8>(), rest = descriptor
+  var renamed = List<u8>(), old_packages = List<[u8]>(), rest = descriptor
   while rest.first() is some(first) {
     spec whole = new_descriptor(moves, descriptor)
     spec remainder = new_descriptor(moves, rest)
 
     invariant (whole succeeds) == (remainder succeeds)
     invariant if whole succeeds { whole == renamed + remainder }
+    invariant packages_in_descriptor(descriptor) == old_packages + packages_in_descriptor(rest)
 
     renamed.push(first)
     rest = rest[1..]
@@ -51,13 +56,14 @@ pub fn rename_descriptor(moves: [Move], descriptor: [u8]) -> List<u8>? {
       (name, after) = rest.cut(';')
       renamed.append(packages.rename_class(moves, name))
       renamed.push(';')
+      old_packages.push(packages.package_of(name))
       rest = try after
     } else if not (primitive_types.has(first) or first is '[' | '(' | ')') {
       return none
     }
   }
 
-  renamed
+  Rewritten { text: renamed, old_packages }
 }
 
 // What a signature becomes. Unlike the code, this follows no grammar. A name comes after an L, a T
@@ -92,19 +98,21 @@ proof fn keeps_type_parameter(moves: [Move], text: [u8], size: Int) {
   require size == name_size(text), text.get(size) == ':'
   decreases size
   claim new_signature(moves, text) == text[..size] + new_signature(moves, text[size..])
+  claim packages_in_signature(text) == packages_in_signature(text[size..])
 
   if size > 0 { keeps_type_parameter(moves, text[1..], size - 1) }
 }
 
 // Renames the classes in the signature of a class, a method or a field, such as
 // <T:Lcom/old/A;>(TT;)Lcom/old/Outer<TT;>.Inner;. Returns none if it isn't one.
-pub fn rename_signature(moves: [Move], signature: [u8]) -> List<u8>? {
+pub fn rename_signature(moves: [Move], signature: [u8]) -> Rewritten? {
   claim if grammar.is_signature(signature) { result is not none }
-  claim if result is some(text) { text == new_signature(moves, signature) }
+  claim if result is some(it) { it.text == new_signature(moves, signature) }
+  claim if result is some(it) { it.old_packages == packages_in_signature(signature) }
 
   var copier = Copier { moves, rest: signature }
   copier.signature() catch Malformed(_) { return none }
-  take copier.renamed
+  Rewritten { text: take copier.renamed, old_packages: take copier.old_packages }
 }
 
 // A type that has no L, OLD and slash in a row is left alone, as Lcom/older/A; and Lorg/com/old/A;
@@ -128,13 +136,15 @@ pub proof fn leaves_other_types(moves: [Move], text: [u8]) {
 pub type Malformed {}
 
 // Each method moves what it's named after from `rest` to `renamed`.
-type Copier { moves: [Move], rest: [u8], renamed: List<u8> = [] }
+type Copier { moves: [Move], rest: [u8], renamed: List<u8> = [], old_packages: List<[u8]> = [] }
 
-// What `renamed` should be once all of `rest` is copied. No step changes that.
-spec fn Copier.outcome(self) -> [u8] { @renamed + new_signature(@moves, @rest) }
+// What `renamed` and `old_packages` should be once all of `rest` is copied. No step changes that.
+spec fn Copier.outcome(self) -> ([u8], [[u8]]) {
+  (@renamed + new_signature(@moves, @rest), @old_packages + packages_in_signature(@rest))
+}
 
 fn Copier.signature(edit self) {
-  claim if succeeds { @renamed == old @outcome() }
+  claim if succeeds { @rest.is_empty() and @outcome() == old @outcome() }
   claim if grammar.is_signature(old @rest) { succeeds }
 
   if @accept('<') {
@@ -194,7 +204,9 @@ fn Copier.java_type(edit self) {
     }
 
     if @accept('L') {
-      @renamed.append(packages.rename_class(@moves, @take_name()))
+      name = @take_name()
+      @renamed.append(packages.rename_class(@moves, name))
+      @old_packages.push(packages.package_of(name))
       if @class_suffix() is :opened_arguments { depth += 1 }
     } else if depth > 0 and @accept('>') {
       if @class_suffix() is :ended { depth -= 1 }

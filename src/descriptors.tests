@@ -1,11 +1,11 @@
 const old_to_new: List<Move> = [Move { from: "old".bytes, to: "lib/v2".bytes }]
 
 fn descriptor(text: Str) -> Text? {
-  rename_descriptor(old_to_new, text).map(it => it.utf8_lossy())
+  rename_descriptor(old_to_new, text).map(it => it.text.utf8_lossy())
 }
 
 fn signature(text: Str) -> Text? {
-  rename_signature(old_to_new, text).map(it => it.utf8_lossy())
+  rename_signature(old_to_new, text).map(it => it.text.utf8_lossy())
 }
 
 test descriptor {

@@ -5,7 +5,7 @@ import ./attributes { Unread }
 import ./body_format
 import ./class_file { ClassFile }
 import ./class_rules
-import ./descriptors
+import ./descriptors { Rewritten }
 import ./findings { Finding, Place }
 import ./format
 import ./mention_rules
@@ -97,6 +97,8 @@ pub fn rename(file: ClassFile, settings: Settings) -> Renamed {
   found = review_uses(file, planned)
     + review_unused(file.constants, planned.placed, settings.moves)
     + review_unread(file.unread, settings.moves)
+    + packages.find_joined(settings.moves, planned.old_packages)
+      .map(it => Finding.joined_packages(it))
   Renamed { bytes, findings: found }
 }
 
@@ -104,6 +106,8 @@ data Plan {
   placed: Placement,
   // For each use whose text may still mention an old package, that package.
   leftovers: Map<Use, Text>,
+  // Each package that the class names, as it was called before.
+  old_packages: Set<[u8]>,
 }
 
 // Decides what each reference to a text constant refers to afterward.
@@ -180,7 +184,13 @@ fn plan(file: ClassFile, settings: Settings) -> Plan {
     }
   }
 
-  var wanted = Map<Use, List<u8>>(), leftovers = Map<Use, Text>()
+  claim if succeeds {
+    every package: List<u8> {
+      result.old_packages.has(package) == rules.names_package(file, package, settings.moves)
+    }
+  }
+
+  var wanted = Map<Use, List<u8>>(), leftovers = Map<Use, Text>(), named = Set<[u8]>()
   for done, reference in file.references {
     invariant every earlier in file.references[..done] { wanted.has(placement.use_of(earlier)) }
     invariant every use, _ in wanted {
@@ -194,24 +204,35 @@ fn plan(file: ClassFile, settings: Settings) -> Plan {
         and (leftovers.has(use) or rules.needs_no_report(old_text, use.role, settings, text))
     }
 
+    invariant every use, _ in wanted {
+      file.constants.get(use.number) is some(:text(old_text))
+        and every package in rules.packages_in(old_text, use.role, settings.moves) {
+          named.has(package)
+        }
+    }
+
+    invariant every package in named { rules.names_package(file, package, settings.moves) }
+
     use = placement.use_of(reference)
     if wanted.has(use) { continue }
-    NewText { text, leftover } =
+    NewText { text, leftover, old_packages } =
       new_text(pool.text_at(file.constants, use.number), use.role, settings)
     wanted[use] = text
     if leftover is some(package) { leftovers[use] = package }
+    named.extend(old_packages)
   }
 
-  Plan { placed: placement.place(file.constants, wanted), leftovers }
+  Plan { placed: placement.place(file.constants, wanted), leftovers, old_packages: named }
 }
 
 // `leftover` is an old package that the text may still mention.
-data NewText { text: List<u8>, leftover: Text? = none }
+data NewText { text: List<u8>, leftover: Text? = none, old_packages: List<[u8]> = [] }
 
 // This searches the old text for leftovers, because a new name may contain an old one.
 fn new_text(text: [u8], role: Role, settings: Settings) -> NewText {
   claim rules.is_new_text(text, role, settings, result.text)
   claim result.leftover is not none or rules.needs_no_report(text, role, settings, result.text)
+  claim result.old_packages == rules.packages_in(text, role, settings.moves)
 
   if role is :simple_name { return NewText { text } }
 
@@ -225,7 +246,8 @@ fn new_text(text: [u8], role: Role, settings: Settings) -> NewText {
   renamed = rename_names(text, role, settings.moves)
   is_understood = renamed is not none and not has_stray_punctuation(text, role)
   leftover = if is_understood { none } else { findings.first_package_in(settings.moves, text) }
-  NewText { text: renamed else text, leftover }
+  rewritten = take renamed else return NewText { text, leftover }
+  NewText { text: take rewritten.text, leftover, old_packages: take rewritten.old_packages }
 }
 
 // Whether a name or a type has punctuation that may hide an old package, as com.old.A does where
@@ -241,10 +263,13 @@ fn has_stray_punctuation(text: [u8], role: Role) -> Bool {
 
 // Returns none if the text isn't a name or a type. That includes a malformed signature, which an
 // obfuscator may leave and the JVM accepts.
-fn rename_names(text: [u8], role: Role, moves: [Move]) -> List<u8>? {
+fn rename_names(text: [u8], role: Role, moves: [Move]) -> Rewritten? {
   match role {
-    :class_name if not text.starts_with("[") => packages.rename_class(moves, text)
-    :package_name => packages.rename_package(moves, text)
+    :class_name if not text.starts_with("[") => Rewritten {
+      text: packages.rename_class(moves, text),
+      old_packages: [packages.package_of(text)],
+    }
+    :package_name => Rewritten { text: packages.rename_package(moves, text), old_packages: [text] }
     :class_name | :descriptor => descriptors.rename_descriptor(moves, text)
     :signature => descriptors.rename_signature(moves, text)
     :literal | :simple_name | :other_text => none
@@ -253,6 +278,7 @@ fn rename_names(text: [u8], role: Role, moves: [Move]) -> List<u8>? {
 
 // Lists each string that changed, and each use whose text may still mention an old name.
 fn review_uses(file: ClassFile, planned: Plan) -> List<Finding> {
+  claim if succeeds { rules.lists_no_join(result) }
   claim if succeeds {
     every use, number in planned.placed.numbers {
       (not planned.leftovers.has(use) or rules.lists_constant(result, number))
@@ -303,6 +329,7 @@ fn hashes_of_changed_strings(constants: [Constant], placed: Placement) -> Set<u3
 
 // An unfamiliar attribute may be what uses a text that nothing else does.
 fn review_unused(constants: [Constant], placed: Placement, moves: [Move]) -> List<Finding> {
+  claim rules.lists_no_join(result)
   claim every number, constant in constants {
     if constant is :text(text) and mention_rules.has_old_name_in_any_spelling(moves, text) {
       rules.lists_constant(result, number) or any use, _ in placed.numbers { use.number == number }
@@ -330,7 +357,7 @@ fn review_unused(constants: [Constant], placed: Placement, moves: [Move]) -> Lis
 }
 
 fn review_unread(unread: Unread, moves: [Move]) -> List<Finding> {
-  claim rules.lists_unread(result, unread, moves)
+  claim rules.lists_unread(result, unread, moves) and rules.lists_no_join(result)
 
   var found = List<Finding>()
   for text in unread.debug_texts {

@@ -160,6 +160,10 @@ pub spec fn lists_constant(found: [Finding], number: Int) -> Bool {
   }
 }
 
+pub spec fn lists_no_join(found: [Finding]) -> Bool {
+  every finding in found { finding is not :joined_packages(_) }
+}
+
 pub spec fn lists_unread(found: [Finding], unread: Unread, moves: [Move]) -> Bool {
   (every name in unread.unfamiliar { found.has(:unfamiliar_attribute(name)) })
     and every text in unread.debug_texts {
