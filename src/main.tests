@@ -1161,3 +1161,33 @@ test "a package's name can't forge a line of the report" with scenarios {
     expect run_command("-r com.old=v2 A.class -o out").stdout == joined_line("A.class", "v2.a�b")
   })
 }
+
+// ## The merged manifest
+
+const manifest_path = "META-INF/MANIFEST.MF"
+
+test "a library's Multi-Release header is added to the program's manifest" with scenarios {
+  with_tool(() => {
+    first =
+      "Manifest-Version: 1.0\r\nMain-Class: com.old.Main\r\n\r\nName: a.txt\r\nNote: one\r\n\r\n"
+    write_file("a/{manifest_path}", first)
+    write_file("b/{manifest_path}", "Manifest-Version: 1.0\r\nMulti-Release: true\r\n\r\n")
+    write_file("b/META-INF/versions/9/b.txt", "nine\n")
+    write_file("b/b.txt", "eight\n")
+    write_file("c/{manifest_path}", first)
+    expect run_command("-r com.old=v2 a b c -o out.jar") == CommandResult {
+      stdout: "META-INF/MANIFEST.MF: the copy in b differs, and was left out\n",
+      stderr: "repackage: changed 0 of 0 classes, and copied 3 other files\n",
+    }
+
+    main_section = "Manifest-Version: 1.0\r\nMain-Class: v2.Main\r\nMulti-Release: true\r\n"
+    expect files_in("out.jar") == [
+      (manifest_path, "{main_section}\r\nName: a.txt\r\nNote: one\r\n\r\n".bytes),
+      ("META-INF/versions/9/b.txt", "nine\n"),
+      ("b.txt", "eight\n"),
+    ]
+
+    expect run_command("-r Multi-Release=x out.jar -o back").stdout
+      == "META-INF/MANIFEST.MF: file mentions Multi-Release\n"
+  })
+}

@@ -1,0 +1,32 @@
+#!/bin/sh
+# Merges a program with a multi-release library, whose newer class has to be the one that runs.
+set -eu
+
+if ! javac --release 17 -version > /dev/null 2>&1; then
+  echo "this needs a JDK of version 17 or later" > "$SKIP_FILE"
+  exit 0
+fi
+
+for version in 8 9; do
+  echo "package com.old; public class Lib { public static int get() { return $version; } }" > Lib.java
+  javac --release 9 -d "lib$version" Lib.java
+done
+jar --create --file lib.jar -C lib8 . --release 9 -C lib9 .
+
+cat > Main.java <<'END'
+public class Main {
+  public static void main(String[] args) { System.out.println(com.old.Lib.get()); }
+}
+END
+javac -d app -cp lib.jar Main.java
+mkdir app/META-INF
+
+# Java doesn't read a last line that has no ending.
+for rest in '\r\n' '' 'multi-release: false\n' 'Multi-Release: tr\r\n ue\r\n' 'Multi-Release: true' 'junk'; do
+  printf "Manifest-Version: 1.0\r\nMain-Class: Main\r\n$rest" > app/META-INF/MANIFEST.MF
+  "$PROGRAM" -r com.old=v2 app lib.jar -o all.jar > report
+  echo 'META-INF/MANIFEST.MF: the copy in lib.jar differs, and was left out' | diff - report
+  java -jar all.jar > printed
+  echo 9 | diff - printed
+  rm all.jar
+done
