@@ -27,6 +27,7 @@
 13. The other files come out as they would if the skipped ones had never been in the inputs.
 14. No class file has two of the packages that it names made one without a line, and no other class
     file gets that line.
+15. If an input's manifest is multi-release and isn't skipped, the output's is too.
 
 ## Other rules
 - All renames apply at once, and only one to each name, so two packages can swap. Naming one OLD
@@ -80,6 +81,12 @@
   the space. `Main-Class` may be in any case. A name there that's written with slashes keeps them.
 - A wrapped `Main-Class` has up to 72 bytes before each line ending, and no character is split. A
   mention elsewhere in the manifest is reported even if it's continued on the next line.
+- A manifest is multi-release if any header in its main section is just `Multi-Release: true`, even one
+  that Java would miss because it's continued, has no line ending, or is followed by a `false`.
+- In the output, each `Multi-Release` header is then set to `true`, on one whole line. If there's none,
+  it's added at the end of the main section, but before a last header that has no line ending, which
+  Java ignores. Manifests are compared before that's done, and searched for mentions after.
+- `-r META-INF=x` moves the manifest, so that the output has none, unless it has to be multi-release.
 - A copy that equals an earlier one still gets any line that's its own, as for a wrong path. The
   summary counts the first copy. A "left out" line isn't repeated for an input that's named twice.
 - If `META-INF/LICENSE` is the same in the second and third inputs and differs in the first, both get

@@ -249,20 +249,42 @@ pub fn Job.add_resource(edit self, take input: InputFile) -> OutputFile? {
   @add_file(input, path, found)
 }
 
-pub fn Job.add_manifest(edit self, input: InputFile) -> OutputFile? {
+// `is_multi_release` is whether any input's manifest is, and so whether the output's has to be.
+pub fn Job.add_manifest(edit self, input: InputFile, is_multi_release: Bool) -> OutputFile? {
   claim if succeeds {
     moves = (old @settings).moves
-    edited = manifest.rename(moves, input.contents)
-    path = layout.locate_resource(input.path, old @roots, moves)
+    compared = manifest.rename(moves, input.contents).text
+    written = new_manifest(moves, input.contents, is_multi_release)
+    path = (old self).locate_manifest(input.path, is_multi_release)
     in_name = (old self).package_left_in(input.path, path != input.path)
-    due = due_for_file(in_name, edited.text, findings.first_package_in_file(moves, edited.rest))
-    @has_added(old self, input, path, edited.text, due, result)
+    due = due_for_file(in_name, written.text, findings.first_package_in_file(moves, written.rest))
+    match result {
+      none => @has_added(old self, input, path, compared, due, none)
+      some(file) => file.contents == written.text
+        and @has_added(old self, input, path, compared, due, OutputFile {
+          ..file,
+          contents: compared,
+        })
+    }
   }
 
-  edited = manifest.rename(@settings.moves, input.contents)
-  path = layout.locate_resource(input.path, @roots, @settings.moves)
-  found = @review_file(@package_left_in(input.path, path != input.path), edited.text, edited.rest)
-  @add_file(InputFile { ..input, contents: edited.text }, path, found)
+  // Copies are compared before Multi-Release is set.
+  compared = manifest.rename(@settings.moves, input.contents).text
+  written = new_manifest(@settings.moves, input.contents, is_multi_release)
+  path = @locate_manifest(input.path, is_multi_release)
+  found = @review_file(@package_left_in(input.path, path != input.path), written.text, written.rest)
+  _ = try @add_file(InputFile { ..input, contents: compared }, path, found)
+  OutputFile { path, contents: written.text }
+}
+
+fn new_manifest(moves: [Move], contents: [u8], is_multi_release: Bool) -> Edited {
+  if not is_multi_release { return manifest.rename(moves, contents) }
+  manifest.rename(moves, manifest.with_multi_release(contents))
+}
+
+// META-INF can be moved like a package, but an output with no manifest wouldn't be multi-release.
+fn Job.locate_manifest(self, path: Str, is_multi_release: Bool) -> Text {
+  if is_multi_release { path } else { layout.locate_resource(path, @roots, @settings.moves) }
 }
 
 // Adds all the service files that have one path after renaming, as one file.

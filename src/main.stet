@@ -8,6 +8,7 @@ import ./jar_format { BadJar }
 import ./jar_reader
 import ./jar_writer
 import ./job { InputFile, Job, OutputFile, Refusal }
+import ./manifest
 import ./meta_inf
 import ./packages { Move }
 import ./renamer { Settings }
@@ -199,6 +200,14 @@ fn files_by_service(moves: [Move], sources: [Source]) -> Map<Text, List<Source>>
     .group_by(source => services.new_path(moves, source.path))
 }
 
+fn has_multi_release_manifest(sources: [Source], skipped: Skips) -> Bool {
+  sources.any(
+    source => source.kind() is :manifest
+      and not skipped.covers(source.path)
+      and manifest.is_multi_release(source.read().contents)
+  )
+}
+
 fn save_jar(out: Path, sources: [Source], skipped: Skips, edit work: Job) {
   // This only saves time. It's save_new that never replaces a file.
   if io.exists(out) { fail io.error(out, :exists) }
@@ -212,7 +221,7 @@ fn rename_all<E>(sources: [Source], skipped: Skips, edit work: Job, save: fn(Out
   // Only the files that were asked for are skipped, and none of those is renamed or copied.
   claim before Job.skip(_, _, path, _) { skipped.covers(path) }
   claim before Job.add_class(_, file) { not skipped.covers(file.path) }
-  claim before Job.add_manifest(_, file) { not skipped.covers(file.path) }
+  claim before Job.add_manifest(_, file, _) { not skipped.covers(file.path) }
   claim before Job.add_resource(_, file) { not skipped.covers(file.path) }
   claim before Job.add_service(_, files) {
     every file in files { not skipped.covers(file.path) }
@@ -226,6 +235,7 @@ fn rename_all<E>(sources: [Source], skipped: Skips, edit work: Job, save: fn(Out
   }
 
   moves = copy work.settings.moves
+  is_multi_release = has_multi_release_manifest(sources, skipped)
   var unjoined = files_by_service(moves, sources)
   for source in sources {
     if skipped.covers(source.path) {
@@ -244,7 +254,7 @@ fn rename_all<E>(sources: [Source], skipped: Skips, edit work: Job, save: fn(Out
           files.filter(file => not skipped.covers(file.path)).map(file => file.read())
         )
       }
-      :manifest => work.add_manifest(source.read())
+      :manifest => work.add_manifest(source.read(), is_multi_release)
       :signature | :metadata | :resource => work.add_resource(source.read())
     }
 

@@ -1192,6 +1192,25 @@ test "a library's Multi-Release header is added to the program's manifest" with 
   })
 }
 
+test "a skipped manifest doesn't make the output multi-release" with scenarios {
+  (merged, _) = merge_manifests(["Multi-Release: true\n"], "-r com.old=v2 --skip META-INF")
+  expect merged is none
+}
+
+test "only the manifest at the top of an input makes the output multi-release" with scenarios {
+  with_tool(() => {
+    write_file("app/{manifest_path}", "A: b\n")
+    write_file("lib/sub/{manifest_path}", "Multi-Release: true\n")
+    expect run_command("-r com.old=v2 app lib -o out").exit_code == 0
+    expect read_file_bytes("out/{manifest_path}") == "A: b\n".bytes
+  })
+}
+
+test "the output is multi-release even if META-INF is moved" with scenarios {
+  (merged, _) = merge_manifests(["A: b\n", "Multi-Release: true\n"], "-r META-INF=x")
+  expect merged == "A: b\nMulti-Release: true\n"
+}
+
 // Each ? is a line ending.
 table HeaderSample | text: Str {
   version          | "Manifest-Version: 1.0"

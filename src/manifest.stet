@@ -1,21 +1,23 @@
-// Renames the main class in a jar's manifest. That's a list of headers, whose main section ends at
-// the first empty line. A line that starts with a space continues the one above.
+// Reads and edits a jar's manifest. That's a list of headers, whose main section ends at the first
+// empty line. A line that starts with a space continues the one above.
 import ./dotted_names { Edited }
 import ./packages { Move }
 
 const main_class = "Main-Class:"
+const multi_release = "Multi-Release:"
+const multi_release_on = "Multi-Release: true"
 const max_line_bytes = 72
 
+// Renames the main class.
 pub fn rename(moves: [Move], contents: [u8]) -> Edited {
   in_utf8 = packages.in_utf8(moves)
   var edited = Edited {}, unread = contents, ending = "\r\n".bytes
-  while not first_line(unread).text.is_empty() {
+  for header in main_section(contents) {
     // The file's last line may have no ending to go by.
     if not first_line(unread).ending.is_empty() { ending = first_line(unread).ending }
 
-    header = first_header(unread)
     unread = unread[header.bytes.size..]
-    if not header.joined.starts_with_no_case_ascii(main_class) {
+    if not header.has_name(main_class) {
       edited.keep(header.bytes)
       continue
     }
@@ -41,6 +43,32 @@ pub fn rename(moves: [Move], contents: [u8]) -> Edited {
   edited
 }
 
+pub fn is_multi_release(contents: [u8]) -> Bool {
+  main_section(contents).any(header => header.joined.equals_no_case_ascii(multi_release_on))
+}
+
+// Sets Multi-Release to true, on one whole line, since Java sees it in no other form.
+pub fn with_multi_release(contents: [u8]) -> List<u8> {
+  var text = List<u8>(), unread = contents, ending = "\r\n".bytes, is_set = false
+  for header in main_section(contents) {
+    if not header.ending.is_empty() {
+      ending = header.ending
+    } else if not header.has_name(multi_release) {
+      break  // Java ignores a last header that has no ending, so that has to stay last.
+    }
+
+    unread = unread[header.bytes.size..]
+    line = concat([multi_release_on, ending])
+    is_stale = header.has_name(multi_release) and not header.bytes.equals_no_case_ascii(line)
+    text.extend(if is_stale { line[..] } else { header.bytes })
+    if header.has_name(multi_release) { is_set = true }
+  }
+
+  if not is_set { text.extend(concat([multi_release_on, ending])) }
+  if unread.starts_with(" ") { text.extend(ending) }  // A stray space mustn't continue that line.
+  text + unread
+}
+
 data Line { text: [u8], ending: [u8] }
 
 fn Line.size(self) -> Size { @text.size + @ending.size }
@@ -53,6 +81,20 @@ fn first_line(bytes: [u8]) -> Line {
 
 // `bytes` are all of a header's lines, and `ending` is the last one's.
 data Header { bytes: [u8], joined: List<u8>, ending: [u8] }
+
+// `name` ends with its colon.
+fn Header.has_name(self, name: Str) -> Bool { @joined.starts_with_no_case_ascii(name) }
+
+fn main_section(contents: [u8]) -> List<Header> {
+  var headers = List<Header>(), unread = contents
+  while not first_line(unread).text.is_empty() {
+    header = first_header(unread)
+    unread = unread[header.bytes.size..]
+    headers.push(header)
+  }
+
+  headers
+}
 
 fn first_header(bytes: [u8]) -> Header {
   var line = first_line(bytes)

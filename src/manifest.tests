@@ -58,3 +58,16 @@ test is_left {
   "Main-Class: com.old.Main\nPremain-Class: com.old.Agent\n" => true
   "Main-Class: com.old.Main\n\nName: com.o\r\n ld.A\n"       => true
 }
+
+fn made_multi_release(text: Str) -> Text { with_multi_release(text).utf8_lossy() }
+
+test made_multi_release {
+  ""                             => "Multi-Release: true\r\n"
+  " "                            => "Multi-Release: true\r\n\r\n "
+  "\nName: a\n"                  => "Multi-Release: true\r\n\nName: a\n"
+  "A: b\n c\n\nName: d\n"        => "A: b\n c\nMulti-Release: true\n\nName: d\n"
+  "A: b\rjunk"                   => "A: b\rMulti-Release: true\rjunk"
+  "multi-release: TRUE\nA: b\n"  => "multi-release: TRUE\nA: b\n"
+  "multi-release: false\nA: b\n" => "Multi-Release: true\nA: b\n"
+  "A: b\nMulti-Release: true"    => "A: b\nMulti-Release: true\n"
+}

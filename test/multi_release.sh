@@ -26,7 +26,8 @@ for rest in '\r\n' '' 'multi-release: false\n' 'Multi-Release: tr\r\n ue\r\n' 'M
   printf "Manifest-Version: 1.0\r\nMain-Class: Main\r\n$rest" > app/META-INF/MANIFEST.MF
   "$PROGRAM" -r com.old=v2 app lib.jar -o all.jar > report
   echo 'META-INF/MANIFEST.MF: the copy in lib.jar differs, and was left out' | diff - report
-  java -jar all.jar > printed
+  # With junk in its manifest, a jar runs only from the class path, merged or not.
+  if [ "$rest" = junk ]; then java -cp all.jar Main; else java -jar all.jar; fi > printed
   echo 9 | diff - printed
   rm all.jar
 done
