@@ -1310,3 +1310,44 @@ test "the output is multi-release just if an input is, and nothing else changes"
 
   expect report == expected
 }
+
+const class_path_line = "META-INF/MANIFEST.MF: Class-Path was kept, and may load the old classes\n"
+
+test "a Class-Path header is kept, and gets a line" with scenarios {
+  with_tool(() => {
+    first = "Manifest-Version: 1.0\r\nMain-Class: app.Main\r\nClass-Path: lib.jar\r\n\r\n"
+    write_file("a/{manifest_path}", first)
+    write_file("b/{manifest_path}", "Manifest-Version: 1.0\r\n\r\n")
+    write_file("b/com/old/a.txt", "see com.old.A\n")
+    expect run_command("-r com.old=v2 a b -o out.jar").stdout == """
+      META-INF/MANIFEST.MF: Class-Path was kept, and may load the old classes
+      v2/a.txt: file mentions com.old
+      META-INF/MANIFEST.MF: the copy in b differs, and was left out
+
+      """
+
+    expect files_in("out.jar")[0] == (manifest_path, first.bytes)
+  })
+}
+
+test "that line comes once, after the manifest's mentions" with scenarios {
+  text = "Manifest-Version: 1.0\nclass-path: lib.jar\nPremain-Class: com.old.Agent\n\n"
+  (_, report) = merge_manifests([text, text], "-r com.old=v2")
+  expect report == "META-INF/MANIFEST.MF: file mentions com.old\n{class_path_line}"
+}
+
+test "only a header in the main section of the output's manifest gets that line" with scenarios {
+  with_tool(() => {
+    main_section = "Manifest-Version: 1.0\nBoot-Class-Path: x.jar\nNote: no\n Class-Path: here\n"
+    write_file("a/{manifest_path}", "{main_section}\nName: a.txt\nClass-Path: lib.jar\n\n")
+    write_file("a/sub/{manifest_path}", "Class-Path: lib.jar\n\n")
+    write_file("b/{manifest_path}", "Manifest-Version: 1.0\nClass-Path: lib.jar\n\n")
+    expect run_command("-r com.old=v2 a b -o out") == CommandResult {
+      stdout: "META-INF/MANIFEST.MF: the copy in b differs, and was left out\n",
+      stderr: "repackage: changed 0 of 0 classes, and copied 2 other files\n",
+    }
+
+    expect run_command("-r META-INF=x b -o moved")
+      == CommandResult { stderr: "repackage: changed 0 of 0 classes, and copied 1 other file\n" }
+  })
+}
