@@ -1221,6 +1221,9 @@ table HeaderSample | text: Str {
   only_starts_on   | "Multi-Release: true? ly"
   longer_name      | "Not-Multi-Release: true"
   in_a_value       | "Note: no? Multi-Release: true"
+  class_path       | "Class-Path: a.jar? b.jar"
+  in_other_case    | "CLASS-path: "
+  boot_class_path  | "Boot-Class-Path: a.jar? Class-Path: b.jar"
   next_section     | "?Name: a.txt"
 }
 
@@ -1282,7 +1285,7 @@ fn merge_manifests(manifests: [Text?], options: Str) -> (Text?, Text) {
   merged
 }
 
-test "the output is multi-release just if an input is, and nothing else changes" (
+test "the output is multi-release just if an input is, and any Class-Path that it has gets a line" (
   samples: SomeManifests,
 ) with scenarios {
   manifests = samples.map(sample => sample.map(it => it.text()))
@@ -1301,7 +1304,8 @@ test "the output is multi-release just if an input is, and nothing else changes"
     expect output == first
   }
 
-  var expected = ""
+  has_class_path = sections_of(output).main.any(header => header.starts_with("class-path:"))
+  var expected: Text = if has_class_path { class_path_line } else { "" }
   for index, manifest in manifests {
     if manifest is some(text) and text != first {
       expected.add("{manifest_path}: the copy in in{index} differs, and was left out\n")
