@@ -23,6 +23,7 @@ pub type Finding =
   | unfamiliar_attribute(name: List<u8>)
   | joined_packages(new_package: List<u8>)
   | compressed_file
+  | class_path
   | native_methods
   | wrong_path(read_from: Text)
   | signature_left_out(input: Text)
@@ -117,6 +118,7 @@ pub fn Finding.line(self, path: Str) -> Text {
     :joined_packages(new_package) =>
       "two packages that it names become {printf.replace_control_chars(with_dots(new_package))}"
     :compressed_file => "compressed file was copied unchanged, and may hide old names"
+    :class_path => "Class-Path was kept, and may load the old classes"
     :native_methods => "has native methods, whose library needs the new name"
     :wrong_path(read_from) => {
       shown = printf.replace_control_chars(read_from)

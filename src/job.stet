@@ -4,6 +4,7 @@ import ./body_format
 import ./class_file
 import ./dotted_names { Edited }
 import ./findings { Finding }
+import ./jar_format { manifest_path }
 import ./layout
 import ./manifest
 import ./mentions
@@ -258,6 +259,7 @@ pub fn Job.add_manifest(edit self, input: InputFile, is_multi_release: Bool) -> 
     path = (old self).locate_manifest(input.path, is_multi_release)
     in_name = (old self).package_left_in(input.path, path != input.path)
     due = due_for_file(in_name, written.text, findings.first_package_in_file(moves, written.rest))
+      + due_if(path == manifest_path and manifest.has_class_path(written.text), :class_path)
     match result {
       none => @has_added(old self, input, path, compared, due, none)
       some(file) => file.contents == written.text
@@ -272,7 +274,10 @@ pub fn Job.add_manifest(edit self, input: InputFile, is_multi_release: Bool) -> 
   compared = manifest.rename(@settings.moves, input.contents).text
   written = new_manifest(@settings.moves, input.contents, is_multi_release)
   path = @locate_manifest(input.path, is_multi_release)
-  found = @review_file(@package_left_in(input.path, path != input.path), written.text, written.rest)
+  in_name = @package_left_in(input.path, path != input.path)
+  var found = @review_file(in_name, written.text, written.rest)
+  if path == manifest_path and manifest.has_class_path(written.text) { found.push(:class_path) }
+
   _ = try @add_file(InputFile { ..input, contents: compared }, path, found)
   OutputFile { path, contents: written.text }
 }

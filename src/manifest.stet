@@ -4,6 +4,7 @@ import ./dotted_names { Edited }
 import ./packages { Move }
 
 const main_class = "Main-Class:"
+const class_path = "Class-Path:"
 const multi_release = "Multi-Release:"
 const multi_release_on = "Multi-Release: true"
 const max_line_bytes = 72
@@ -41,6 +42,10 @@ pub fn rename(moves: [Move], contents: [u8]) -> Edited {
   joined = edited.rest.replace("\r\n ", "").replace("\n ", "").replace("\r ", "")
   edited.rest.extend(concat(["\n", joined]))
   edited
+}
+
+pub fn has_class_path(contents: [u8]) -> Bool {
+  main_section(contents).any(header => header.has_name(class_path))
 }
 
 pub fn is_multi_release(contents: [u8]) -> Bool {
