@@ -1355,3 +1355,34 @@ test "only a header in the main section of the output's manifest gets that line"
       == CommandResult { stderr: "repackage: changed 0 of 0 classes, and copied 1 other file\n" }
   })
 }
+
+// ## Paths that aren't UTF-8
+
+const latin1_path = concat(["res/caf", [0xe9], ".txt"])
+
+test "a path that isn't UTF-8 can go in a folder or be skipped, but can't go in a jar"
+    with scenarios {
+  with_tool(() => {
+    path = system.decode_file_name(latin1_path)
+    write_file("folder/{path}", "words")
+    write_file("in.zip", jar_of([entry(latin1_path, "words")]))
+    for input in ["folder", "in.zip"] {
+      expect run_command("-r com.old=v2 {input} -o out.jar")
+        == failure(1, `out.jar!/res/caf\x{e9}.txt: a path in a jar has to be valid UTF-8`)
+      expect read_file_bytes("out.jar") is none
+
+      expect run_command("-r com.old=v2 {input} -o {input}-out").exit_code == 0
+      expect read_file_bytes("{input}-out/{path}") == "words".bytes
+      expect run_command("-r com.old=v2 --skip res {input} -o {input}.jar").exit_code == 0
+    }
+  })
+}
+
+// Java allows half of a surrogate pair in a class's name, and UTF-8 doesn't.
+test "nor can a path that a class's name gives" with scenarios {
+  with_tool(() => {
+    write_file("A.class", class("???").replace("???", [0xed, 0xa0, 0x81]))
+    expect run_command("-r com.old=v2 A.class -o out.jar").exit_code == 1
+    expect read_file_bytes("out.jar") is none
+  })
+}

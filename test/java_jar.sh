@@ -54,6 +54,19 @@ END
   rm all.jar
 done
 
+# Java can't open a jar that has a path which isn't UTF-8, so none is written.
+mkdir latin1 utf8
+echo x > "latin1/$(printf 'caf\351.txt')"
+echo x > utf8/café.txt
+code=0
+"$PROGRAM" -r com.old=v2 app.jar latin1 -o all.jar > report || code=$?
+[ "$code" = 1 ]
+[ ! -e all.jar ]
+"$PROGRAM" -r com.old=v2 app.jar utf8 -o all.jar > report
+java -jar all.jar > printed
+echo v2.Fast | diff - printed
+rm all.jar
+
 # Two modular jars merge once their module-info.class files are skipped.
 for name in app lib; do
   echo "module $name {}" > module-info.java
