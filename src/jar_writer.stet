@@ -75,6 +75,9 @@ fn Archive.add(edit self, path: Str, contents: [u8]) {
 
 // The fields that are in both of an entry's headers.
 fn shared_header(name: [u8], contents: [u8]) -> List<u8> {
+  // Java can't open a jar that has any other name in it.
+  proved require name.utf8() is not none
+
   var header = List<u8>()
   header.put_le16(plain_version)
   header.put_le16(if name.utf8() is none { 0 } else { utf8_flag })

@@ -35,6 +35,31 @@ test "a path is marked as UTF-8 just if it is" {
   expect pack([system.decode_file_name([0xe9])]).le16(6) == 0
 }
 
+table Piece      | bytes: List<u8>                      | is_utf8: Bool {
+  letter         | ['a']                                | true
+  folder         | ['a', '/', 'a']                      | true
+  two_bytes      | [0xc3, 0xa9]                         | true
+  four_bytes     | [0xf0, 0x90, 0x90, 0x80]             | true
+  // A file's name is held as a text in which this character stands for the byte E9.
+  like_an_escape | [0xf4, 0x8f, 0xbb, 0xa9]             | true
+  latin1         | [0xe9]                               | false
+  cut_short      | [0xe2, 0x82]                         | false
+  overlong       | [0xc0, 0x80]                         | false
+  surrogates     | [0xed, 0xa0, 0x81, 0xed, 0xb0, 0x80] | false
+  past_the_last  | [0xf4, 0x90, 0x80, 0x80]             | false
+}
+
+test "a path is refused by name if it isn't UTF-8, and otherwise keeps its bytes" (
+  pieces: List<Piece>,
+) {
+  path = system.decode_file_name(concat(["a", pieces.flat_map(piece => copy piece.bytes)]))
+  if pieces.all(piece => piece.is_utf8) {
+    expect jar_reader.list_files(pack([path])).map(file => Text(file.path)) == [path]
+  } else {
+    expect pack([path]) fails BadJar { entry: some(named), .. } and named == path
+  }
+}
+
 test "a path may fill its field, and can't have a zero byte" {
   expect pack(["a".repeat(65_535)]) succeeds
   expect pack(["a".repeat(65_536)]) fails BadJar { problem: :path_unfit, .. }
