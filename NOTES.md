@@ -28,6 +28,7 @@
 14. No class file has two of the packages that it names made one without a line, and no other class
     file gets that line.
 15. If an input's manifest is multi-release and isn't skipped, the output's is too.
+16. Every path in a jar that's written is valid UTF-8.
 
 ## Other rules
 - All renames apply at once, and only one to each name, so two packages can swap. Naming one OLD

@@ -29,6 +29,7 @@ pub table Problem | message: Str {
   bad_path        | "its path is absolute, or has a backslash, a zero byte, or an empty, . or .. part"
   too_large       | "it's over 2 GB unpacked"
   path_unfit      | "a path in a jar can't have a zero byte, or be over 65,535 bytes"
+  path_not_utf8   | "a path in a jar has to be valid UTF-8"
   headers_unfit   | "with its paths and headers, it would be 4 GB or more"
 }
 

@@ -4,6 +4,7 @@ import system
 import ./jar_format as format { BadJar }
 import ./layout
 
+// `path` has the very bytes that go in the jar, without the escapes of system.decode_file_name.
 data File { path: Text, contents: List<u8> }
 
 pub type Writer { files: List<File> = [], unpacked_size: Size = 0 }
@@ -13,12 +14,14 @@ pub type Writer { files: List<File> = [], unpacked_size: Size = 0 }
 pub fn Writer.new() -> Writer { Writer {} }
 
 pub fn Writer.add(edit self, path: Str, take contents: List<u8>) {
+  name = system.raw_name_bytes(path).into_text()
+    else fail BadJar { problem: :path_not_utf8, entry: path }
   if contents.size > format.max_unpacked_bytes - @unpacked_size {
     fail BadJar { problem: :too_large }
   }
 
   @unpacked_size += contents.size
-  @files.push(File { path, contents })
+  @files.push(File { path: name, contents })
 }
 
 pub fn Writer.finish(take self) -> List<u8> {
@@ -54,8 +57,10 @@ const file_attributes: u32 = 0o100644 << 16
 const folder_attributes: u32 = (0o040755 << 16) | 0x10
 
 fn Archive.add(edit self, path: Str, contents: [u8]) {
-  name = system.raw_name_bytes(path)
-  if name.size > 0xffff or name.has(0) { fail BadJar { problem: :path_unfit, entry: path } }
+  name = path.bytes
+  if name.size > 0xffff or name.has(0) {
+    fail BadJar { problem: :path_unfit, entry: system.decode_file_name(name) }
+  }
 
   header = shared_header(name, contents)
   @directory.put_le32(format.directory_mark)
@@ -80,7 +85,7 @@ fn shared_header(name: [u8], contents: [u8]) -> List<u8> {
 
   var header = List<u8>()
   header.put_le16(plain_version)
-  header.put_le16(if name.utf8() is none { 0 } else { utf8_flag })
+  header.put_le16(utf8_flag)
   header.put_le16(format.stored)
   header.put_le32(fixed_time)
   header.put_le32(crc.crc32(0, contents))

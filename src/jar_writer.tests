@@ -17,10 +17,10 @@ test "the manifest is the first file, and each folder comes once, before what's 
     == ["META-INF/", "META-INF/MANIFEST.MF", "a/", "a/b/", "a/b/c", "META-INF/LICENSE", "d", "a/e"]
 }
 
-test "what's written reads back the same" (files: List<(List<u8>, List<u8>)>) {
+test "what's written reads back the same" (files: List<(Text, List<u8>)>) {
   var writer = Writer(), expected = List<(Text, List<u8>)>()
-  for index, (bytes, contents) in files {
-    name = system.decode_file_name(bytes.filter(byte => byte is not 0 | '/' | '\\'))
+  for index, (text, contents) in files {
+    name = system.decode_file_name(text.bytes.filter(byte => byte is not 0 | '/' | '\\'))
     path = "{index.zero_pad(5)}/a{name}"
     writer.add(path, contents)
     expected.push((path, contents))
@@ -30,9 +30,9 @@ test "what's written reads back the same" (files: List<(List<u8>, List<u8>)>) {
   expect jar_reader.list_files(jar).map(file => (Text(file.path), file.unpack(jar))) == expected
 }
 
-test "a path is marked as UTF-8 just if it is" {
+test "a path is marked as UTF-8, and refused if it isn't" {
   expect pack(["é"]).le16(6) == 0x0800
-  expect pack([system.decode_file_name([0xe9])]).le16(6) == 0
+  expect pack([system.decode_file_name([0xe9])]) fails BadJar { problem: :path_not_utf8, .. }
 }
 
 table Piece      | bytes: List<u8>                      | is_utf8: Bool {
