@@ -1386,3 +1386,34 @@ test "nor can a path that a class's name gives" with scenarios {
     expect read_file_bytes("out.jar") is none
   })
 }
+
+// ## A NEW that would break services
+
+test "a NEW with a hyphen or a digit at its start is named, and nothing is saved" with scenarios {
+  with_tool(() => {
+    write_file("in/META-INF/services/com.old.Codec", "com.old.Fast\n")
+    write_file("in/com/old/a.txt", "one\n")
+    reason = "can't be a new package, since it has a hyphen or starts with a digit"
+    expect run_command("-r com.old=shaded.lib-2 in -o out.jar")
+      == failure(2, "shaded.lib-2 {reason}")
+    expect read_file_bytes("out.jar") is none
+    expect run_command("-r com.old=2x in -o out") == failure(2, "2x {reason}")
+    expect read_file_bytes("out/2x/a.txt") is none
+  })
+}
+
+test "any other OLD and NEW is taken" with scenarios {
+  with_tool(() => {
+    write_file("in/com/old/a.txt", "see com.old.A\n")
+    write_file("in/com/old/my-lib/b.txt", "two\n")
+    write_file("in/org/a-b/c.txt", "see org.a-b.C\n")
+    options = "-r com.old=shaded.2x -r com.old.my-lib=com.old.my-lib -r org.a-b=v3"
+    expect run_command("{options} in -o out").stdout
+      == "shaded/2x/a.txt: file mentions com.old\nv3/c.txt: file mentions org.a-b\n"
+    for path in ["shaded/2x/a.txt", "com/old/my-lib/b.txt", "v3/c.txt"] {
+      expect read_file_bytes("out/{path}") is not none
+    }
+
+    expect run_command("-r com.old=java.time -r 2x.a-b=2x/a-b -r a=٢ in -o other").exit_code == 0
+  })
+}
