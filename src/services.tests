@@ -77,3 +77,32 @@ test listed {
   "factory=com.old.A"                     => ""
   "\tcom.old.A$B # org.C\rorg.D\r\n\n𐐀.E" => "shaded.com.old.A$B org.D é.𐐁.E"
 }
+
+// ServiceLoader's rule for a provider's name, as far as it concerns ASCII.
+fn is_legal_provider(name: [u8]) -> Bool {
+  name is [first, ..]
+    and (first.is_letter() or first is '_' | '$')
+    and name.all(byte => byte.is_letter() or byte.is_digit() or byte is '_' | '$' | '.')
+}
+
+table Symbol | text: Str {
+  letter     | "a"
+  digit      | "2"
+  hyphen     | "-"
+  underscore | "_"
+  dollar     | "$"
+  plus       | "+"
+}
+
+type Word = List<Symbol> where 1 <= it.size <= 3
+type Package = List<Word> where 1 <= it.size <= 3
+
+test "a NEW is taken just if Java can still load a provider that moves there" (package: Package) {
+  new = package.map(word => word.map(symbol => symbol.text).join("")).join(".")
+  taken = packages.parse_moves([("com.old", new)]) catch _ {
+    expect not is_legal_provider("{new}.Fast")
+    return
+  }
+
+  expect is_legal_provider(rename(taken, "com.old.Fast").text)
+}
