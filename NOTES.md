@@ -33,6 +33,7 @@
 ## Other rules
 - All renames apply at once, and only one to each name, so two packages can swap. Naming one OLD
   twice is an error. Classes in no package can't be moved.
+- A NEW is the same as its OLD even if one is written with dots and the other with slashes.
 - A class is written to the path that its new name gives. A folder above its package, such as
   `META-INF/versions/9/`, is kept, and other files in that folder move within it too.
 - If that folder's path mentions an old package, it gets one line in the report. Another file's path
@@ -77,7 +78,7 @@
 - An output jar is refused (exit 1) if a path has a zero byte or is over 65,535 bytes, or if its
   paths and headers would take it to 4 GB. Its entries are all dated 1 February 1980.
 - A file that ends in `.class` is a class, even in `META-INF/services/`. A file that a rename moves
-  into `META-INF` isn't a service file, and isn't left out for another.
+  into that folder isn't a service file, and isn't left out for another.
 - In a service file or a manifest, a line ends at LF, CR or both, and white space is any byte up to
   the space. `Main-Class` may be in any case. A name there that's written with slashes keeps them.
 - A wrapped `Main-Class` has up to 72 bytes before each line ending, and no character is split. A

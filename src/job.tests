@@ -295,3 +295,11 @@ test "two classes with one name are refused if they differ" {
     ..,
   }
 }
+
+test "a file that's moved into META-INF isn't left out for one there, or kept in its place" {
+  var work = Job(Settings { moves: [Move { from: "moved".bytes, to: "META-INF".bytes }] })
+  (first, second) =
+    each(("META-INF/LICENSE", "moved/LICENSE"), ("moved/LICENSE", "META-INF/LICENSE"))
+  _ = work.add_resource(input_file(first, "one"))
+  expect work.add_resource(input_file(second, "two")) fails Refusal { .. }
+}

@@ -604,11 +604,13 @@ test "a class, or a file from anywhere but the top META-INF, is never left out" 
     write_file("b/META-INF/versions/9/A.class", class_with_constants("A", "string:x"))
     write_file("c/lib/META-INF/LICENSE", "one")
     write_file("d/lib/META-INF/LICENSE", "two")
+    for inputs in ["a b", "c d"] {
+      expect run_command("-r com.old=v2 {inputs} -o out").exit_code == 1
+    }
+
     write_file("e/META-INF/LICENSE", "one")
     write_file("f/moved/LICENSE", "two")
-    for inputs in ["a b", "c d", "e f", "f e"] {
-      expect run_command("-r moved=META-INF {inputs} -o out").exit_code == 1
-    }
+    expect run_command("-r moved=META-INF e f -o out").exit_code == 2
   })
 }
 
@@ -662,10 +664,11 @@ test "a mention in a service file's line is reported if that isn't a class name"
 
 test "a service file isn't left out for a file that was moved to its path" with scenarios {
   with_tool(() => {
-    write_file("a/moved/org.Codec", "words")
+    write_file("a/META-INF/A.class", class("A"))  // So packages start in META-INF.
+    write_file("a/META-INF/moved/org.Codec", "words")
     write_file("b/META-INF/services/org.Codec", "org.Fast")
     for inputs in ["a b", "b a"] {
-      expect run_command("-r moved=META-INF.services {inputs} -o out").exit_code == 1
+      expect run_command("-r moved=services {inputs} -o out").exit_code == 1
     }
   })
 }
@@ -1395,9 +1398,9 @@ test "a NEW with a hyphen or a digit at its start is named, and nothing is saved
     write_file("in/com/old/a.txt", "one\n")
     reason = "can't be a new package, since it has a hyphen or starts with a digit"
     expect run_command("-r com.old=shaded.lib-2 in -o out.jar")
-      == failure(2, "shaded.lib-2 {reason}")
+      == failure(2, "\"shaded.lib-2\" {reason}")
     expect read_file_bytes("out.jar") is none
-    expect run_command("-r com.old=2x in -o out") == failure(2, "2x {reason}")
+    expect run_command("-r com.old=2x in -o out") == failure(2, "\"2x\" {reason}")
     expect read_file_bytes("out/2x/a.txt") is none
   })
 }

@@ -6,12 +6,14 @@ import ./modified_utf8
 // Moves the package `from`, and the packages below it, to `to`.
 pub data Move { from: List<u8>, to: List<u8> }
 
-pub type BadMove = not_a_package(Text) | given_twice(Text)
+pub type BadMove = not_a_package(Text) | breaks_services(Text) | given_twice(Text)
 
 BadMove is Shown {
   fn text(self) -> LogLine {
     match self {
       :not_a_package(name) => "{name} isn't a package name such as com.example"
+      :breaks_services(name) =>
+        "{name} can't be a new package, since it has a hyphen or starts with a digit"
       :given_twice(name) => "the package {name} is renamed twice"
     }
   }
@@ -23,6 +25,7 @@ pub fn parse_moves(pairs: [(Text, Text)]) -> List<Move> {
   for (old_name, new_name) in pairs {
     move = Move { from: parse_package(old_name), to: parse_package(new_name) }
     if moves.any(other => other.from == move.from) { fail BadMove.given_twice(old_name) }
+    if move.to != move.from and breaks_services(move.to) { fail BadMove.breaks_services(new_name) }
     moves.push(move)
   }
 
@@ -36,6 +39,9 @@ fn parse_package(name: Str) -> List<u8> {
   if not slashed.split('/').all(is_package_part) { fail BadMove.not_a_package(name) }
   modified_utf8.from_utf8(slashed)
 }
+
+// The JVM would load a class from such a package, but ServiceLoader refuses its name.
+fn breaks_services(package: [u8]) -> Bool { package.has('-') or package is ['0'..='9', ..] }
 
 fn is_package_part(part: Str) -> Bool { not part.is_empty() and part.bytes.all(is_package_byte) }
 
