@@ -1,12 +1,7 @@
 # Notes
 
 ## Open questions
-- Should `--skip` be able to drop a service's providers? Skipping a service file that lists one would
-  break rule 11, which the ticket doesn't name. Rule 11 wins, so that PATH can't be used (exit 2),
-  unless the files that stay list the same providers for that service. This often stops
-  `--skip META-INF`.
-- Should `--skip` get a jar past an entry that's encrypted, has another compression or has an unsafe
-  path, or past the 2 GB limit? I took these as damage, so the jar is still refused.
+None.
 
 ## Rules that must always hold
 1. Every place where a class file names a class of a moved package names its new package afterward.
@@ -97,8 +92,10 @@
   there is reported, and it doesn't count as a provider when the file is skipped.
 - A skipped file that ends in `.class` is listed before the other files that were left out, since
   classes are read first. Two skipped entries of a jar that have one path get a line each.
+- `--skip` doesn't get a jar past an entry that's encrypted, has another compression or has an unsafe
+  path.
 - A skipped file in a folder isn't opened, unless it's a service file. The folders below a PATH are
   still listed, so they have to be readable.
 - In a PATH, a backslash is an ordinary character, since a file in a folder may have one in its name.
   Capitals and small letters differ, and `C:/a` counts as absolute.
-- Skipping a provider's class, or the main class, doesn't change the files that name it.
+- Skipping the main class doesn't change the manifest.
