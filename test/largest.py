@@ -81,3 +81,13 @@ for index in range(500):
 spelled = run("spelled", strings, "--strings")
 assert spelled.returncode == 0, spelled.stderr
 assert spelled.stdout.count(" mentions a.b: ") == 500
+
+# The pool is full of classes whose packages become one in pairs.
+pairs = list(own_name)
+for index in range(16_383):
+    for start in ["a/b", "c/d/e"]:
+        pairs += [text(f"{start}/p{index}/A"), pointer(CLASS, len(pairs) + 1)]
+joined = run("joined", pairs)
+assert joined.returncode == 0, joined.stderr
+line = "X.class: two packages that it names become c.d.e.p{}"
+assert joined.stdout.splitlines() == sorted(line.format(index) for index in range(16_383))
