@@ -90,16 +90,19 @@ data Header { bytes: [u8], joined: List<u8>, ending: [u8] }
 // `name` ends with its colon.
 fn Header.has_name(self, name: Str) -> Bool { @joined.starts_with_no_case_ascii(name) }
 
-fn main_section(contents: [u8]) -> List<Header> {
-  var headers = List<Header>(), unread = contents
-  while not first_line(unread).text.is_empty() {
-    header = first_header(unread)
-    unread = unread[header.bytes.size..]
-    headers.push(header)
-  }
+// The main section's headers, one at a time.
+type MainSection { unread: [u8] }
 
-  headers
+MainSection is Iterator {
+  fn next(edit self) -> Header? {
+    if first_line(@unread).text.is_empty() { return none }
+    header = first_header(@unread)
+    @unread = @unread[header.bytes.size..]
+    header
+  }
 }
+
+fn main_section(contents: [u8]) -> MainSection { MainSection { unread: contents } }
 
 fn first_header(bytes: [u8]) -> Header {
   var line = first_line(bytes)
