@@ -9,11 +9,12 @@ None.
 3. A package matches only as a whole name: moving `com.old` leaves `com.older` and `org.com.old` alone.
 4. No constant changes its number, and no instruction byte changes.
 5. An unfamiliar attribute is copied byte for byte, and I'm told of it, and of any text that may
-   still mention an old name.
+   still mention an old name. README.md's known limits list the mentions that get no line.
 6. I get all of the output or none of it, and no file of mine is overwritten.
 7. I'm told of each class that was at the wrong path, each moved class with a native method, and each
    zip or gzip file that was copied.
 8. The spellings `-Dcom.old` and `com\.old` are reported only at a whole name, and never rewritten.
+   README.md's known limits say where a service file hides one.
 9. A jar gives the same files as its unpacked folder, and an output jar holds just what the output
    folder would. The same inputs always give the same bytes.
 10. No input file is lost in silence: it's in the output, or an equal copy is, or the report names it.
@@ -88,8 +89,10 @@ None.
   summary counts the first copy. A "left out" line isn't repeated for an input that's named twice.
 - If `META-INF/LICENSE` is the same in the second and third inputs and differs in the first, both get
   a "left out" line.
-- A service file's line may be no class name at all, as `factory=com.old.A` is. A mention that's left
-  there is reported, and it doesn't count as a provider when the file is skipped.
+- A service file's name, and each of its lines up to any `#`, is taken for a class name if it has only
+  letters, digits, `_$-./` and bytes outside ASCII. It then isn't searched for mentions, even if nothing
+  in it was renamed. Any other line, such as `factory=com.old.A`, is searched, and doesn't count as a
+  provider when the file is skipped.
 - A skipped file that ends in `.class` is listed before the other files that were left out, since
   classes are read first. Two skipped entries of a jar that have one path get a line each.
 - `--skip` doesn't get a jar past an entry that's encrypted, has another compression or has an unsafe
