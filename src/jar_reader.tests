@@ -1,8 +1,4 @@
-import ./jar_samples { Sample, Sizes, entry, jar_of }
-
-fn unpack_all(jar: [u8]) -> List<(Text, List<u8>)> {
-  list_files(jar).map(file => (Text(file.path), file.unpack(jar)))
-}
+import ./jar_samples { Sample, Sizes, entry, jar_of, unpack_all }
 
 fn fault(problem: Problem, path: Str = "a") -> BadJar { BadJar { problem, entry: path } }
 

@@ -1,5 +1,6 @@
-// Builds jars for tests, in each of the ways that other tools write them.
+// Builds jars for tests, in each of the ways that other tools write them, and unpacks them.
 import crc
+import ./jar_reader
 
 // Where an entry's checksum and sizes are, apart from the directory.
 pub type Sizes = before | before_wide | after | after_unmarked | after_wide
@@ -103,4 +104,9 @@ pub fn jar_of(samples: [Sample], is_wide: Bool = false, comment: [u8] = []) -> L
   }
 
   concat([jar, mark(5), four(0), numbers, two(comment.size), comment])
+}
+
+// A jar's files, in order of their paths.
+pub fn unpack_all(jar: [u8]) -> List<(Text, List<u8>)> {
+  jar_reader.list_files(jar).map(file => (Text(file.path), file.unpack(jar)))
 }

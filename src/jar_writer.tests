@@ -1,4 +1,5 @@
 import ./jar_reader
+import ./jar_samples { unpack_all }
 
 fn pack(paths: [Str]) -> List<u8> {
   var writer = Writer()
@@ -26,8 +27,7 @@ test "what's written reads back the same" (files: List<(Text, List<u8>)>) {
     expected.push((path, contents))
   }
 
-  jar = writer.finish()
-  expect jar_reader.list_files(jar).map(file => (Text(file.path), file.unpack(jar))) == expected
+  expect unpack_all(writer.finish()) == expected
 }
 
 test "a path is marked as UTF-8, and refused if it isn't" {

@@ -6,9 +6,8 @@ import server/scenarios {
 import codec
 import file_details
 import ./assembler { class, class_with_constants }
-import ./class_file
+import ./class_meaning { meaning }
 import ./jar_samples { Sample, entry, jar_of }
-import ./pool
 
 fn widget(package: Str) -> List<u8> { class("{package}/Widget") }
 fn app(package: Str) -> List<u8> { class_with_constants("app/Main", "class:{package}/Widget") }
@@ -21,6 +20,8 @@ fn with_tool(scene: fn()) {
     scene()
   })
 }
+
+fn written_file(path: Str) -> List<u8> { read_file_bytes(path) else panic("{path} wasn't written") }
 
 fn failure(exit_code: Int, message: Str) -> CommandResult {
   CommandResult { exit_code, stderr: "repackage: {message}\n" }
@@ -58,15 +59,6 @@ test "with --strings, each class is what javac makes of the renamed sources" wit
   })
 }
 
-// Each text that a class refers to, in order. A string is spelled as `spell_string` says.
-fn texts_in(bytes: [u8], spell_string: fn([u8]) -> List<u8>) -> List<List<u8>> {
-  file = class_file.read(bytes)
-  file.references.map(reference => {
-    text = pool.text_at(file.constants, reference.number)
-    if reference.role is :literal { spell_string(text) } else { copy text }
-  })
-}
-
 test "without --strings, a class differs from javac's only in its strings" with scenarios {
   with_compiled_sample(() => {
     expect run_command("-r acme.lib=shaded.v2 sample -o out").stdout == """
@@ -76,9 +68,12 @@ test "without --strings, a class differs from javac's only in its strings" with 
       """
 
     for (path, bytes) in compiled_after {
-      written = read_file_bytes("out/{path}") else panic("{path} wasn't written")
-      expect texts_in(written, text => copy text)
-        == texts_in(bytes, text => text.replace("shaded/v2", "acme/lib"))
+      var expected = meaning(bytes)
+      for edit use in expected {
+        if use.0 is :literal { use.1 = use.1.replace("shaded/v2", "acme/lib") }
+      }
+
+      expect meaning(written_file("out/{path}")) == expected
     }
   })
 }
@@ -496,15 +491,23 @@ test "a jar gives the same files and report as its folder, whatever its order" w
 }
 
 // The files of the jar at `path`, in order of their paths.
-fn files_in(path: Str) -> List<(Text, List<u8>)> {
-  jar = read_file_bytes(path) else panic("{path} wasn't written")
-  jar_reader.list_files(jar).map(file => (Text(file.path), file.unpack(jar)))
+fn files_in(path: Str) -> List<(Text, List<u8>)> { jar_samples.unpack_all(written_file(path)) }
+
+// Runs a command with the output out.jar, and again with the folder out. Both runs have to give the
+// same result, and the folder has to have each of the jar's files.
+fn run_to_jar_and_folder(arguments: Str) -> CommandResult {
+  to_jar = run_command("{arguments} -o out.jar")
+  expect run_command("{arguments} -o out") == to_jar
+  if to_jar.exit_code == 0 {
+    for (path, contents) in files_in("out.jar") { expect read_file_bytes("out/{path}") == contents }
+  }
+
+  to_jar
 }
 
 test "an output that ends in .jar is a jar, with the same bytes each time" with scenarios {
   with_compiled_sample(() => {
-    expect run_command("-r acme.lib=shaded.v2 --strings sample -o out.jar")
-      == run_command("-r acme.lib=shaded.v2 --strings sample -o out")
+    expect run_to_jar_and_folder("-r acme.lib=shaded.v2 --strings sample").exit_code == 0
     expect files_in("out.jar")
       == compiled_after.map(((path, bytes)) => (Text(path), copy bytes)).sorted()
 
@@ -1014,23 +1017,20 @@ fn check_against_model(inputs: [Input], given: [Skip]) {
   scenarios.run(main, autostart: false, () => {
     names = List.filled_by(inputs.size, index => "in{index}")
     for index, input in inputs { write_input(names[index], input) }
-    command = "-r com.old=v2 {skip_options(given)} {names.join(" ")}"
-    to_jar = run_command("{command} -o out.jar")
-    expect run_command("{command} -o out") == to_jar
+    merging = run_to_jar_and_folder("-r com.old=v2 {skip_options(given)} {names.join(" ")}")
 
     if providers_left(inputs, given) != providers_left(inputs, []) {
-      expect to_jar.exit_code == 2 and read_file_bytes("out.jar") is none
+      expect merging.exit_code == 2 and read_file_bytes("out.jar") is none
       return
     }
 
     expected = merged_by_model(inputs, given) else {
-      expect to_jar.exit_code == 1 and read_file_bytes("out.jar") is none
+      expect merging.exit_code == 1 and read_file_bytes("out.jar") is none
       return
     }
 
-    expect to_jar.exit_code == 0 and to_jar.stdout == expected.report
+    expect merging.exit_code == 0 and merging.stdout == expected.report
     expect files_in("out.jar") == expected.files
-    for (path, contents) in expected.files { expect read_file_bytes("out/{path}") == contents }
   })
 }
 
@@ -1110,8 +1110,8 @@ test "a class that names two packages that become one is written, and gets a lin
       stderr: "repackage: changed 4 of 4 classes\n",
     }
 
-    both = read_file_bytes("out/Both.class") else panic("it wasn't written")
-    expect texts_in(both, text => copy text) == ["Both", "v2/A", "v2/A"]
+    expect meaning(written_file("out/Both.class"))
+      == [(:class_name, "Both"), (:class_name, "v2/A"), (:class_name, "v2/A")]
     expect run_command("-r com.old=v2 -r v2=com.old in -o swapped")
       == CommandResult { stderr: "repackage: changed 4 of 4 classes\n" }
   })
@@ -1279,10 +1279,9 @@ fn merge_manifests(manifests: [Text?], options: Str) -> (Text?, Text) {
     }
 
     names = List.filled_by(manifests.size, index => "in{index}").join(" ")
-    to_folder = run_command("{options} {names} -o out")
-    expect to_folder.exit_code == 0 and run_command("{options} {names} -o out.jar") == to_folder
-    for (path, contents) in files_in("out.jar") { expect read_file_bytes("out/{path}") == contents }
-    merged = (scenarios.read_file("out/{manifest_path}"), to_folder.stdout)
+    merging = run_to_jar_and_folder("{options} {names}")
+    expect merging.exit_code == 0
+    merged = (scenarios.read_file("out/{manifest_path}"), merging.stdout)
   })
 
   merged

@@ -1,4 +1,5 @@
 import ./assembler { class, class_with_constants }
+import ./class_meaning { meaning }
 import ./class_model
 import ./reader
 
@@ -247,12 +248,6 @@ fn class_with_sites(sites: [(Site, Text)]) -> List<u8> {
 
 fn annotated_field(value: Str) -> Text {
   "0 text:f text:I 1 RuntimeVisibleAnnotations( 1 text:LN; 1 text:v {value} )"
-}
-
-// What a class says, whatever the numbers of its constants.
-fn meaning(bytes: [u8]) -> List<(Role, List<u8>)> {
-  file = class_file.read(bytes)
-  file.references.map(it => (it.role, copy pool.text_at(file.constants, it.number)))
 }
 
 test "each use gets its own text, however constants are shared" (sites: List<(Site, Shared)>) {

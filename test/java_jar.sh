@@ -2,11 +2,7 @@
 # Does the whole job with the JDK's own tools: two jars go in, one of them signed, and the jar that
 # comes out runs and finds the providers of both.
 set -eu
-
-if ! javac --release 17 -version > /dev/null 2>&1; then
-  echo "this needs a JDK of version 17 or later" > "$SKIP_FILE"
-  exit 0
-fi
+. "$(dirname "$0")/needs_jdk.sh"
 
 cat > Codec.java <<'END'
 package com.old;

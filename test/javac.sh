@@ -3,11 +3,7 @@
 # same sources after a rename by hand.
 set -eu
 here=$(dirname "$0")
-
-if ! javac --release 17 -version > /dev/null 2>&1; then
-  echo "this needs a JDK of version 17 or later" > "$SKIP_FILE"
-  exit 0
-fi
+. "$here/needs_jdk.sh"
 
 sh "$here/reference/compile_sample.sh" "$here/sample"
 

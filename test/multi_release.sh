@@ -1,11 +1,7 @@
 #!/bin/sh
 # Merges a program with a multi-release library, whose newer class has to be the one that runs.
 set -eu
-
-if ! javac --release 17 -version > /dev/null 2>&1; then
-  echo "this needs a JDK of version 17 or later" > "$SKIP_FILE"
-  exit 0
-fi
+. "$(dirname "$0")/needs_jdk.sh"
 
 for version in 8 9; do
   echo "package com.old; public class Lib { public static int get() { return $version; } }" > Lib.java
