@@ -210,7 +210,7 @@ table Fragment | text: Str {
   comma        | ","
 }
 
-// The ticket's own words for the other spellings.
+// A text is also searched with two spaces for each -D, and without the backslashes before each dot.
 fn spelled_plainly(text: Str) -> Text {
   var plain = text.replace("-D", "  ")
   while plain.contains(`\.`) { plain = plain.replace(`\.`, ".") }

@@ -611,9 +611,13 @@ test "a class, or a file from anywhere but the top META-INF, is never left out" 
       expect run_command("-r com.old=v2 {inputs} -o out").exit_code == 1
     }
 
+    // Nor is one left out for a file that moves from the top META-INF to its path.
     write_file("e/META-INF/LICENSE", "one")
     write_file("f/moved/LICENSE", "two")
-    expect run_command("-r moved=META-INF e f -o out").exit_code == 2
+    expect run_command("-r META-INF=moved e f -o out") == failure(
+      1,
+      "f/moved/LICENSE: it would be written to moved/LICENSE, and so would e/META-INF/LICENSE",
+    )
   })
 }
 
@@ -1401,6 +1405,7 @@ test "a NEW with a hyphen or a digit at its start is named, and nothing is saved
     expect read_file_bytes("out.jar") is none
     expect run_command("-r com.old=2x in -o out") == failure(2, "\"2x\" {reason}")
     expect read_file_bytes("out/2x/a.txt") is none
+    expect run_command("-r moved=META-INF in -o out") == failure(2, "\"META-INF\" {reason}")
   })
 }
 
