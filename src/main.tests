@@ -1,19 +1,26 @@
-// These tests run the real main on a simulated machine.
+// Runs the real main on a simulated machine. The command line is tested here, and each other
+// subject has a file in end_to_end/, which uses these helpers.
+import codec
 import server/scenarios {
   CommandResult, check_all_or_nothing, check_concurrent, read_file_bytes, remove_file, run_command,
   start_command, write_file,
 }
-import codec
-import file_details
 import ./assembler { class, class_with_constants }
 import ./class_meaning { meaning }
 import ./jar_samples { Sample, entry, jar_of }
 
-fn widget(package: Str) -> List<u8> { class("{package}/Widget") }
-fn app(package: Str) -> List<u8> { class_with_constants("app/Main", "class:{package}/Widget") }
+pub fn widget(package: Str) -> List<u8> { class("{package}/Widget") }
+pub fn app(package: Str) -> List<u8> { class_with_constants("app/Main", "class:{package}/Widget") }
 
-fn with_tool(scene: fn()) {
-  scenarios.run(main, autostart: false, () => {
+// What javac made of test/sample, and of the same sources with acme.lib changed to shaded.v2.
+// test/reference/compile_sample.sh makes them.
+pub const compiled_before = embed "golden/before/"
+pub const compiled_after = embed "golden/after/"
+
+pub fn on_empty_machine(scene: fn()) { scenarios.run(main, autostart: false, scene) }
+
+pub fn with_tool(scene: fn()) {
+  on_empty_machine(() => {
     write_file("lib/com/old/Widget.class", widget("com/old"))
     write_file("lib/com/older/Widget.class", widget("com/older"))
     write_file("app/app/Main.class", app("com/old"))
@@ -21,10 +28,49 @@ fn with_tool(scene: fn()) {
   })
 }
 
-fn written_file(path: Str) -> List<u8> { read_file_bytes(path) else panic("{path} wasn't written") }
+pub fn with_compiled_sample(scene: fn()) {
+  with_tool(() => {
+    for (path, bytes) in compiled_before { write_file("sample/{path}", bytes) }
+    scene()
+  })
+}
 
-fn failure(exit_code: Int, message: Str) -> CommandResult {
+pub fn write_hex(path: Str, hex: Str) {
+  write_file(path, codec.from_hex(hex) else panic("that isn't hex"))
+}
+
+pub const deflated_jar =
+  "504b030414000000080000002100341841720d0000000a0000000d000000636f6d2f6f6c642f612e747874022c"
+    + "393f572f3f27452f310900504b0102140014000000080000002100341841720d0000000a0000000d0000000000"
+    + "000000000000000000000000636f6d2f6f6c642f612e747874504b050600000000010001003b00000038000000"
+    + "0000"
+
+pub const jar_with_wrong_checksum =
+  "504b030414000000000000002100351841720a0000000a0000000d000000636f6d2f6f6c642f612e747874636f"
+    + "6d2e6f6c642e6162504b0102140014000000000000002100351841720a0000000a0000000d0000000000000000"
+    + "000000000000000000636f6d2f6f6c642f612e747874504b050600000000010001003b000000350000000000"
+
+pub fn written_file(path: Str) -> List<u8> {
+  read_file_bytes(path) else panic("{path} wasn't written")
+}
+
+// The files of the jar at `path`, in order of their paths.
+pub fn files_in(path: Str) -> List<(Text, List<u8>)> { jar_samples.unpack_all(written_file(path)) }
+
+pub fn failure(exit_code: Int, message: Str) -> CommandResult {
   CommandResult { exit_code, stderr: "repackage: {message}\n" }
+}
+
+// Runs a command with the output out.jar, and again with the folder out. Both runs have to give the
+// same result, and the folder has to have each of the jar's files.
+pub fn run_to_jar_and_folder(arguments: Str) -> CommandResult {
+  to_jar = run_command("{arguments} -o out.jar")
+  expect run_command("{arguments} -o out") == to_jar
+  if to_jar.exit_code == 0 {
+    for (path, contents) in files_in("out.jar") { expect read_file_bytes("out/{path}") == contents }
+  }
+
+  to_jar
 }
 
 test "a library moves, and the program that uses it follows" with scenarios {
@@ -36,18 +82,6 @@ test "a library moves, and the program that uses it follows" with scenarios {
     expect read_file_bytes("out/app/Main.class") == app("v2")
     expect read_file_bytes("out/com/old/Widget.class") is none
     expect read_file_bytes("lib/com/old/Widget.class") == widget("com/old")
-  })
-}
-
-// What javac made of test/sample, and of the same sources with acme.lib changed to shaded.v2.
-// test/reference/compile_sample.sh makes them.
-const compiled_before = embed "golden/before/"
-const compiled_after = embed "golden/after/"
-
-fn with_compiled_sample(scene: fn()) {
-  with_tool(() => {
-    for (path, bytes) in compiled_before { write_file("sample/{path}", bytes) }
-    scene()
   })
 }
 
@@ -402,18 +436,6 @@ test "two runs with one output act as if one came after the other" with scenario
   ]))
 }
 
-// ## Jars
-
-fn write_hex(path: Str, hex: Str) {
-  write_file(path, codec.from_hex(hex) else panic("that isn't hex"))
-}
-
-const deflated_jar =
-  "504b030414000000080000002100341841720d0000000a0000000d000000636f6d2f6f6c642f612e747874022c"
-    + "393f572f3f27452f310900504b0102140014000000080000002100341841720d0000000a0000000d0000000000"
-    + "000000000000000000000000636f6d2f6f6c642f612e747874504b050600000000010001003b00000038000000"
-    + "0000"
-
 test "a deflated entry is unpacked, and moves with its package" with scenarios {
   with_tool(() => {
     write_hex("lib.jar", deflated_jar)
@@ -425,11 +447,6 @@ test "a deflated entry is unpacked, and moves with its package" with scenarios {
     expect read_file_bytes("out/v2/a.txt") == "com.old.ab".bytes
   })
 }
-
-const jar_with_wrong_checksum =
-  "504b030414000000000000002100351841720a0000000a0000000d000000636f6d2f6f6c642f612e747874636f"
-    + "6d2e6f6c642e6162504b0102140014000000000000002100351841720a0000000a0000000d0000000000000000"
-    + "000000000000000000636f6d2f6f6c642f612e747874504b050600000000010001003b000000350000000000"
 
 test "an entry with a wrong checksum is refused by name" with scenarios {
   with_tool(() => {
@@ -490,21 +507,6 @@ test "a jar gives the same files and report as its folder, whatever its order" w
   })
 }
 
-// The files of the jar at `path`, in order of their paths.
-fn files_in(path: Str) -> List<(Text, List<u8>)> { jar_samples.unpack_all(written_file(path)) }
-
-// Runs a command with the output out.jar, and again with the folder out. Both runs have to give the
-// same result, and the folder has to have each of the jar's files.
-fn run_to_jar_and_folder(arguments: Str) -> CommandResult {
-  to_jar = run_command("{arguments} -o out.jar")
-  expect run_command("{arguments} -o out") == to_jar
-  if to_jar.exit_code == 0 {
-    for (path, contents) in files_in("out.jar") { expect read_file_bytes("out/{path}") == contents }
-  }
-
-  to_jar
-}
-
 test "an output that ends in .jar is a jar, with the same bytes each time" with scenarios {
   with_compiled_sample(() => {
     expect run_to_jar_and_folder("-r acme.lib=shaded.v2 --strings sample").exit_code == 0
@@ -556,8 +558,6 @@ test "whatever fails, the output jar is whole or absent" with scenarios {
 test "of two runs with one output jar, the first to finish keeps it" with scenarios {
   with_tool(() => check_concurrent("-r com.old=a lib -o out.jar", "-r com.old=b lib -o out.jar"))
 }
-
-// ## META-INF
 
 test "signatures and later copies are left out, and listed last in the order read" with scenarios {
   with_tool(() => {
@@ -724,373 +724,6 @@ test "manifests are compared after renaming, and only the top one is renamed" wi
   })
 }
 
-// ## Skipping
-
-test "two modules merge if their module-info.class is skipped, valid or not" with scenarios {
-  with_tool(() => {
-    write_file("a/module-info.class", "one\n")
-    write_file("a/notes.txt", "com.old\n")
-    write_file("b/module-info.class", "two\n")
-    expect run_command("-r com.old=v2 --skip module-info.class a b -o out.jar") == CommandResult {
-      stdout: """
-        notes.txt: file mentions com.old
-        module-info.class: file in a was left out, as asked
-        module-info.class: file in b was left out, as asked
-
-        """,
-      stderr: "repackage: changed 0 of 0 classes, and copied 1 other file\n",
-    }
-
-    expect files_in("out.jar") == [("notes.txt", "com.old\n")]
-  })
-}
-
-test "a PATH starts at the top of an input, and matches by whole parts" with scenarios {
-  with_tool(() => {
-    (skipped, kept) = (["docs/a.txt", "docs/deep/b.txt"], ["docs2/c.txt", "x/docs/d.txt"])
-    for path in skipped[..] + kept { write_file("in/{path}", "see com.old.A\n") }
-    expect run_command("-r com.old=v2 --skip docs in -o out").stdout == """
-      docs2/c.txt: file mentions com.old
-      x/docs/d.txt: file mentions com.old
-      docs/a.txt: file in in was left out, as asked
-      docs/deep/b.txt: file in in was left out, as asked
-
-      """
-
-    for path in skipped { expect read_file_bytes("out/{path}") is none }
-    for path in kept {
-      expect read_file_bytes("out/{path}") == "see com.old.A\n".bytes
-    }
-  })
-}
-
-test "a PATH is matched before renaming" with scenarios {
-  with_tool(() => {
-    write_file("a/com/old/a.txt", "one\n")
-    write_file("a/com/old/b.txt", "com.old\n")
-    write_file("b/v2/a.txt", "two, for com.old\n")
-    expect run_command("-r com.old=v2 --skip com/old/a.txt --skip v2/b.txt a b -o out").stdout
-      == """
-        v2/b.txt: file mentions com.old
-        v2/a.txt: file mentions com.old
-        com/old/a.txt: file in a was left out, as asked
-
-        """
-
-    expect read_file_bytes("out/v2/a.txt") == "two, for com.old\n".bytes
-    expect read_file_bytes("out/v2/b.txt") == "com.old\n".bytes
-  })
-}
-
-test "a skipped file gets one line, among the others that were left out" with scenarios {
-  with_tool(() => {
-    write_file("a/META-INF/A.SF", "a\n")
-    write_file("a/META-INF/LICENSE", "one\n")
-    write_file("a/META-INF/maven/pom.xml", "com.old\n")
-    write_file("b/META-INF/B.SF", "b\n")
-    write_file("b/META-INF/LICENSE", "two\n")
-    write_file("b/META-INF/maven/pom.xml", "com.old\n")
-    options = "--skip META-INF/maven/ --skip META-INF/B.SF --skip META-INF/maven/pom.xml"
-    expect run_command("-r com.old=v2 {options} a b -o out").stdout == """
-      META-INF/A.SF: signature in a was left out
-      META-INF/maven/pom.xml: file in a was left out, as asked
-      META-INF/B.SF: file in b was left out, as asked
-      META-INF/LICENSE: the copy in b differs, and was left out
-      META-INF/maven/pom.xml: file in b was left out, as asked
-
-      """
-
-    expect read_file_bytes("out/META-INF/LICENSE") == "one\n".bytes
-  })
-}
-
-test "a jar's entries are skipped too, and a PATH has no wildcards" with scenarios {
-  with_tool(() => {
-    write_hex("lib.jar", deflated_jar)
-    write_file("in/b.txt", "com.old\n")
-    expect run_command("-r com.old=v2 --skip com --skip '*.txt' lib.jar in -o out.jar").stdout
-      == "b.txt: file mentions com.old\ncom/old/a.txt: file in lib.jar was left out, as asked\n"
-    expect files_in("out.jar") == [("b.txt", "com.old\n")]
-  })
-}
-
-test "a damaged entry is refused, even if it's skipped" with scenarios {
-  with_tool(() => {
-    write_hex("lib.jar", jar_with_wrong_checksum)
-    expect run_command("-r com.old=v2 --skip com lib.jar -o out")
-      == failure(1, "lib.jar!/com/old/a.txt: its checksum is wrong")
-  })
-}
-
-test "a PATH that can't be used is named, and nothing is saved" with scenarios {
-  with_tool(() => {
-    write_file("in/docs/a.txt", "one\n")
-    expect run_command("-r com.old=v2 --skip ../docs in -o out")
-      == failure(2, `can't skip "../docs": it's absolute, or has an empty, . or .. part`)
-    expect read_file_bytes("out/docs/a.txt") is none
-  })
-}
-
-test "a class file that's itself named is never skipped" with scenarios {
-  with_tool(() => {
-    write_file("A.class", class("A"))
-    options = "--skip A.class --skip app --skip app/app/Main.class"
-    expect run_command("-r com.old=v2 {options} A.class app/app/Main.class -o out")
-      == CommandResult { stderr: "repackage: changed 1 of 2 classes\n" }
-  })
-}
-
-test "each skipped entry is listed, classes first, and once if its input is named twice"
-    with scenarios {
-  with_tool(() => {
-    write_file("a.jar", jar_of([entry("a.txt"), entry("a.txt"), entry("z.class")]))
-    expect run_command("-r com.old=v2 --skip a.txt --skip z.class a.jar a.jar -o out.jar").stdout
-      == """
-        z.class: file in a.jar was left out, as asked
-        a.txt: file in a.jar was left out, as asked
-        a.txt: file in a.jar was left out, as asked
-
-        """
-
-    expect files_in("out.jar").is_empty()
-  })
-}
-
-test "a skipped class doesn't show where packages start" with scenarios {
-  with_tool(() => {
-    write_file("in/9/com/old/A.class", class("com/old/A"))
-    write_file("in/9/com/old/a.txt", "nine")
-    expect run_command("-r com.old=v2 --skip 9/com/old/A.class in -o out").exit_code == 0
-    expect read_file_bytes("out/9/com/old/a.txt") == "nine".bytes
-  })
-}
-
-test "a skipped file needn't be readable" with scenarios {
-  with_tool(() => {
-    write_file("app/secret.txt", "words")
-    scenarios.main_host().edit_disk(disk => {
-      with Fs, Disk, FileInfo, FileControl = edit disk { file_details.chmod("app/secret.txt", 0) }
-    })
-
-    expect run_command("-r com.old=v2 app -o out") == failure(2, "app/secret.txt: access is denied")
-    expect run_command("-r com.old=v2 --skip secret.txt app -o out").stdout
-      == "secret.txt: file in app was left out, as asked\n"
-  })
-}
-
-test "a PATH can't be used if a service would lose a provider" with scenarios {
-  with_tool(() => {
-    write_file("a/META-INF/services/com.old.Codec", "com.old.Fast\ncom.old.Slow\n")
-    write_file("b/META-INF/services/v2.Codec", "v2.Fast\n# v2.Slow\n")
-    write_file("b/META-INF/services/v2.Other", "v2.Slow\n")
-    for path in ["META-INF", "META-INF/services", "META-INF/services/com.old.Codec"] {
-      lost = if path.ends_with("Codec") { "v2.Slow" } else { "v2.Fast" }
-      expect run_command("-r com.old=v2 --skip {path} a b -o out.jar") == failure(
-        2,
-        "can't skip \"{path}\": the provider {lost} in a/META-INF/services/com.old.Codec would be lost",
-      )
-    }
-
-    expect read_file_bytes("out.jar") is none
-  })
-}
-
-test "a service file is skipped if it lists no provider but those that stay" with scenarios {
-  with_tool(() => {
-    write_file("a/META-INF/services/com.old.Codec", "com.old.Fast # com.old\n")
-    write_file("a/META-INF/sisu/org.Module", "# com.old.A\n\nfactory=com.old.A\n")
-    write_file("b/META-INF/services/v2.Codec", "v2.Slow\r\n v2.Fast")
-    options = "--skip META-INF/services/com.old.Codec --skip META-INF/sisu"
-    expect run_command("-r com.old=v2 {options} a b -o out.jar").stdout == """
-      META-INF/services/com.old.Codec: file in a was left out, as asked
-      META-INF/sisu/org.Module: file in a was left out, as asked
-
-      """
-
-    expect files_in("out.jar") == [("META-INF/services/v2.Codec", "v2.Slow\r\n v2.Fast")]
-  })
-}
-
-// ## Merging, against a model
-
-// The model renames com.old to v2. `sharing` is what becomes of a later file that differs.
-type Sharing = joined | first_kept | refused | signature
-
-table Spot    | path: Str                     | new_path: Str            | sharing: Sharing {
-  signature   | "META-INF/A.SF"               | "META-INF/A.SF"          | :signature
-  license     | "META-INF/LICENSE"            | "META-INF/LICENSE"       | :first_kept
-  old_service | "META-INF/services/com.old.S" | "META-INF/services/v2.S" | :joined
-  new_service | "META-INF/services/v2.S"      | "META-INF/services/v2.S" | :joined
-  old_text    | "com/old/a.txt"               | "v2/a.txt"               | :refused
-  new_text    | "v2/a.txt"                    | "v2/a.txt"               | :refused
-}
-
-table Words | text: Str          | as_service: Str    | provider: Str {
-  old       | "com.old.A"        | "v2.A"             | "v2.A"
-  new       | "v2.A"             | "v2.A"             | "v2.A"
-  comment   | "v2.B # com.old\n" | "v2.B # com.old\n" | "v2.B"
-}
-
-table Skip    | path: Str {
-  meta_inf    | "META-INF"
-  signature   | "META-INF/A.SF"
-  license     | "META-INF/LICENSE/"
-  old_service | "META-INF/services/com.old.S"
-  new_service | "META-INF/services/v2.S"
-  old_package | "com/old/"
-  new_text    | "v2/a.txt"
-  half_a_part | "com/ol"
-  not_at_top  | "a.txt"
-}
-
-fn is_skipped(path: Str, given: [Skip]) -> Bool {
-  parts = path.split('/').list()
-  given.any(skip => {
-    wanted = skip.path.trim_suffix("/").split('/').list()
-    parts.first_items(wanted.size) == wanted
-  })
-}
-
-fn skip_options(given: [Skip]) -> Text { given.map(skip => "--skip {skip.path}").join(" ") }
-
-data Input { files: Map<Spot, Words>, is_jar: Bool }
-type SomeInputs = List<Input> where 1 <= it.size <= 4
-
-data Merged { files: List<(Text, List<u8>)>, report: Text }
-
-fn providers_left(inputs: [Input], given: [Skip]) -> Set<Text> {
-  var providers = Set<Text>()
-  for input in inputs {
-    for spot, words in input.files {
-      if spot.sharing is :joined and not is_skipped(spot.path, given) {
-        providers.add(words.provider)
-      }
-    }
-  }
-
-  providers
-}
-
-// Returns none if the inputs have to be refused.
-fn merged_by_model(inputs: [Input], given: [Skip]) -> Merged? {
-  var copies = Map<Text, List<Text>>(), left_out = ""
-  for index, input in inputs {
-    for spot in Spot.all {
-      words = input.files.get(spot) else continue
-      if is_skipped(spot.path, given) {
-        left_out.add("{spot.path}: file in in{index} was left out, as asked\n")
-        continue
-      }
-
-      if spot.sharing is :signature {
-        left_out.add("{spot.path}: signature in in{index} was left out\n")
-        continue
-      }
-
-      edit earlier = copies.get_or_insert(spot.new_path, [])
-      if spot.sharing is :joined {
-        earlier.push_unique(words.as_service)
-      } else if earlier.is_empty() {
-        earlier.push(words.text)
-      } else if earlier[0] != words.text {
-        if spot.sharing is :refused { return none }
-        left_out.add("{spot.path}: the copy in in{index} differs, and was left out\n")
-      }
-    }
-  }
-
-  var files = List<(Text, List<u8>)>(), report = ""
-  for path, texts in copies {
-    whole = texts.join("\n").replace("\n\n", "\n")
-    files.push((path, whole.bytes))
-    if whole.contains("com.old") { report.add("{path}: file mentions com.old\n") }
-  }
-
-  Merged { files: files.sorted(), report: report + left_out }
-}
-
-fn write_input(name: Str, input: Input) {
-  if input.is_jar or input.files.is_empty() {
-    write_file(name, jar_of(input.files.map((spot, words) => entry(spot.path, words.text))))
-  } else {
-    for spot, words in input.files { write_file("{name}/{spot.path}", words.text) }
-  }
-}
-
-fn check_against_model(inputs: [Input], given: [Skip]) {
-  scenarios.run(main, autostart: false, () => {
-    names = List.filled_by(inputs.size, index => "in{index}")
-    for index, input in inputs { write_input(names[index], input) }
-    merging = run_to_jar_and_folder("-r com.old=v2 {skip_options(given)} {names.join(" ")}")
-
-    if providers_left(inputs, given) != providers_left(inputs, []) {
-      expect merging.exit_code == 2 and read_file_bytes("out.jar") is none
-      return
-    }
-
-    expected = merged_by_model(inputs, given) else {
-      expect merging.exit_code == 1 and read_file_bytes("out.jar") is none
-      return
-    }
-
-    expect merging.exit_code == 0 and merging.stdout == expected.report
-    expect files_in("out.jar") == expected.files
-  })
-}
-
-test "jars and folders merge as the model says, into a jar or a folder" (inputs: SomeInputs)
-    with scenarios {
-  check_against_model(inputs, [])
-}
-
-type SomeSkips = List<Skip> where 1 <= it.size <= 3
-
-test "files are skipped as the model says" (inputs: SomeInputs, given: SomeSkips) with scenarios {
-  check_against_model(inputs, given)
-}
-
-// Each of these bears on what becomes of another.
-fn entangled_files() -> List<Sample> {
-  [
-    entry("9/com/old/A.class", class("com/old/A")),
-    entry("9/com/old/a.txt", "com.old"),
-    entry("9/v2/a.txt", "another"),
-    entry("A.class", class("com/old/A", attributes: "1 Odd( )")),
-    entry("META-INF/MANIFEST.MF", "Main-Class: com.old.A\n"),
-    entry("META-INF/MANIFEST.MF", "Main-Class: com.old.B\n"),
-    entry("META-INF/services/com.old.S", "# com.old"),
-    entry("META-INF/services/org.S", "# com.old"),
-    entry("META-INF/services/v2.S", "# v2"),
-    entry("com/old/A.class", class("com/old/A")),
-    entry("v2", "a file in a folder's place"),
-  ]
-}
-
-test "the other files come out as if the skipped ones had never been there" (
-  are_skipped: [Bool; 11],
-) with scenarios {
-  files = entangled_files()
-  var given = Set<Text>()
-  for index, file in files {
-    if are_skipped[index] { given.add(file.path.utf8_lossy()) }
-  }
-
-  scenarios.run(main, autostart: false, () => {
-    write_file("in.jar", jar_of(files))
-    options = given.map(path => "--skip {path}").join(" ")
-    skipping = run_command("-r com.old=v2 {options} in.jar -o out.jar")
-
-    write_file("in.jar", jar_of(files.filter(file => not given.has(file.path.utf8_lossy()))))
-    without = run_command("-r com.old=v2 in.jar -o expected.jar")
-    expect read_file_bytes("out.jar") == read_file_bytes("expected.jar")
-    expect (skipping.exit_code, skipping.stderr) == (without.exit_code, without.stderr)
-    expect skipping.stdout.lines().filter(line => not line.ends_with(", as asked"))
-      == without.stdout.lines()
-  })
-}
-
-// ## Two packages that become one
-
 fn joined_line(path: Str, package: Str) -> Text {
   "{path}: two packages that it names become {package}\n"
 }
@@ -1168,8 +801,6 @@ test "a package's name can't forge a line of the report" with scenarios {
     expect run_command("-r com.old=v2 A.class -o out").stdout == joined_line("A.class", "v2.a�b")
   })
 }
-
-// ## The merged manifest
 
 const manifest_path = "META-INF/MANIFEST.MF"
 
@@ -1362,8 +993,6 @@ test "only a header in the main section of the output's manifest gets that line"
   })
 }
 
-// ## Paths that aren't UTF-8
-
 const latin1_path = concat(["res/caf", [0xe9], ".txt"])
 
 test "a path that isn't UTF-8 can go in a folder or be skipped, but can't go in a jar"
@@ -1392,8 +1021,6 @@ test "nor can a path that a class's name gives" with scenarios {
     expect read_file_bytes("out.jar") is none
   })
 }
-
-// ## A NEW that would break services
 
 test "a NEW with a hyphen or a digit at its start is named, and nothing is saved" with scenarios {
   with_tool(() => {
