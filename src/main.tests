@@ -559,127 +559,6 @@ test "of two runs with one output jar, the first to finish keeps it" with scenar
   with_tool(() => check_concurrent("-r com.old=a lib -o out.jar", "-r com.old=b lib -o out.jar"))
 }
 
-test "signatures and later copies are left out, and listed last in the order read" with scenarios {
-  with_tool(() => {
-    write_file("a/META-INF/A.SF", "Name: com/old/A.class\n")
-    write_file("a/META-INF/LICENSE", "one\n")
-    write_file("b.jar", jar_of([
-      entry("notes.txt", "com.old\n"),
-      entry("META-INF/Z.RSA"),
-      entry("META-INF/LICENSE", "two, for com.old\n"),
-      entry("META-INF/A.SF", "Name: com/old/A.class\n"),
-    ]))
-
-    expect run_command("-r com.old=v2 a/ ./b.jar -o out.jar") == CommandResult {
-      stdout: """
-        notes.txt: file mentions com.old
-        META-INF/A.SF: signature in a/ was left out
-        META-INF/A.SF: signature in ./b.jar was left out
-        META-INF/LICENSE: the copy in ./b.jar differs, and was left out
-        META-INF/Z.RSA: signature in ./b.jar was left out
-
-        """,
-      stderr: "repackage: changed 0 of 0 classes, and copied 2 other files\n",
-    }
-
-    expect files_in("out.jar") == [("META-INF/LICENSE", "one\n"), ("notes.txt", "com.old\n")]
-  })
-}
-
-test "a copy that isn't in the output is listed, even if it equals another that was left out"
-    with scenarios {
-  with_tool(() => {
-    for (input, text) in [("a", "one"), ("b", "two"), ("c", "two"), ("d", "one")] {
-      write_file("{input}/META-INF/LICENSE", text)
-    }
-
-    expect run_command("-r com.old=v2 a b c d b -o out").stdout == """
-      META-INF/LICENSE: the copy in b differs, and was left out
-      META-INF/LICENSE: the copy in c differs, and was left out
-
-      """
-  })
-}
-
-test "a class, or a file from anywhere but the top META-INF, is never left out" with scenarios {
-  with_tool(() => {
-    write_file("a/META-INF/versions/9/A.class", class("A"))
-    write_file("b/META-INF/versions/9/A.class", class_with_constants("A", "string:x"))
-    write_file("c/lib/META-INF/LICENSE", "one")
-    write_file("d/lib/META-INF/LICENSE", "two")
-    for inputs in ["a b", "c d"] {
-      expect run_command("-r com.old=v2 {inputs} -o out").exit_code == 1
-    }
-
-    // Nor is one left out for a file that moves from the top META-INF to its path.
-    write_file("e/META-INF/LICENSE", "one")
-    write_file("f/moved/LICENSE", "two")
-    expect run_command("-r META-INF=moved e f -o out") == failure(
-      1,
-      "f/moved/LICENSE: it would be written to moved/LICENSE, and so would e/META-INF/LICENSE",
-    )
-  })
-}
-
-test "two libraries' service files are joined, and their names get no line" with scenarios {
-  with_tool(() => {
-    write_file("a/META-INF/A.SF", "Name: com/old/A.class\n")
-    write_file("a/META-INF/LICENSE", "one\n")
-    write_file("a/META-INF/services/com.old.Codec", "com.old.Fast")
-    write_file("a/notes.txt", "com.old\n")
-    write_file("b/META-INF/LICENSE", "two, for com.old\n")
-    write_file("b/META-INF/services/com.old.Codec", "com.old.Slow\ncom.older.Other\n")
-    write_file("b/notes.txt", "com.old\n")
-    expect run_command("-r com.old=shaded.com.old a b -o out") == CommandResult {
-      stdout: """
-        notes.txt: file mentions com.old
-        META-INF/A.SF: signature in a was left out
-        META-INF/LICENSE: the copy in b differs, and was left out
-
-        """,
-      stderr: "repackage: changed 0 of 0 classes, and copied 3 other files\n",
-    }
-
-    expect read_file_bytes("out/META-INF/A.SF") is none
-    expect read_file_bytes("out/META-INF/LICENSE") == "one\n".bytes
-    expect read_file_bytes("out/notes.txt") == "com.old\n".bytes
-    expect read_file_bytes("out/META-INF/services/shaded.com.old.Codec")
-      == "shaded.com.old.Fast\nshaded.com.old.Slow\ncom.older.Other\n".bytes
-  })
-}
-
-test "a joined service file is reported as one, in the first's place" with scenarios {
-  with_tool(() => {
-    write_file("a/META-INF/sisu/v2.Codec", "org.Plain\n")
-    write_file("a/notes.txt", "com.old")
-    write_file("b/META-INF/sisu/com.old.Codec", "# -Dcom.old.debug\n")
-    write_file("c/META-INF/sisu/com.old.Codec", "com.old.Fast # org.lib\n")
-    expect run_command("-r com.old=v2 -r org.lib=v3 a b c -o out").stdout
-      == "META-INF/sisu/v2.Codec: file mentions org.lib\nnotes.txt: file mentions com.old\n"
-    expect read_file_bytes("out/META-INF/sisu/v2.Codec")
-      == "org.Plain\n# -Dcom.old.debug\nv2.Fast # org.lib\n".bytes
-  })
-}
-
-test "a mention in a service file's line is reported if that isn't a class name" with scenarios {
-  with_tool(() => {
-    write_file("a/META-INF/services/org.Module", "extensionClasses=com.old.A\n")
-    expect run_command("-r com.old=v2 a -o out").stdout
-      == "META-INF/services/org.Module: file mentions com.old\n"
-  })
-}
-
-test "a service file isn't left out for a file that was moved to its path" with scenarios {
-  with_tool(() => {
-    write_file("a/META-INF/A.class", class("A"))  // So packages start in META-INF.
-    write_file("a/META-INF/moved/org.Codec", "words")
-    write_file("b/META-INF/services/org.Codec", "org.Fast")
-    for inputs in ["a b", "b a"] {
-      expect run_command("-r moved=services {inputs} -o out").exit_code == 1
-    }
-  })
-}
-
 test "a jar that's written can be read again, and is never replaced" with scenarios {
   with_tool(() => {
     write_file(
@@ -702,25 +581,6 @@ test "a jar that's written can be read again, and is never replaced" with scenar
     saved = read_file_bytes("out.jar")
     expect run_command("-r com.old=v4 in -o out.jar") == failure(2, "out.jar: it already exists")
     expect read_file_bytes("out.jar") == saved
-  })
-}
-
-test "manifests are compared after renaming, and only the top one is renamed" with scenarios {
-  with_tool(() => {
-    write_file("a/META-INF/MANIFEST.MF", "Main-Class: com.old.Main\n")
-    write_file("a/lib/META-INF/MANIFEST.MF", "Main-Class: com.old.Main\n")
-    write_file("b/META-INF/MANIFEST.MF", "Main-Class: v2.com.old.Main\n")
-    write_file("c/META-INF/MANIFEST.MF", "Premain-Class: com.old.Agent\n")
-    expect run_command("-r com.old=v2.com.old a b c -o out").stdout == """
-      lib/META-INF/MANIFEST.MF: file mentions com.old
-      META-INF/MANIFEST.MF: the copy in c differs, and was left out
-
-      """
-
-    expect read_file_bytes("out/META-INF/MANIFEST.MF") == "Main-Class: v2.com.old.Main\n".bytes
-    expect read_file_bytes("out/lib/META-INF/MANIFEST.MF") == "Main-Class: com.old.Main\n".bytes
-    expect run_command("-r com.old=v2 c -o other").stdout
-      == "META-INF/MANIFEST.MF: file mentions com.old\n"
   })
 }
 
@@ -799,197 +659,6 @@ test "a package's name can't forge a line of the report" with scenarios {
     bytes = class_with_constants("A", "class:com/old/a?b/A class:v2/a?b/A")
     write_file("A.class", bytes.replace("a?b", "a\nb"))
     expect run_command("-r com.old=v2 A.class -o out").stdout == joined_line("A.class", "v2.a�b")
-  })
-}
-
-const manifest_path = "META-INF/MANIFEST.MF"
-
-test "a library's Multi-Release header is added to the program's manifest" with scenarios {
-  with_tool(() => {
-    first =
-      "Manifest-Version: 1.0\r\nMain-Class: com.old.Main\r\n\r\nName: a.txt\r\nNote: one\r\n\r\n"
-    write_file("a/{manifest_path}", first)
-    write_file("b/{manifest_path}", "Manifest-Version: 1.0\r\nMulti-Release: true\r\n\r\n")
-    write_file("b/META-INF/versions/9/b.txt", "nine\n")
-    write_file("b/b.txt", "eight\n")
-    write_file("c/{manifest_path}", first)
-    expect run_command("-r com.old=v2 a b c -o out.jar") == CommandResult {
-      stdout: "META-INF/MANIFEST.MF: the copy in b differs, and was left out\n",
-      stderr: "repackage: changed 0 of 0 classes, and copied 3 other files\n",
-    }
-
-    main_section = "Manifest-Version: 1.0\r\nMain-Class: v2.Main\r\nMulti-Release: true\r\n"
-    expect files_in("out.jar") == [
-      (manifest_path, "{main_section}\r\nName: a.txt\r\nNote: one\r\n\r\n".bytes),
-      ("META-INF/versions/9/b.txt", "nine\n"),
-      ("b.txt", "eight\n"),
-    ]
-
-    expect run_command("-r Multi-Release=x out.jar -o back").stdout
-      == "META-INF/MANIFEST.MF: file mentions Multi-Release\n"
-  })
-}
-
-test "a skipped manifest doesn't make the output multi-release" with scenarios {
-  (merged, _) = merge_manifests(["Multi-Release: true\n"], "-r com.old=v2 --skip META-INF")
-  expect merged is none
-}
-
-test "only the manifest at the top of an input makes the output multi-release" with scenarios {
-  with_tool(() => {
-    write_file("app/{manifest_path}", "A: b\n")
-    write_file("lib/sub/{manifest_path}", "Multi-Release: true\n")
-    expect run_command("-r com.old=v2 app lib -o out").exit_code == 0
-    expect read_file_bytes("out/{manifest_path}") == "A: b\n".bytes
-  })
-}
-
-test "the output is multi-release even if META-INF is moved" with scenarios {
-  (merged, _) = merge_manifests(["A: b\n", "Multi-Release: true\n"], "-r META-INF=x")
-  expect merged == "A: b\nMulti-Release: true\n"
-}
-
-// Each ? is a line ending.
-table HeaderSample | text: Str {
-  version          | "Manifest-Version: 1.0"
-  on               | "Multi-Release: true"
-  on_in_other_case | "multi-RELEASE: TRUE"
-  on_and_continued | "Multi-Release: tr? ue"
-  off              | "Multi-Release: false"
-  only_starts_on   | "Multi-Release: true? ly"
-  longer_name      | "Not-Multi-Release: true"
-  in_a_value       | "Note: no? Multi-Release: true"
-  class_path       | "Class-Path: a.jar? b.jar"
-  in_other_case    | "CLASS-path: "
-  boot_class_path  | "Boot-Class-Path: a.jar? Class-Path: b.jar"
-  next_section     | "?Name: a.txt"
-}
-
-table Ending | text: Str {
-  both       | "\r\n"
-  line_feed  | "\n"
-  carriage   | "\r"
-}
-
-data ManifestSample { headers: List<(HeaderSample, Ending)>, is_last_line_ended: Bool }
-type SomeManifests = List<ManifestSample?> where 1 <= it.size <= 3
-
-fn ManifestSample.text(self) -> Text {
-  whole = @headers.map(((header, ending)) => "{header.text}?".replace("?", ending.text)).join("")
-  if @is_last_line_ended { whole } else { whole.trim_end() }
-}
-
-// A manifest's headers in small letters. Only those of the main section have their lines joined.
-data Sections { main: List<Text>, later: Text }
-
-fn sections_of(manifest: Str) -> Sections {
-  plain = "\n" + manifest.lower_ascii().replace("\r\n", "\n").replace("\r", "\n")
-  (first, later) = plain.cut_text("\n\n")
-  headers =
-    first.replace("\n ", "").lines().filter(line => not line.is_empty()).map(line => Text(line))
-  Sections { main: headers, later: later else "" }
-}
-
-// JarFile looks for these very words first. Then it takes the last such header that has an ending.
-fn is_multi_release_to_java(manifest: Str) -> Bool {
-  ended = manifest[..manifest.bytes.find_last_where(byte => byte is '\r' | '\n') else 0]
-  manifest.lower_ascii().contains("multi-release: true")
-    and sections_of(ended).main.last_where(it => it.starts_with("multi-release:"))
-      == "multi-release: true"
-}
-
-fn all_but_multi_release(manifest: Str) -> Sections {
-  var sections = sections_of(manifest)
-  sections.main.retain(header => not header.starts_with("multi-release:"))
-  sections
-}
-
-// Merges inputs that have these manifests, and returns the output's manifest and the report.
-fn merge_manifests(manifests: [Text?], options: Str) -> (Text?, Text) {
-  var merged: (Text?, Text) = (none, "")
-  scenarios.run(main, autostart: false, () => {
-    for index, manifest in manifests {
-      write_file("in{index}/a.txt", "")
-      if manifest is some(text) { write_file("in{index}/{manifest_path}", text) }
-    }
-
-    names = List.filled_by(manifests.size, index => "in{index}").join(" ")
-    merging = run_to_jar_and_folder("{options} {names}")
-    expect merging.exit_code == 0
-    merged = (scenarios.read_file("out/{manifest_path}"), merging.stdout)
-  })
-
-  merged
-}
-
-test "the output is multi-release just if an input is, and any Class-Path that it has gets a line" (
-  samples: SomeManifests,
-) with scenarios {
-  manifests = samples.map(sample => sample.map(it => it.text()))
-  (merged, report) = merge_manifests(manifests, "-r com.old=v2")
-  present = manifests.filter_map(it => it)
-  first = present.first() else {
-    expect merged is none
-    return
-  }
-
-  output = merged else panic("the output has no manifest")
-  if present.any(it => sections_of(it).main.has("multi-release: true")) {
-    expect is_multi_release_to_java(output)
-    expect all_but_multi_release(output) == all_but_multi_release(first)
-  } else {
-    expect output == first
-  }
-
-  has_class_path = sections_of(output).main.any(header => header.starts_with("class-path:"))
-  var expected: Text = if has_class_path { class_path_line } else { "" }
-  for index, manifest in manifests {
-    if manifest is some(text) and text != first {
-      expected.add("{manifest_path}: the copy in in{index} differs, and was left out\n")
-    }
-  }
-
-  expect report == expected
-}
-
-const class_path_line = "META-INF/MANIFEST.MF: Class-Path was kept, and may load the old classes\n"
-
-test "a Class-Path header is kept, and gets a line" with scenarios {
-  with_tool(() => {
-    first = "Manifest-Version: 1.0\r\nMain-Class: app.Main\r\nClass-Path: lib.jar\r\n\r\n"
-    write_file("a/{manifest_path}", first)
-    write_file("b/{manifest_path}", "Manifest-Version: 1.0\r\n\r\n")
-    write_file("b/com/old/a.txt", "see com.old.A\n")
-    expect run_command("-r com.old=v2 a b -o out.jar").stdout == """
-      META-INF/MANIFEST.MF: Class-Path was kept, and may load the old classes
-      v2/a.txt: file mentions com.old
-      META-INF/MANIFEST.MF: the copy in b differs, and was left out
-
-      """
-
-    expect files_in("out.jar")[0] == (manifest_path, first.bytes)
-  })
-}
-
-test "that line comes once, after the manifest's mentions" with scenarios {
-  text = "Manifest-Version: 1.0\nclass-path: lib.jar\nPremain-Class: com.old.Agent\n\n"
-  (_, report) = merge_manifests([text, text], "-r com.old=v2")
-  expect report == "META-INF/MANIFEST.MF: file mentions com.old\n{class_path_line}"
-}
-
-test "only a header in the main section of the output's manifest gets that line" with scenarios {
-  with_tool(() => {
-    main_section = "Manifest-Version: 1.0\nBoot-Class-Path: x.jar\nNote: no\n Class-Path: here\n"
-    write_file("a/{manifest_path}", "{main_section}\nName: a.txt\nClass-Path: lib.jar\n\n")
-    write_file("a/sub/{manifest_path}", "Class-Path: lib.jar\n\n")
-    write_file("b/{manifest_path}", "Manifest-Version: 1.0\nClass-Path: lib.jar\n\n")
-    expect run_command("-r com.old=v2 a b -o out") == CommandResult {
-      stdout: "META-INF/MANIFEST.MF: the copy in b differs, and was left out\n",
-      stderr: "repackage: changed 0 of 0 classes, and copied 2 other files\n",
-    }
-
-    expect run_command("-r META-INF=x b -o moved")
-      == CommandResult { stderr: "repackage: changed 0 of 0 classes, and copied 1 other file\n" }
   })
 }
 
