@@ -1,13 +1,10 @@
 // Runs the real main on a simulated machine. The command line is tested here, and each other
 // subject has a file in end_to_end/, which uses these helpers.
 import codec
-import server/scenarios {
-  CommandResult, check_all_or_nothing, check_concurrent, read_file_bytes, remove_file, run_command,
-  start_command, write_file,
-}
+import server/scenarios { CommandResult, read_file_bytes, run_command, write_file }
 import ./assembler { class, class_with_constants }
 import ./class_meaning { meaning }
-import ./jar_samples { Sample, entry, jar_of }
+import ./jar_samples
 
 pub fn widget(package: Str) -> List<u8> { class("{package}/Widget") }
 pub fn app(package: Str) -> List<u8> { class_with_constants("app/Main", "class:{package}/Widget") }
@@ -340,78 +337,6 @@ test "a path may be deep, and can't forge a line of the report" with scenarios {
   })
 }
 
-test "a report that can't be printed isn't lost in silence" with scenarios {
-  with_tool(() => {
-    write_file("A.class", class("A", attributes: "1 Odd( )"))
-    process = start_command("-r com.old=v2 A.class -o out")
-    process.close_output()
-    expect process.wait_for_exit(1m) == 3
-  })
-}
-
-test "two classes that come out equal are saved once" with scenarios {
-  with_tool(() => {
-    expect run_command("-r com.old=com.older app lib -o out")
-      == CommandResult { stderr: "repackage: changed 2 of 2 classes\n" }
-    expect read_file_bytes("out/com/older/Widget.class") == widget("com/older")
-  })
-}
-
-test "one bad input stops the run, and nothing is written" with scenarios {
-  with_tool(() => {
-    write_file("lib/com/older/Widget.class", class_with_constants("com/older/Widget", "string:x"))
-    expect run_command("-r com.old=com.older app lib -o out") == failure(
-      1,
-      "lib/com/older/Widget.class: it would be written to com/older/Widget.class, and so would lib/com/old/Widget.class",
-    )
-
-    write_file("lib/z.class", widget("z")[..20])
-    expect run_command("-r com.old=v2 app lib -o out") == failure(1, "lib/z.class: it's cut short")
-    expect read_file_bytes("out/app/Main.class") is none
-  })
-}
-
-test "a moved file can't take another's place" with scenarios {
-  with_tool(() => {
-    write_file("lib/com/old/a.txt", "one")
-    write_file("lib/v2/a.txt", "two")
-    expect run_command("-r com.old=v2 lib -o out")
-      == failure(1, "lib/v2/a.txt: it would be written to v2/a.txt, and so would lib/com/old/a.txt")
-    expect read_file_bytes("out/v2/a.txt") is none
-  })
-}
-
-test "a file can't take a folder's place" with scenarios {
-  with_tool(() => {
-    write_file("lib/v2", "words")
-    expect run_command("-r com.old=v2 lib -o out")
-      == failure(1, "lib/v2: it needs v2 to be a file, and lib/com/old/Widget.class needs a folder")
-  })
-}
-
-test "the output folder may exist if it's empty, and a file there is never replaced"
-    with scenarios {
-  with_tool(() => {
-    write_file("out/v2/Widget.class", "mine")
-    expect run_command("-r com.old=v2 lib -o out") == failure(2, "out: it already exists")
-    expect read_file_bytes("out/v2/Widget.class") == "mine".bytes
-
-    write_file("empty/last", "")
-    remove_file("empty/last")
-    expect run_command("-r com.old=v2 lib -o empty").exit_code == 0
-    expect read_file_bytes("empty/v2/Widget.class") == widget("v2")
-  })
-}
-
-test "a class's name can't lead out of the output folder" with scenarios {
-  with_tool(() => {
-    write_file("evil.class", class("../Evil"))
-    expect run_command("-r a=b evil.class -o out")
-      == failure(1, "evil.class: its own name isn't a legal class name")
-    expect read_file_bytes("Evil.class") is none
-  })
-}
-
 test "mistakes on the command line" with scenarios {
   with_tool(() => {
     expect run_command("-r a..b=c lib -o out")
@@ -423,164 +348,6 @@ test "mistakes on the command line" with scenarios {
       == failure(2, "the output can't be an input, or be inside one")
     expect run_command("lib -o out").exit_code == 2
     expect run_command("-r a=b -o out").exit_code == 2
-  })
-}
-
-test "whatever fails, the output is whole or absent" with scenarios {
-  with_tool(() => check_all_or_nothing("-r com.old=v2 lib app -o out"))
-}
-
-test "two runs with one output act as if one came after the other" with scenarios {
-  with_tool(() => check_concurrent("-r com.old=a lib -o out", "-r com.old=b lib -o out", busy: [
-    "busy",
-  ]))
-}
-
-test "a deflated entry is unpacked, and moves with its package" with scenarios {
-  with_tool(() => {
-    write_hex("lib.jar", deflated_jar)
-    expect run_command("-r com.old=v2 lib.jar -o out") == CommandResult {
-      stdout: "v2/a.txt: file mentions com.old\n",
-      stderr: "repackage: changed 0 of 0 classes, and copied 1 other file\n",
-    }
-
-    expect read_file_bytes("out/v2/a.txt") == "com.old.ab".bytes
-  })
-}
-
-test "an entry with a wrong checksum is refused by name" with scenarios {
-  with_tool(() => {
-    write_hex("lib.jar", jar_with_wrong_checksum)
-    expect run_command("-r com.old=v2 app lib.jar -o out")
-      == failure(1, "lib.jar!/com/old/a.txt: its checksum is wrong")
-    expect read_file_bytes("out/app/Main.class") is none
-  })
-}
-
-test "an entry's path can't lead out of the output folder" with scenarios {
-  with_tool(() => {
-    write_file("lib.jar", jar_of([entry("../a.txt", "com.old.ab")]))
-    expect run_command("-r com.old=v2 lib.jar -o out") == failure(
-      1,
-      "lib.jar!/../a.txt: its path is absolute, or has a backslash, a zero byte, or an empty, . or .. part",
-    )
-
-    expect read_file_bytes("a.txt") is none
-  })
-}
-
-test "a named file is a jar if it starts with PK, whatever it's called" with scenarios {
-  with_tool(() => {
-    write_file("A.class", jar_of([entry("com/old/Widget.class", widget("com/old"))]))
-    write_file("app.jar", app("com/old"))
-    expect run_command("-r com.old=v2 A.class app.jar -o out")
-      == CommandResult { stderr: "repackage: changed 2 of 2 classes\n" }
-    expect read_file_bytes("out/v2/Widget.class") == widget("v2")
-
-    write_file("plain.jar", "PK is not an archive\n")
-    expect run_command("-r a=b plain.jar -o other") == failure(1, "plain.jar: it's damaged")
-  })
-}
-
-test "a jar inside a jar is copied and reported" with scenarios {
-  with_tool(() => {
-    inner = jar_of([entry("a.txt")])
-    write_file("app.jar", jar_of([entry("lib/inner.jar", inner)]))
-    expect run_command("-r com.old=v2 app.jar -o out").stdout
-      == "lib/inner.jar: compressed file was copied unchanged, and may hide old names\n"
-    expect read_file_bytes("out/lib/inner.jar") == inner
-  })
-}
-
-test "a jar gives the same files and report as its folder, whatever its order" with scenarios {
-  with_compiled_sample(() => {
-    var samples = compiled_before.map(((path, bytes)) => entry(path, bytes))
-    for path in ["a0", "a/x", "é", "a.txt", "a-b/x", "B"] {
-      write_file("sample/{path}", "acme.lib")
-      samples.push(Sample { ..entry(path, "acme.lib"), is_deflated: true, sizes: :after })
-    }
-
-    write_file("sample.jar", jar_of(samples.reversed()))
-    expect run_command("-r acme.lib=shaded.v2 --strings sample.jar -o out")
-      == run_command("-r acme.lib=shaded.v2 --strings sample -o expected")
-    for (path, bytes) in compiled_after { expect read_file_bytes("out/{path}") == bytes }
-  })
-}
-
-test "an output that ends in .jar is a jar, with the same bytes each time" with scenarios {
-  with_compiled_sample(() => {
-    expect run_to_jar_and_folder("-r acme.lib=shaded.v2 --strings sample").exit_code == 0
-    expect files_in("out.jar")
-      == compiled_after.map(((path, bytes)) => (Text(path), copy bytes)).sorted()
-
-    scenarios.wait(25h)
-    expect run_command("-r acme.lib=shaded.v2 --strings sample -o again.jar").exit_code == 0
-    expect read_file_bytes("again.jar") == read_file_bytes("out.jar")
-  })
-}
-
-test "an output jar replaces nothing, not even an empty folder" with scenarios {
-  with_tool(() => {
-    write_file("out.jar", "mine")
-    expect run_command("-r com.old=v2 lib -o out.jar") == failure(2, "out.jar: it already exists")
-    expect read_file_bytes("out.jar") == "mine".bytes
-
-    write_file("empty.jar/last", "")
-    remove_file("empty.jar/last")
-    expect run_command("-r com.old=v2 lib -o empty.jar")
-      == failure(2, "empty.jar: it already exists")
-  })
-}
-
-test "no jar is written if two files clash" with scenarios {
-  with_tool(() => {
-    write_file("a/com/old/a.txt", "one\n")
-    write_file("b/v2/a.txt", "two\n")
-    expect run_command("-r com.old=v2 a b -o out.jar")
-      == failure(1, "b/v2/a.txt: it would be written to v2/a.txt, and so would a/com/old/a.txt")
-    expect read_file_bytes("out.jar") is none
-  })
-}
-
-test "a class whose path a jar can't hold is refused" with scenarios {
-  with_tool(() => {
-    name = "A".repeat(65_530)
-    write_file("A.class", class(name))
-    expect run_command("-r a=b A.class -o out.jar").exit_code == 1
-    expect read_file_bytes("out.jar") is none
-  })
-}
-
-test "whatever fails, the output jar is whole or absent" with scenarios {
-  with_tool(() => check_all_or_nothing("-r com.old=v2 lib app -o out.jar"))
-}
-
-test "of two runs with one output jar, the first to finish keeps it" with scenarios {
-  with_tool(() => check_concurrent("-r com.old=a lib -o out.jar", "-r com.old=b lib -o out.jar"))
-}
-
-test "a jar that's written can be read again, and is never replaced" with scenarios {
-  with_tool(() => {
-    write_file(
-      "in/META-INF/MANIFEST.MF",
-      "Manifest-Version: 1.0\r\nMain-Class: com.o\r\n ld.Main\r\n\r\n",
-    )
-    write_file("in/META-INF/services/com.old.Codec", "# was com.old.Slow\n com.old.Fast \r\n")
-    write_file("in/com/old/a.txt", "see com.old.A\n")
-    expect run_command("-r com.old=v2 in -o out.jar").stdout
-      == "META-INF/services/v2.Codec: file mentions com.old\nv2/a.txt: file mentions com.old\n"
-    expect files_in("out.jar") == [
-      ("META-INF/MANIFEST.MF", "Manifest-Version: 1.0\r\nMain-Class: v2.Main\r\n\r\n"),
-      ("META-INF/services/v2.Codec", "# was com.old.Slow\n v2.Fast \r\n"),
-      ("v2/a.txt", "see com.old.A\n"),
-    ]
-
-    expect run_command("-r v2=v3 -r com.old=x out.jar -o back").stdout
-      == "META-INF/services/v3.Codec: file mentions com.old\nv3/a.txt: file mentions com.old\n"
-
-    saved = read_file_bytes("out.jar")
-    expect run_command("-r com.old=v4 in -o out.jar") == failure(2, "out.jar: it already exists")
-    expect read_file_bytes("out.jar") == saved
   })
 }
 
@@ -659,35 +426,6 @@ test "a package's name can't forge a line of the report" with scenarios {
     bytes = class_with_constants("A", "class:com/old/a?b/A class:v2/a?b/A")
     write_file("A.class", bytes.replace("a?b", "a\nb"))
     expect run_command("-r com.old=v2 A.class -o out").stdout == joined_line("A.class", "v2.a�b")
-  })
-}
-
-const latin1_path = concat(["res/caf", [0xe9], ".txt"])
-
-test "a path that isn't UTF-8 can go in a folder or be skipped, but can't go in a jar"
-    with scenarios {
-  with_tool(() => {
-    path = system.decode_file_name(latin1_path)
-    write_file("folder/{path}", "words")
-    write_file("in.zip", jar_of([entry(latin1_path, "words")]))
-    for input in ["folder", "in.zip"] {
-      expect run_command("-r com.old=v2 {input} -o out.jar")
-        == failure(1, `out.jar!/res/caf\x{e9}.txt: a path in a jar has to be valid UTF-8`)
-      expect read_file_bytes("out.jar") is none
-
-      expect run_command("-r com.old=v2 {input} -o {input}-out").exit_code == 0
-      expect read_file_bytes("{input}-out/{path}") == "words".bytes
-      expect run_command("-r com.old=v2 --skip res {input} -o {input}.jar").exit_code == 0
-    }
-  })
-}
-
-// Java allows half of a surrogate pair in a class's name, and UTF-8 doesn't.
-test "nor can a path that a class's name gives" with scenarios {
-  with_tool(() => {
-    write_file("A.class", class("???").replace("???", [0xed, 0xa0, 0x81]))
-    expect run_command("-r com.old=v2 A.class -o out.jar").exit_code == 1
-    expect read_file_bytes("out.jar") is none
   })
 }
 
