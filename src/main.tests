@@ -74,6 +74,8 @@ test "mistakes on the command line" with scenarios {
     expect run_command("-r a..b=c lib -o out")
       == failure(2, `"a..b" isn't a package name such as com.example`)
     expect run_command("-r a=b -r a=c lib -o out") == failure(2, "the package a is renamed twice")
+    expect run_command("-r com.old=v2 -r com/old=v3 lib -o out")
+      == failure(2, "the package com/old is renamed twice")
     expect run_command("-r a=b gone -o out") == failure(2, "gone: no such file or folder")
     expect run_command("-r a=b lib -o app") == failure(2, "app: it already exists")
     expect run_command("-r a=b lib -o lib/out")

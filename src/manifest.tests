@@ -35,6 +35,12 @@ test "a line holds 72 bytes, and the next starts with a space" {
     == "A: b{ending}Main-Class: v2.{full}{ending} c"
 }
 
+test "where endings are mixed, a header is wrapped as its first line was" {
+  full = "a".repeat(57)
+  expect renamed("Main-Class: com.old.\r {full}c\n") == "Main-Class: v2.{full}\r c\n"
+  expect renamed("A: b\r c\nMain-Class: com.old.{full}c") == "A: b\r c\nMain-Class: v2.{full}\r c"
+}
+
 table Letter | text: Str {
   narrow     | "abcdefg"
   two_bytes  | "é"
@@ -66,6 +72,7 @@ test made_multi_release {
   " "                            => "Multi-Release: true\r\n\r\n "
   "\nName: a\n"                  => "Multi-Release: true\r\n\nName: a\n"
   "A: b\n c\n\nName: d\n"        => "A: b\n c\nMulti-Release: true\n\nName: d\n"
+  "A: b\r c\n\nName: d\n"        => "A: b\r c\nMulti-Release: true\n\nName: d\n"
   "A: b\rjunk"                   => "A: b\rMulti-Release: true\rjunk"
   "multi-release: TRUE\nA: b\n"  => "multi-release: TRUE\nA: b\n"
   "multi-release: false\nA: b\n" => "Multi-Release: true\nA: b\n"

@@ -88,6 +88,38 @@ test "the output is multi-release even if META-INF is moved" with scenarios {
   expect merged == "A: b\nMulti-Release: true\n"
 }
 
+test "META-INF moves with its manifest if no input is multi-release" with scenarios {
+  with_tool(() => {
+    write_file("in/{manifest_path}", "A: b\n")
+    expect run_command("-r META-INF=x in -o out.jar").stdout == ""
+    expect files_in("out.jar") == [("x/MANIFEST.MF", "A: b\n")]
+  })
+}
+
+test "a multi-release manifest that stays behind is reported, and the rest of META-INF moves"
+    with scenarios {
+  with_tool(() => {
+    text = "Multi-Release: true\nClass-Path: lib.jar\n"
+    write_file("in/META-INF/LICENSE", "one\n")
+    write_file("in/{manifest_path}", text)
+    expect run_to_jar_and_folder("-r META-INF=x in").stdout
+      == "META-INF/MANIFEST.MF: file name mentions META-INF\n{class_path_line}"
+    expect files_in("out.jar") == [(manifest_path, text.bytes), ("x/LICENSE", "one\n")]
+  })
+}
+
+test "a copy differs even if the output's manifest comes to equal it" with scenarios {
+  headers = "Manifest-Version: 1.0\r\nPremain-Class: com.o\r\n ld.Agent\r\n"
+  second = "{headers}Multi-Release: true\r\n\r\n"
+  (merged, report) = merge_manifests(["{headers}\r\n", second], "-r com.old=v2")
+  expect merged == second
+  expect report == """
+    META-INF/MANIFEST.MF: file mentions com.old
+    META-INF/MANIFEST.MF: the copy in in1 differs, and was left out
+
+    """
+}
+
 // ## Class-Path
 
 pub const class_path_line =

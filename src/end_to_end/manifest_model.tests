@@ -1,6 +1,5 @@
 // Merges drawn manifests, and judges the result by a model of how Java reads one.
 import server/scenarios
-import ../main
 import ./manifest { class_path_line, manifest_path, merge_manifests }
 
 // Each ? is a line ending.

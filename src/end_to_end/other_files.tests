@@ -1,6 +1,6 @@
 // Files that are copied unchanged, and what the report says of them.
 import server/scenarios { CommandResult, read_file_bytes, run_command, write_file }
-import ../main { widget, with_tool }
+import ../main { files_in, run_to_jar_and_folder, widget, with_tool }
 
 test "other files are copied, and move with their package" with scenarios {
   with_tool(() => {
@@ -20,6 +20,17 @@ test "other files are copied, and move with their package" with scenarios {
     expect read_file_bytes("out/META-INF/plugins/com.old.Service") == "com.old.Widget\n".bytes
     expect read_file_bytes("out/v2/com/old/words.txt") == "com.older".bytes
     expect read_file_bytes("out/9/v2/com/old/A.txt") == "nine".bytes
+  })
+}
+
+test "two packages can swap their files" with scenarios {
+  with_tool(() => {
+    write_file("in/com/old/a.txt", "see org.lib.B\n")
+    write_file("in/org/lib/a.txt", "see com.old.A\n")
+    expect run_to_jar_and_folder("-r com.old=org.lib -r org.lib=com.old in").stdout
+      == "org/lib/a.txt: file mentions org.lib\ncom/old/a.txt: file mentions com.old\n"
+    expect files_in("out.jar")
+      == [("com/old/a.txt", "see com.old.A\n"), ("org/lib/a.txt", "see org.lib.B\n")]
   })
 }
 

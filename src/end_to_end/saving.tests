@@ -45,6 +45,11 @@ test "a file can't take a folder's place" with scenarios {
     write_file("lib/v2", "words")
     expect run_command("-r com.old=v2 lib -o out")
       == failure(1, "lib/v2: it needs v2 to be a file, and lib/com/old/Widget.class needs a folder")
+
+    write_file("in/com/old/a.txt", "one\n")
+    write_file("in/v2", "two\n")
+    expect run_command("-r com.old=v2 in -o out.jar")
+      == failure(1, "in/v2: it needs v2 to be a file, and in/com/old/a.txt needs a folder")
   })
 }
 

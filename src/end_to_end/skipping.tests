@@ -4,7 +4,8 @@ import server/scenarios { CommandResult, read_file_bytes, run_command, write_fil
 import ../assembler { class }
 import ../jar_samples { Sample, entry, jar_of }
 import ../main {
-  deflated_jar, failure, files_in, jar_with_wrong_checksum, on_empty_machine, with_tool, write_hex,
+  deflated_jar, failure, files_in, jar_with_wrong_checksum, on_empty_machine, run_to_jar_and_folder,
+  with_tool, write_hex,
 }
 
 test "two modules merge if their module-info.class is skipped, valid or not" with scenarios {
@@ -118,6 +119,10 @@ test "a class file that's itself named is never skipped" with scenarios {
     options = "--skip A.class --skip app --skip app/app/Main.class"
     expect run_command("-r com.old=v2 {options} A.class app/app/Main.class -o out")
       == CommandResult { stderr: "repackage: changed 1 of 2 classes\n" }
+
+    write_file("A.class", "words\n")
+    expect run_command("-r com.old=v2 --skip A.class A.class -o other")
+      == failure(1, "A.class: it isn't a class file")
   })
 }
 
@@ -231,5 +236,15 @@ test "a service file is skipped if it lists no provider but those that stay" wit
       """
 
     expect files_in("out.jar") == [("META-INF/services/v2.Codec", "v2.Slow\r\n v2.Fast")]
+  })
+}
+
+test "the file that stays is written as it is, though the skipped one came first" with scenarios {
+  with_tool(() => {
+    write_file("a/META-INF/services/com.old.Codec", "com.old.Fast # com.old\n")
+    write_file("b/META-INF/services/v2.Codec", "v2.Slow\nv2.Fast\n")
+    expect run_to_jar_and_folder("-r com.old=v2 --skip META-INF/services/com.old.Codec a b").stdout
+      == "META-INF/services/com.old.Codec: file in a was left out, as asked\n"
+    expect files_in("out.jar") == [("META-INF/services/v2.Codec", "v2.Slow\nv2.Fast\n")]
   })
 }
