@@ -258,7 +258,8 @@ pub fn Job.add_manifest(edit self, input: InputFile, is_multi_release: Bool) -> 
     written = new_manifest(moves, input.contents, is_multi_release)
     path = (old self).locate_manifest(input.path, is_multi_release)
     in_name = (old self).package_left_in(input.path, path != input.path)
-    due = due_for_file(in_name, written.text, findings.first_package_in_file(moves, written.rest))
+    in_rest = findings.first_package_in_file(moves, manifest.text_to_search(written.rest))
+    due = due_for_file(in_name, written.text, in_rest)
       + due_if(path == manifest_path and manifest.has_class_path(written.text), :class_path)
     match result {
       none => @has_added(old self, input, path, compared, due, none)
@@ -275,7 +276,7 @@ pub fn Job.add_manifest(edit self, input: InputFile, is_multi_release: Bool) -> 
   written = new_manifest(@settings.moves, input.contents, is_multi_release)
   path = @locate_manifest(input.path, is_multi_release)
   in_name = @package_left_in(input.path, path != input.path)
-  var found = @review_file(in_name, written.text, written.rest)
+  var found = @review_file(in_name, written.text, manifest.text_to_search(written.rest))
   if path == manifest_path and manifest.has_class_path(written.text) { found.push(:class_path) }
 
   _ = try @add_file(InputFile { ..input, contents: compared }, path, found)

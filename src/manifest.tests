@@ -56,7 +56,9 @@ test "a name of any length is renamed wherever it was split" (letters: List<Lett
   expect output.lines().all(line => line.size <= 72)
 }
 
-fn is_left(text: Str) -> Bool { edit_with("shaded.com.old", text).rest.contains("com.old") }
+fn is_left(text: Str) -> Bool {
+  text_to_search(edit_with("shaded.com.old", text).rest).contains("com.old")
+}
 
 test is_left {
   "Main-Class: com.old.Main\n"                               => false
