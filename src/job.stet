@@ -16,6 +16,7 @@ import ./reader
 import ./renamer { Settings }
 import ./services
 import ./spellings
+import ./search
 
 pub type Job {
   pub readonly settings: Settings,
@@ -156,7 +157,7 @@ pub fn Job.add_class(edit self, input: InputFile) -> OutputFile? {
 }
 
 spec fn root_line(moves: [Move], root: Str) -> [u8] {
-  package = findings.first_package_in(moves, layout.as_name(root)) else return []
+  package = search.first_package_in(moves, layout.as_name(root)) else return []
   Finding.in_file_name(package).line(root).bytes
 }
 
@@ -170,7 +171,7 @@ fn Job.add_root(edit self, root: Str) {
   }
 
   if not @roots.add(root) { return }
-  if findings.first_package_in(@settings.moves, layout.as_name(root)) is some(package) {
+  if search.first_package_in(@settings.moves, layout.as_name(root)) is some(package) {
     @report.add(Finding.in_file_name(package).line(root))
   }
 }
@@ -222,7 +223,7 @@ pub fn Job.add_resource(edit self, take input: InputFile) -> OutputFile? {
     moves = (old @settings).moves
     path = layout.locate_resource(file.path, old @roots, moves)
     in_name = (old self).package_left_in(file.path, path != file.path)
-    due = due_for_file(in_name, file.contents, findings.first_package_in_file(moves, file.contents))
+    due = due_for_file(in_name, file.contents, search.first_package_in_file(moves, file.contents))
     if meta_inf.kind_of(file.path) is :signature {
       result is none
         and @has_left_out(old self, Finding.signature_left_out(file.container).line(file.path))
@@ -232,7 +233,7 @@ pub fn Job.add_resource(edit self, take input: InputFile) -> OutputFile? {
   }
 
   claim if succeeds and result is some(file) {
-    if findings.file_has_old_name(@settings.moves, file.contents) {
+    if search.file_has_old_name(@settings.moves, file.contents) {
       any package: Text {
         @report.ends_with(Finding.in_file_contents(package).line(file.path))
       }
@@ -258,7 +259,7 @@ pub fn Job.add_manifest(edit self, input: InputFile, is_multi_release: Bool) -> 
     written = new_manifest(moves, input.contents, is_multi_release)
     path = (old self).locate_manifest(input.path, is_multi_release)
     in_name = (old self).package_left_in(input.path, path != input.path)
-    in_rest = findings.first_package_in_file(moves, manifest.text_to_search(written.rest))
+    in_rest = search.first_package_in_file(moves, manifest.text_to_search(written.rest))
     due = due_for_file(in_name, written.text, in_rest)
       + due_if(path == manifest_path and manifest.has_class_path(written.text), :class_path)
     match result {
@@ -301,8 +302,8 @@ pub fn Job.add_service(edit self, inputs: [InputFile]) -> OutputFile? {
     first = inputs[0]
     joined = rename_and_join(moves, inputs)
     rest_of_path = modified_utf8.from_utf8(services.rename_path(moves, first.path).rest)
-    in_name = findings.first_package_in(moves, rest_of_path)
-    due = due_for_file(in_name, joined.text, findings.first_package_in_file(moves, joined.rest))
+    in_name = search.first_package_in(moves, rest_of_path)
+    due = due_for_file(in_name, joined.text, search.first_package_in_file(moves, joined.rest))
     @has_added(old self, first, services.new_path(moves, first.path), joined.text, due, result)
   }
 
@@ -310,7 +311,7 @@ pub fn Job.add_service(edit self, inputs: [InputFile]) -> OutputFile? {
   first = inputs[0]
   joined = rename_and_join(moves, inputs)
   rest_of_path = modified_utf8.from_utf8(services.rename_path(moves, first.path).rest)
-  found = @review_file(findings.first_package_in(moves, rest_of_path), joined.text, joined.rest)
+  found = @review_file(search.first_package_in(moves, rest_of_path), joined.text, joined.rest)
   @add_file(
     InputFile { ..first, contents: joined.text },
     services.new_path(moves, first.path),
@@ -363,12 +364,12 @@ fn Job.add_file(edit self, take input: InputFile, path: Str, found: [Finding]) -
 // What's reported of a file that isn't a class. `rest` is its contents, less any class names.
 fn Job.review_file(self, in_name: Text?, contents: [u8], rest: [u8]) -> List<Finding> {
   claim result
-    == due_for_file(in_name, contents, findings.first_package_in_file(@settings.moves, rest))
+    == due_for_file(in_name, contents, search.first_package_in_file(@settings.moves, rest))
 
   var found = List<Finding>()
   if in_name is some(package) { found.push(:in_file_name(package)) }
-  if findings.is_compressed(contents) { found.push(:compressed_file) }
-  if findings.first_package_in_file(@settings.moves, rest) is some(package) {
+  if search.is_compressed(contents) { found.push(:compressed_file) }
+  if search.first_package_in_file(@settings.moves, rest) is some(package) {
     found.push(:in_file_contents(package))
   }
 
@@ -389,7 +390,7 @@ fn Job.leave_out(edit self, path: Str, digest: Digest, why: Finding) {
 // that it moved with, and its root, which has a line of its own.
 fn Job.package_left_in(self, path: Str, has_moved: Bool) -> Text? {
   if not has_moved {
-    return findings.first_package_in(@settings.moves, layout.as_name(path))
+    return search.first_package_in(@settings.moves, layout.as_name(path))
   }
 
   below_root = layout.as_name(path[layout.root_of(path, @roots).size..])
@@ -398,7 +399,7 @@ fn Job.package_left_in(self, path: Str, has_moved: Bool) -> Text? {
 
 fn Job.package_after_start(self, name: [u8]) -> Text? {
   found = mentions.find(@settings.moves, name)
-  findings.package_of(try found.first_where(mention => mention.start > 0))
+  search.mentioned_package(try found.first_where(mention => mention.start > 0))
 }
 
 // Gives `path` to `file` and reports what was found in it. Returns false if an equal copy is there.

@@ -58,6 +58,11 @@ pub fn in_utf8(moves: [Move]) -> List<Move> {
   })
 }
 
+// A package's name as the user reads it.
+pub fn with_dots(package: [u8]) -> Text {
+  modified_utf8.to_utf8(package).utf8_lossy().replace("/", ".")
+}
+
 // The standard allows any other byte in the name of a class or a package (JVMS 4.2.2).
 pub fn is_forbidden_in_name(byte: u8) -> Bool { byte is '.' | ';' | '[' }
 

@@ -18,6 +18,7 @@ import ./reader { Role }
 import ./renaming_rules as rules
 import ./switches
 import ./writer
+import ./search
 
 pub data Settings { moves: List<Move>, renames_strings: Bool = false }
 
@@ -239,13 +240,13 @@ fn new_text(text: [u8], role: Role, settings: Settings) -> NewText {
   if role is :literal and settings.renames_strings {
     rewritten = mentions.rewrite(settings.moves, text)
     left = rewritten.unchanged.first() else rewritten.respelled
-    leftover = left.map(mention => findings.package_of(mention))
+    leftover = left.map(mention => search.mentioned_package(mention))
     return NewText { text: rewritten.text, leftover }
   }
 
   renamed = rename_names(text, role, settings.moves)
   is_understood = renamed is not none and not has_stray_punctuation(text, role)
-  leftover = if is_understood { none } else { findings.first_package_in(settings.moves, text) }
+  leftover = if is_understood { none } else { search.first_package_in(settings.moves, text) }
   rewritten = take renamed else return NewText { text, leftover }
   NewText { text: take rewritten.text, leftover, old_packages: take rewritten.old_packages }
 }
@@ -348,7 +349,7 @@ fn review_unused(constants: [Constant], placed: Placement, moves: [Move]) -> Lis
   var found = List<Finding>()
   for number, constant in constants {
     :text(text) = constant else continue
-    if not has_use[number] and findings.first_package_in(moves, text) is some(package) {
+    if not has_use[number] and search.first_package_in(moves, text) is some(package) {
       found.push(:in_constant(:unused_text, number, package, text))
     }
   }
@@ -361,7 +362,7 @@ fn review_unread(unread: Unread, moves: [Move]) -> List<Finding> {
 
   var found = List<Finding>()
   for text in unread.debug_texts {
-    if findings.first_package_in(moves, text) is some(package) {
+    if search.first_package_in(moves, text) is some(package) {
       found.push_unique(:in_debug_text(package))
     }
   }
