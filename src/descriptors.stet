@@ -6,8 +6,9 @@ import ./signature_grammar as grammar { name_size }
 pub const primitive_types = ascii_set("BCDFIJSZV")
 const name_enders = ascii_set(";<>.:")
 
-// A name or a type after renaming, and the packages that it named before.
-pub data Rewritten { text: List<u8>, old_packages: List<[u8]> }
+// A constant's text after renaming, and the packages that it named before, if it's a name or a
+// type.
+pub data NewText { text: List<u8>, old_packages: List<[u8]> = [] }
 
 // What a descriptor becomes. It's made of brackets, primitive types and class types, and each class
 // type is an L, a whole class name and a semicolon.
@@ -36,7 +37,7 @@ pub spec fn packages_in_descriptor(text: [u8]) -> [[u8]] {
 }
 
 // Renames the classes in a descriptor such as (I[Lcom/old/A;)V. Returns none if it isn't one.
-pub fn rename_descriptor(moves: [Move], descriptor: [u8]) -> Rewritten? {
+pub fn rename_descriptor(moves: [Move], descriptor: [u8]) -> NewText? {
   claim (result is not none) == (new_descriptor(moves, descriptor) succeeds)
   claim if result is some(it) { it.text == new_descriptor(moves, descriptor) }
   claim if result is some(it) { it.old_packages == packages_in_descriptor(descriptor) }
@@ -63,7 +64,7 @@ pub fn rename_descriptor(moves: [Move], descriptor: [u8]) -> Rewritten? {
     }
   }
 
-  Rewritten { text: renamed, old_packages }
+  NewText { text: renamed, old_packages }
 }
 
 // What a signature becomes. Unlike the code, this follows no grammar. A name comes after an L, a T
@@ -105,14 +106,14 @@ proof fn keeps_type_parameter(moves: [Move], text: [u8], size: Int) {
 
 // Renames the classes in the signature of a class, a method or a field, such as
 // <T:Lcom/old/A;>(TT;)Lcom/old/Outer<TT;>.Inner;. Returns none if it isn't one.
-pub fn rename_signature(moves: [Move], signature: [u8]) -> Rewritten? {
+pub fn rename_signature(moves: [Move], signature: [u8]) -> NewText? {
   claim if grammar.is_signature(signature) { result is not none }
   claim if result is some(it) { it.text == new_signature(moves, signature) }
   claim if result is some(it) { it.old_packages == packages_in_signature(signature) }
 
   var copier = Copier { moves, rest: signature }
   copier.signature() catch Malformed(_) { return none }
-  Rewritten { text: take copier.renamed, old_packages: take copier.old_packages }
+  NewText { text: take copier.renamed, old_packages: take copier.old_packages }
 }
 
 // A type that has no L, OLD and slash in a row is left alone, as Lcom/older/A; and Lorg/com/old/A;

@@ -5,7 +5,7 @@ import ./attributes { Unread }
 import ./body_format
 import ./class_file { ClassFile }
 import ./class_rules
-import ./descriptors { Rewritten }
+import ./descriptors { NewText }
 import ./findings { Finding, Place }
 import ./format
 import ./mention_rules
@@ -137,7 +137,7 @@ fn plan(file: ClassFile, settings: Settings) -> Plan {
       placement.serves(
         result.placed,
         placement.use_of(reference),
-        new_text(pool.text_at(file.constants, reference.number), reference.role, settings).text,
+        decide(pool.text_at(file.constants, reference.number), reference.role, settings).new.text,
       )
     }
   }
@@ -200,7 +200,7 @@ fn plan(file: ClassFile, settings: Settings) -> Plan {
 
     invariant every use, text in wanted {
       file.constants.get(use.number) is some(:text(old_text))
-        and text == new_text(old_text, use.role, settings).text
+        and text == decide(old_text, use.role, settings).new.text
         and rules.is_new_text(old_text, use.role, settings, text)
         and (leftovers.has(use) or rules.needs_no_report(old_text, use.role, settings, text))
     }
@@ -216,39 +216,38 @@ fn plan(file: ClassFile, settings: Settings) -> Plan {
 
     use = placement.use_of(reference)
     if wanted.has(use) { continue }
-    NewText { text, leftover, old_packages } =
-      new_text(pool.text_at(file.constants, use.number), use.role, settings)
-    wanted[use] = text
+    Decision { new, leftover } =
+      decide(pool.text_at(file.constants, use.number), use.role, settings)
+    named.extend(new.old_packages)
+    wanted[use] = take new.text
     if leftover is some(package) { leftovers[use] = package }
-    named.extend(old_packages)
   }
 
   Plan { placed: placement.place(file.constants, wanted), leftovers, old_packages: named }
 }
 
-// `leftover` is an old package that the text may still mention.
-data NewText { text: List<u8>, leftover: Text? = none, old_packages: List<[u8]> = [] }
+// What one use of a text becomes, and an old package that it may still mention.
+data Decision { new: NewText, leftover: Text? = none }
 
 // This searches the old text for leftovers, because a new name may contain an old one.
-fn new_text(text: [u8], role: Role, settings: Settings) -> NewText {
-  claim rules.is_new_text(text, role, settings, result.text)
-  claim result.leftover is not none or rules.needs_no_report(text, role, settings, result.text)
-  claim result.old_packages == rules.packages_in(text, role, settings.moves)
+fn decide(text: [u8], role: Role, settings: Settings) -> Decision {
+  claim rules.is_new_text(text, role, settings, result.new.text)
+  claim result.leftover is not none or rules.needs_no_report(text, role, settings, result.new.text)
+  claim result.new.old_packages == rules.packages_in(text, role, settings.moves)
 
-  if role is :simple_name { return NewText { text } }
+  if role is :simple_name { return Decision { new: NewText { text } } }
 
   if role is :literal and settings.renames_strings {
     rewritten = mentions.rewrite(settings.moves, text)
     left = rewritten.unchanged.first() else rewritten.respelled
     leftover = left.map(mention => search.mentioned_package(mention))
-    return NewText { text: rewritten.text, leftover }
+    return Decision { new: NewText { text: rewritten.text }, leftover }
   }
 
   renamed = rename_names(text, role, settings.moves)
   is_understood = renamed is not none and not has_stray_punctuation(text, role)
   leftover = if is_understood { none } else { search.first_package_in(settings.moves, text) }
-  rewritten = take renamed else return NewText { text, leftover }
-  NewText { text: take rewritten.text, leftover, old_packages: take rewritten.old_packages }
+  Decision { new: take renamed else NewText { text }, leftover }
 }
 
 // Whether a name or a type has punctuation that may hide an old package, as com.old.A does where
@@ -264,13 +263,13 @@ fn has_stray_punctuation(text: [u8], role: Role) -> Bool {
 
 // Returns none if the text isn't a name or a type. That includes a malformed signature, which an
 // obfuscator may leave and the JVM accepts.
-fn rename_names(text: [u8], role: Role, moves: [Move]) -> Rewritten? {
+fn rename_names(text: [u8], role: Role, moves: [Move]) -> NewText? {
   match role {
-    :class_name if not text.starts_with("[") => Rewritten {
+    :class_name if not text.starts_with("[") => NewText {
       text: packages.rename_class(moves, text),
       old_packages: [packages.package_of(text)],
     }
-    :package_name => Rewritten { text: packages.rename_package(moves, text), old_packages: [text] }
+    :package_name => NewText { text: packages.rename_package(moves, text), old_packages: [text] }
     :class_name | :descriptor => descriptors.rename_descriptor(moves, text)
     :signature => descriptors.rename_signature(moves, text)
     :literal | :simple_name | :other_text => none
