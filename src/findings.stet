@@ -17,7 +17,7 @@ pub type Finding =
   | in_file_name(package: Text)
   | in_file_contents(package: Text)
   | unfamiliar_attribute(name: List<u8>)
-  | joined_packages(new_package: List<u8>)
+  | colliding_packages(new_package: List<u8>)
   | compressed_file
   | class_path
   | native_methods
@@ -39,7 +39,7 @@ pub fn Finding.line(self, path: Str) -> Text {
     :in_file_name(package) => "file name mentions {package}"
     :in_file_contents(package) => "file mentions {package}"
     :unfamiliar_attribute(name) => "unfamiliar attribute {quoted(name)} was copied unchanged"
-    :joined_packages(new_package) =>
+    :colliding_packages(new_package) =>
       "two packages that it names become {printf.replace_control_chars(with_dots(new_package))}"
     :compressed_file => "compressed file was copied unchanged, and may hide old names"
     :class_path => "Class-Path was kept, and may load the old classes"

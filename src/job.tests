@@ -17,7 +17,7 @@ table Folder | path: Str {
   plain      | "classes/"
 }
 
-fn joined(folders: [Folder]) -> Text { folders.map(folder => folder.path).join("") }
+fn folder_path(folders: [Folder]) -> Text { folders.map(folder => folder.path).join("") }
 
 fn has_old_name(path: Str) -> Bool { path.contains("com/old/") or path.contains("com.old.") }
 
@@ -29,11 +29,11 @@ test "an output path with an old name is reported, or else a folder above it is"
   other: List<Folder>,
 ) {
   name = if is_in_old_package { "com/old/A" } else { "A" }
-  other_path = "{if other_is_below { joined(above) } else { "" }}{joined(other)}a.txt"
+  other_path = "{if other_is_below { folder_path(above) } else { "" }}{folder_path(other)}a.txt"
 
   var work = new_job()
   paths = [
-    written(work.add_class(input_file("{joined(above)}{name}.class", class(name)))).path,
+    written(work.add_class(input_file("{folder_path(above)}{name}.class", class(name)))).path,
     written(work.add_resource(input_file(other_path, []))).path,
   ]
 

@@ -90,7 +90,7 @@ fn may_run_on(text: [u8], at: Size, package: [u8]) -> Bool {
     return not spells(text[at..], package, next)
   }
 
-  may_join(text, end) or text.get(at - 1) == 'L'
+  may_lengthen(text, end) or text.get(at - 1) == 'L'
 }
 
 pub data Rewritten {
@@ -211,7 +211,7 @@ fn is_clear(text: [u8], mention: Mention, separator: u8) -> Bool {
     rules.stands_apart(text, mention.start, mention.end, separator)
   }
 
-  if text.get(mention.end) != separator and may_join(text, mention.end) { return false }
+  if text.get(mention.end) != separator and may_lengthen(text, mention.end) { return false }
 
   start = word_start(text, mention.start) else panic("a mention starts a word")
   if start < mention.start {
@@ -224,15 +224,15 @@ fn is_clear(text: [u8], mention: Mention, separator: u8) -> Bool {
   if text[..start].ends_with("//") { return false }
   if text.get(start - 1) == '/' {
     is_dotted = separator == '.' and text[mention.start..mention.end].has('.')
-    return is_dotted or not may_join(text, start - 2)
+    return is_dotted or not may_lengthen(text, start - 2)
   }
 
-  not may_join(text, start - 1)
+  not may_lengthen(text, start - 1)
 }
 
 // Whether the byte at `at` could make a name next to it longer. One outside ASCII could be a
 // letter.
-fn may_join(text: [u8], at: Int) -> Bool {
+fn may_lengthen(text: [u8], at: Int) -> Bool {
   is_word_byte(text, at) or text.get(at) is some('.' | '/' | '-' | 0x80..=0xff)
 }
 

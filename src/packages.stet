@@ -174,21 +174,21 @@ pub fn rename_package(moves: [Move], package: [u8]) -> List<u8> {
 }
 
 // The new packages that two or more of `old_packages` become, in the order of their UTF-8.
-pub fn find_joined(moves: [Move], old_packages: Set<[u8]>) -> List<List<u8>> {
+pub fn find_collisions(moves: [Move], old_packages: Set<[u8]>) -> List<List<u8>> {
   claim every package: List<u8> {
     result.has(package) == any one in old_packages, other in old_packages {
       one != other and becomes(moves, one, package) and becomes(moves, other, package)
     }
   }
 
-  var taken = Set<List<u8>>(), joined = Set<List<u8>>()
+  var taken = Set<List<u8>>(), collisions = Set<List<u8>>()
   for package in old_packages {
     invariant every new: List<u8> {
       taken.has(new) == any one in old_packages { not _rest.has(one) and becomes(moves, one, new) }
     }
 
     invariant every new: List<u8> {
-      joined.has(new) == any one in old_packages, other in old_packages {
+      collisions.has(new) == any one in old_packages, other in old_packages {
         one != other
           and not _rest.has(one)
           and not _rest.has(other)
@@ -198,10 +198,10 @@ pub fn find_joined(moves: [Move], old_packages: Set<[u8]>) -> List<List<u8>> {
     }
 
     renamed = rename_package(moves, package)
-    if not taken.add(renamed) { joined.add(renamed) }
+    if not taken.add(renamed) { collisions.add(renamed) }
   }
 
-  joined.into_list().sorted_by(modified_utf8.to_utf8)
+  collisions.into_list().sorted_by(modified_utf8.to_utf8)
 }
 
 // A class ends up in the package that its own becomes.

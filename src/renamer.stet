@@ -86,8 +86,8 @@ pub fn rename(file: ClassFile, settings: Settings) -> Renamed {
   // A new package is listed just if two that the class names become it.
   claim if succeeds {
     every package: List<u8> {
-      result.findings.has(:joined_packages(package))
-        == rules.joins_packages(file, package, settings.moves)
+      result.findings.has(:colliding_packages(package))
+        == rules.has_collision(file, package, settings.moves)
     }
   }
 
@@ -98,8 +98,8 @@ pub fn rename(file: ClassFile, settings: Settings) -> Renamed {
   found = review_uses(file, planned)
     + review_unused(file.constants, planned.placed, settings.moves)
     + review_unread(file.unread, settings.moves)
-    + packages.find_joined(settings.moves, planned.old_packages)
-      .map(it => Finding.joined_packages(it))
+    + packages.find_collisions(settings.moves, planned.old_packages)
+      .map(it => Finding.colliding_packages(it))
   Renamed { bytes, findings: found }
 }
 
@@ -278,7 +278,7 @@ fn rename_names(text: [u8], role: Role, moves: [Move]) -> NewText? {
 
 // Lists each string that changed, and each use whose text may still mention an old name.
 fn review_uses(file: ClassFile, planned: Plan) -> List<Finding> {
-  claim if succeeds { rules.lists_no_join(result) }
+  claim if succeeds { rules.lists_no_collision(result) }
   claim if succeeds {
     every use, number in planned.placed.numbers {
       (not planned.leftovers.has(use) or rules.lists_constant(result, number))
@@ -329,7 +329,7 @@ fn hashes_of_changed_strings(constants: [Constant], placed: Placement) -> Set<u3
 
 // An unfamiliar attribute may be what uses a text that nothing else does.
 fn review_unused(constants: [Constant], placed: Placement, moves: [Move]) -> List<Finding> {
-  claim rules.lists_no_join(result)
+  claim rules.lists_no_collision(result)
   claim every number, constant in constants {
     if constant is :text(text) and mention_rules.has_old_name_in_any_spelling(moves, text) {
       rules.lists_constant(result, number) or any use, _ in placed.numbers { use.number == number }
@@ -357,7 +357,7 @@ fn review_unused(constants: [Constant], placed: Placement, moves: [Move]) -> Lis
 }
 
 fn review_unread(unread: Unread, moves: [Move]) -> List<Finding> {
-  claim rules.lists_unread(result, unread, moves) and rules.lists_no_join(result)
+  claim rules.lists_unread(result, unread, moves) and rules.lists_no_collision(result)
 
   var found = List<Finding>()
   for text in unread.debug_texts {

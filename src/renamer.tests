@@ -347,12 +347,15 @@ test "a class gets a line for just each package that two of those it names becom
   }
 
   afterward = named.map(package => moved_by_model(package, moves).replace("/", "."))
-  joined = Set.of(afterward).filter(new => afterward.count(other => other == new) > 1)
+  collisions = Set.of(afterward).filter(new => afterward.count(other => other == new) > 1)
 
   fields = spelled.map(((spelling, package)) => spelling.words.replace("?", slashed(package)))
   bytes = class("{slashed(own)}/A", fields: "{fields.size} {fields.join(" ")}")
   pairs = moves.map((from, to) => (slashed(from), slashed(to)))
   printed = report(bytes, Settings { moves: packages.parse_moves(pairs), renames_strings })
   expect printed.lines().filter(line => line.contains("two packages")).join("\n")
-    == joined.keys().sorted().map(new => "A: two packages that it names become {new}").join("\n")
+    == collisions.keys()
+      .sorted()
+      .map(new => "A: two packages that it names become {new}")
+      .join("\n")
 }

@@ -95,7 +95,7 @@ pub spec fn names_package(file: ClassFile, package: [u8], moves: [Move]) -> Bool
 }
 
 // Two different packages that `file` names are both called `new_package` afterward.
-pub spec fn joins_packages(file: ClassFile, new_package: [u8], moves: [Move]) -> Bool {
+pub spec fn has_collision(file: ClassFile, new_package: [u8], moves: [Move]) -> Bool {
   any one: [u8], other: [u8] {
     one != other
       and names_package(file, one, moves)
@@ -160,8 +160,8 @@ pub spec fn lists_constant(found: [Finding], number: Int) -> Bool {
   }
 }
 
-pub spec fn lists_no_join(found: [Finding]) -> Bool {
-  every finding in found { finding is not :joined_packages(_) }
+pub spec fn lists_no_collision(found: [Finding]) -> Bool {
+  every finding in found { finding is not :colliding_packages(_) }
 }
 
 pub spec fn lists_unread(found: [Finding], unread: Unread, moves: [Move]) -> Bool {

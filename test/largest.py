@@ -87,7 +87,7 @@ pairs = list(own_name)
 for index in range(16_383):
     for start in ["a/b", "c/d/e"]:
         pairs += [text(f"{start}/p{index}/A"), pointer(CLASS, len(pairs) + 1)]
-joined = run("joined", pairs)
-assert joined.returncode == 0, joined.stderr
+colliding = run("colliding", pairs)
+assert colliding.returncode == 0, colliding.stderr
 line = "X.class: two packages that it names become c.d.e.p{}"
-assert joined.stdout.splitlines() == sorted(line.format(index) for index in range(16_383))
+assert colliding.stdout.splitlines() == sorted(line.format(index) for index in range(16_383))

@@ -137,7 +137,7 @@ test "a class below a folder isn't reported, nor a native method in one that sta
 
 // ## Two packages that become one
 
-fn joined_line(path: Str, package: Str) -> Text {
+fn collision_line(path: Str, package: Str) -> Text {
   "{path}: two packages that it names become {package}\n"
 }
 
@@ -182,7 +182,7 @@ test "a module's packages count, and so does a class's own" with scenarios {
     write_file("in/com/old/Base.class", class("com/old/Base"))
     write_file("in/org/old/Sub.class", class_with_constants("org/old/Sub", "class:com/old/Base"))
     expect run_command("-r com.old=v2 -r org.old=v2 in -o out").stdout
-      == joined_line("module-info.class", "v2") + joined_line("v2/Sub.class", "v2")
+      == collision_line("module-info.class", "v2") + collision_line("v2/Sub.class", "v2")
   })
 }
 
@@ -201,7 +201,7 @@ test "those lines are in byte order, just before the ones for native methods and
 
     expect run_command("-r com.old=v2 in -o out").stdout
       == "v2/N.class: unfamiliar attribute \"Odd\" was copied unchanged\n"
-        + in_order.map(package => joined_line("v2/N.class", package)).join("")
+        + in_order.map(package => collision_line("v2/N.class", package)).join("")
         + "v2/N.class: has native methods, whose library needs the new name\n"
         + "v2/N.class: was read from N.class, which isn't the path that its name gives\n"
   })
@@ -211,6 +211,6 @@ test "a package's name can't forge a line of the report" with scenarios {
   with_tool(() => {
     bytes = class_with_constants("A", "class:com/old/a?b/A class:v2/a?b/A")
     write_file("A.class", bytes.replace("a?b", "a\nb"))
-    expect run_command("-r com.old=v2 A.class -o out").stdout == joined_line("A.class", "v2.a�b")
+    expect run_command("-r com.old=v2 A.class -o out").stdout == collision_line("A.class", "v2.a�b")
   })
 }

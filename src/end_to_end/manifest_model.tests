@@ -32,7 +32,7 @@ fn ManifestSample.text(self) -> Text {
   if @is_last_line_ended { whole } else { whole.trim_end() }
 }
 
-// A manifest's headers in small letters. Only those of the main section have their lines joined.
+// A manifest's headers in small letters. Only those of the main section are unfolded.
 data Sections { main: List<Text>, later: Text }
 
 fn sections_of(manifest: Str) -> Sections {
