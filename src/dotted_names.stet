@@ -1,5 +1,5 @@
 // Renames classes where a text file names them, as a service file or a manifest does.
-import ./packages { Move }
+import ./packages { Utf8Renamer }
 
 pub const line_ends = ascii_set("\r\n")
 
@@ -19,17 +19,16 @@ pub fn Edited.keep(edit self, bytes: [u8]) {
 }
 
 // Adds a class's name, which may have white space around it.
-pub fn Edited.add_spaced_name(edit self, moves: [Move], spaced: [u8]) {
+pub fn Edited.add_spaced_name(edit self, renamer: Utf8Renamer, spaced: [u8]) {
   start = spaced.skip(0, white_space)
   name = spaced[start..].trim_end_chars(white_space)
   @keep(spaced[..start])
-  @add_name(moves, name)
+  @add_name(renamer, name)
   @keep(spaced[start + name.size..])
 }
 
-// `moves` are in UTF-8, as the text is.
-pub fn Edited.add_name(edit self, moves: [Move], name: [u8]) {
-  renamed = packages.rename_dotted_class(moves, name)
+pub fn Edited.add_name(edit self, renamer: Utf8Renamer, name: [u8]) {
+  renamed = renamer.rename_dotted(name)
   @text.extend(renamed)
 
   // Text such as factory=com.old.A isn't really a name, so what renaming missed is still searched.

@@ -1,7 +1,7 @@
 // Where each file goes in the output folder. A path is relative to its input or to the output.
 import system
 import ./modified_utf8
-import ./packages { Move }
+import ./packages { Move, Utf8Renamer }
 
 pub data ClassLocation {
   // The folder that the class's packages start in: "", or one such as "WEB-INF/classes/".
@@ -37,8 +37,7 @@ pub fn is_misplaced(path: Str, name: [u8]) -> Bool {
 // A class finds a resource by a path relative to its own package, so the two move together.
 pub fn locate_resource(path: Str, roots: Set<Text>, moves: [Move]) -> Text {
   root = root_of(path, roots)
-  in_utf8 = packages.in_utf8(moves)
-  renamed = packages.rename_class(in_utf8, system.raw_name_bytes(path[root.size..]))
+  renamed = Utf8Renamer(moves).rename_path(system.raw_name_bytes(path[root.size..]))
   "{root}{system.decode_file_name(renamed)}"
 }
 

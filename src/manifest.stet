@@ -1,7 +1,7 @@
 // Reads and edits a jar's manifest. That's a list of headers, whose main section ends at the first
 // empty line. A line that starts with a space continues the one above.
 import ./dotted_names { Edited }
-import ./packages { Move }
+import ./packages { Move, Utf8Renamer }
 
 const main_class = "Main-Class:"
 const class_path = "Class-Path:"
@@ -12,7 +12,7 @@ const default_ending = "\r\n"
 
 // Renames the main class.
 pub fn rename(moves: [Move], contents: [u8]) -> Edited {
-  in_utf8 = packages.in_utf8(moves)
+  renamer = Utf8Renamer(moves)
   var edited = Edited {}, section = main_section(contents)
   while section.next() is some(header) {
     if not header.has_name(main_class) {
@@ -22,7 +22,7 @@ pub fn rename(moves: [Move], contents: [u8]) -> Edited {
 
     var line = Edited {}
     line.keep(header.unfolded[..main_class.size])
-    line.add_spaced_name(in_utf8, header.unfolded[main_class.size..])
+    line.add_spaced_name(renamer, header.unfolded[main_class.size..])
     edited.rest.extend(line.rest + header.ending)
     edited.text.extend(
       if line.text == header.unfolded {

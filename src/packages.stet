@@ -1,5 +1,5 @@
 // Which packages move where. Names are held as class files hold them: in modified UTF-8, with
-// slashes between their parts.
+// slashes between their parts. For a name in plain UTF-8, use a Utf8Renamer.
 import system
 import ./modified_utf8
 
@@ -47,15 +47,6 @@ fn is_package_part(part: Str) -> Bool { not part.is_empty() and part.bytes.all(i
 
 pub fn is_package_byte(byte: u8) -> Bool {
   byte.is_letter() or byte.is_digit() or byte is '_' | '$' | '-' or byte >= 0x80
-}
-
-// For a path or a text file. It's the moves that are converted, since other bytes may not survive
-// the trip there and back.
-pub fn in_utf8(moves: [Move]) -> List<Move> {
-  moves.map(move => Move {
-    from: modified_utf8.to_utf8(move.from),
-    to: modified_utf8.to_utf8(move.to),
-  })
 }
 
 // A package's name as the user reads it.
@@ -155,7 +146,7 @@ spec fn with_slashes(name: [u8]) -> [u8] {
 }
 
 // The same for a name such as com.old.Widget. Java's launcher takes slashes too, so those are kept.
-pub fn rename_dotted_class(moves: [Move], name: [u8]) -> List<u8> {
+fn rename_dotted_class(moves: [Move], name: [u8]) -> List<u8> {
   claim with_slashes(result) == with_slashes(new_name(moves, with_slashes(name)))
   claim if not name.has('/') { not result.has('/') }
 
@@ -171,6 +162,27 @@ pub fn rename_package(moves: [Move], package: [u8]) -> List<u8> {
 
   renamed = rename_class(moves, concat([package, "/"]))
   renamed[..renamed.size - 1]
+}
+
+// Renames in a path or a text file, which are in plain UTF-8. It's the moves that are converted,
+// since other bytes may not survive the trip there and back. They're private, so that they can't be
+// taken for a class file's.
+pub type Utf8Renamer { converted: List<Move> }
+
+pub fn Utf8Renamer.new(moves: [Move]) -> Utf8Renamer {
+  converted = moves.map(move => Move {
+    from: modified_utf8.to_utf8(move.from),
+    to: modified_utf8.to_utf8(move.to),
+  })
+
+  Utf8Renamer { converted }
+}
+
+// A file such as com/old/a.txt moves as a class there would.
+pub fn Utf8Renamer.rename_path(self, path: [u8]) -> List<u8> { rename_class(@converted, path) }
+
+pub fn Utf8Renamer.rename_dotted(self, name: [u8]) -> List<u8> {
+  rename_dotted_class(@converted, name)
 }
 
 // The new packages that two or more of `old_packages` become, in the order of their UTF-8.

@@ -1,7 +1,7 @@
 // A service file has the name of a class, and lists the classes that provide it, one on each line.
 import system
 import ./dotted_names { Edited }
-import ./packages { Move }
+import ./packages { Move, Utf8Renamer }
 
 // Renames the last part of a service file's path.
 pub fn rename_path(moves: [Move], path: Str) -> Edited {
@@ -9,7 +9,7 @@ pub fn rename_path(moves: [Move], path: Str) -> Edited {
   name = bytes.cut_last('/').1 else bytes
   var edited = Edited {}
   edited.keep(bytes[..bytes.size - name.size])
-  edited.add_name(packages.in_utf8(moves), name)
+  edited.add_name(Utf8Renamer(moves), name)
   edited
 }
 
@@ -18,12 +18,12 @@ pub fn new_path(moves: [Move], path: Str) -> Text {
 }
 
 pub fn rename(moves: [Move], contents: [u8]) -> Edited {
-  in_utf8 = packages.in_utf8(moves)
+  renamer = Utf8Renamer(moves)
   var edited = Edited {}, unread = contents
   while not unread.is_empty() {
     line = unread.first_items(unread.find_in_or_end(dotted_names.line_ends) + 1)
     name_end = line.find_or_end('#')
-    edited.add_spaced_name(in_utf8, line[..name_end])
+    edited.add_spaced_name(renamer, line[..name_end])
     edited.keep(line[name_end..])
     unread = unread[line.size..]
   }
