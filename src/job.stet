@@ -213,10 +213,16 @@ spec fn Job.has_added(
   }
 }
 
-// Adds a file that's copied unchanged, unless it's a signature. Add these after the classes, which
-// show where packages start.
+// A signature no longer holds after renaming.
+pub fn Job.leave_out_signature(edit self, input: InputFile) {
+  claim @has_left_out(old self, Finding.signature_left_out(input.container).line(input.path))
+
+  @leave_out(input.path, sha256.sha256(input.contents), :signature_left_out(input.container))
+}
+
+// Adds a file that's copied unchanged. Add these after the classes, which show where packages
+// start.
 pub fn Job.add_resource(edit self, take input: InputFile) -> OutputFile? {
-  claim if succeeds and result is some(file) { file.contents == (old input).contents }
   claim @report.starts_with(old @report)
   claim if succeeds {
     file = old input
@@ -224,25 +230,7 @@ pub fn Job.add_resource(edit self, take input: InputFile) -> OutputFile? {
     path = layout.locate_resource(file.path, old @roots, moves)
     in_name = (old self).package_left_in(file.path, path != file.path)
     due = due_for_file(in_name, file.contents, search.first_package_in_file(moves, file.contents))
-    if meta_inf.kind_of(file.path) is :signature {
-      result is none
-        and @has_left_out(old self, Finding.signature_left_out(file.container).line(file.path))
-    } else {
-      @has_added(old self, file, path, file.contents, due, result)
-    }
-  }
-
-  claim if succeeds and result is some(file) {
-    if search.file_has_old_name(@settings.moves, file.contents) {
-      any package: Text {
-        @report.ends_with(Finding.in_file_contents(package).line(file.path))
-      }
-    }
-  }
-
-  if meta_inf.kind_of(input.path) is :signature {
-    @leave_out(input.path, sha256.sha256(input.contents), :signature_left_out(input.container))
-    return none
+    @has_added(old self, file, path, file.contents, due, result)
   }
 
   path = layout.locate_resource(input.path, @roots, @settings.moves)

@@ -223,11 +223,16 @@ fn rename_all<E>(sources: [Source], skipped: Skips, edit work: Job, save: fn(Out
   claim before Job.add_class(_, file) { not skipped.covers(file.path) }
   claim before Job.add_manifest(_, file, _) { not skipped.covers(file.path) }
   claim before Job.add_resource(_, file) { not skipped.covers(file.path) }
+  claim before Job.leave_out_signature(_, file) { not skipped.covers(file.path) }
   claim before Job.add_service(_, files) {
     every file in files { not skipped.covers(file.path) }
   }
 
-  // Each one is listed.
+  // A signature is never copied, and no other file is left out as one.
+  claim before Job.add_resource(_, file) { meta_inf.kind_of(file.path) is not :signature }
+  claim before Job.leave_out_signature(_, file) { meta_inf.kind_of(file.path) is :signature }
+
+  // Each skipped file is listed.
   claim if succeeds {
     every source in sources {
       if skipped.covers(source.path) { work.lists_as_skipped(source.container, source.path) }
@@ -255,7 +260,11 @@ fn rename_all<E>(sources: [Source], skipped: Skips, edit work: Job, save: fn(Out
         )
       }
       :manifest => work.add_manifest(source.read(), is_multi_release)
-      :signature | :metadata | :resource => work.add_resource(source.read())
+      :signature => {
+        work.leave_out_signature(source.read())
+        continue
+      }
+      :metadata | :resource => work.add_resource(source.read())
     }
 
     if output is some(file) { save(file) }
