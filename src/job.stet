@@ -14,6 +14,7 @@ import ./packages { Move }
 import ./placement
 import ./reader
 import ./renamer { Settings }
+import ./report { Report, lines }
 import ./services
 import ./spellings
 import ./search
@@ -29,22 +30,16 @@ pub type Job {
   class_count: Int = 0,
   changed_count: Int = 0,
   resource_count: Int = 0,
-  // A line for each finding so far.
-  pub readonly report: Text = "",
-  // The line and the identity of each file that was left out, in order.
-  left_out: Set<(Text, Identity)> = Set(),
+  pub readonly report: Report = Report(),
 }
-  // A file that's in the output stays as it is, and one that was left out stays listed.
+  // A file that's in the output stays as it is, and no line of the report is lost.
   claim every method {
     (every path, file in old @occupants { @occupants.get(path)?.digest == file.digest })
-      and every listed in old @left_out { @left_out.has(listed) }
+      and @report.extends(old @report)
   }
 
 // Files are compared by their SHA-256, so that an output folder needn't be held in memory.
 type Digest = [u8; 32]
-
-// What tells apart two files that get the same line. A skipped file's contents aren't compared.
-type Identity = contents(Digest) | position(Int)
 
 data Occupant {
   // The input that it came from.
@@ -52,8 +47,6 @@ data Occupant {
   digest: Digest,
   // Whether it's kept in place of any later metadata with the same path.
   is_metadata: Bool = false,
-  // What has been reported of it, or of its equal copies.
-  findings: Set<Finding> = Set(),
 }
 
 pub data InputFile {
@@ -73,10 +66,6 @@ pub data Refusal { origin: Text, reason: Text }
 
 pub fn Job.new(settings: Settings) -> Job { Job { settings } }
 
-spec fn lines(found: [Finding], path: Str) -> [u8] {
-  found.flat_map(finding => finding.line(path).bytes)
-}
-
 spec fn due_if(is_due: Bool, finding: Finding) -> [Finding] {
   if is_due { [finding] } else { [] }
 }
@@ -87,8 +76,7 @@ spec fn due_for(found: Finding?) -> [Finding] {
 
 // The lines for `found`, less any that an earlier copy of the file at `path` got.
 spec fn Job.new_lines(self, found: [Finding], path: Str) -> [u8] {
-  earlier = @occupants.get(path) else return lines(found, path)
-  lines(found.filter(finding => not earlier.findings.has(finding)), path)
+  if @occupants.has(path) { @report.new_lines(found, path) } else { lines(found, path) }
 }
 
 // These contents are now at `path`. Either it was free and `output` is that file, or they were
@@ -117,11 +105,11 @@ pub fn Job.add_class(edit self, input: InputFile) -> OutputFile? {
       + due_if(needs_new_library, :native_methods)
       + due_if(is_misplaced, :wrong_path(input.path))
     @has_kept(old self, location.path, renamed.bytes, result)
-      and identical(@left_out, old @left_out)
-      and @report.bytes
-        == old @report.bytes
-          + (old self).new_lines(due, location.path)
-          + (if (old @roots).has(location.root) { [] } else { root_line(moves, location.root) })
+      and @report.has_gained(
+        old @report,
+        (old self).new_lines(due, location.path)
+          + (if (old @roots).has(location.root) { [] } else { root_line(moves, location.root) }),
+      )
       and every root: Text {
         @roots.has(root) == ((old @roots).has(root) or root == location.root)
       }
@@ -163,16 +151,17 @@ spec fn root_line(moves: [Move], root: Str) -> [u8] {
 
 // A root never moves, so an old name in it is reported, once for all the files below it.
 fn Job.add_root(edit self, root: Str) {
-  claim @report.bytes
-    == old @report.bytes
-      + (if (old @roots).has(root) { [] } else { root_line(@settings.moves, root) })
+  claim @report.has_gained(
+    old @report,
+    if (old @roots).has(root) { [] } else { root_line(@settings.moves, root) },
+  )
   claim every other: Text {
     @roots.has(other) == ((old @roots).has(other) or other == root)
   }
 
   if not @roots.add(root) { return }
   if search.first_package_in(@settings.moves, layout.as_name(root)) is some(package) {
-    @report.add(Finding.in_file_name(package).line(root))
+    @report.add(root, [:in_file_name(package)])
   }
 }
 
@@ -182,13 +171,6 @@ spec fn due_for_file(in_name: Text?, contents: [u8], in_rest: Text?) -> [Finding
   due_for(in_name.map(package => Finding.in_file_name(package)))
     + due_if(contents is [0x50, 0x4b, 0x03, 0x04, ..] | [0x1f, 0x8b, ..], :compressed_file)
     + due_for(in_rest.map(package => Finding.in_file_contents(package)))
-}
-
-// This job is `before`, with a line at the end for a file that's left out, and no other.
-spec fn Job.has_left_out(self, before: Job, line: Str) -> Bool {
-  @report == before.report
-    and (any listed in @left_out { listed.0 == line })
-    and every listed in @left_out { listed.0 == line or before.left_out.has(listed) }
 }
 
 // This job is `before`, after it took in `input`, whose new path and contents are given.
@@ -205,25 +187,30 @@ spec fn Job.has_added(
     first.is_metadata
       and meta_inf.kind_of(input.path) is :manifest | :metadata
       and output is none
-      and @has_left_out(before, Finding.copy_left_out(input.container).line(path))
+      and @report.has_left_out(before.report, Finding.copy_left_out(input.container).line(path))
   } else {
     @has_kept(before, path, contents, output)
-      and identical(@left_out, before.left_out)
-      and @report.bytes == before.report.bytes + before.new_lines(due, path)
+      and @report.has_gained(before.report, before.new_lines(due, path))
   }
 }
 
 // A signature no longer holds after renaming.
 pub fn Job.leave_out_signature(edit self, input: InputFile) {
-  claim @has_left_out(old self, Finding.signature_left_out(input.container).line(input.path))
+  claim @report.has_left_out(
+    old @report,
+    Finding.signature_left_out(input.container).line(input.path),
+  )
 
-  @leave_out(input.path, sha256.sha256(input.contents), :signature_left_out(input.container))
+  @report.leave_out(
+    input.path,
+    :signature_left_out(input.container),
+    :digest(sha256.sha256(input.contents)),
+  )
 }
 
 // Adds a file that's copied unchanged. Add these after the classes, which show where packages
 // start.
 pub fn Job.add_resource(edit self, take input: InputFile) -> OutputFile? {
-  claim @report.starts_with(old @report)
   claim if succeeds {
     file = old input
     moves = (old @settings).moves
@@ -316,22 +303,21 @@ fn rename_and_join(moves: [Move], inputs: [InputFile]) -> Edited {
 }
 
 pub spec fn Job.lists_as_skipped(self, container: Str, path: Str) -> Bool {
-  any listed in @left_out { listed.0 == Finding.skipped(container).line(path) }
+  @report.lists_as_left_out(Finding.skipped(container).line(path))
 }
 
 // Lists a file that the user asked to leave out. `position` is its place among its container's
 // files.
 pub fn Job.skip(edit self, container: Str, path: Str, position: Int) {
   // It gets its line, and has no other effect.
-  claim @has_left_out(old self, Finding.skipped(container).line(path))
-  claim identical(self, Job { ..old self, left_out: @left_out })
+  claim @report.has_left_out(old @report, Finding.skipped(container).line(path))
+  claim identical(self, Job { ..old self, report: @report })
 
-  @left_out.add((Finding.skipped(container).line(path), :position(position)))
+  @report.leave_out(path, :skipped(container), :position(position))
 }
 
 // Adds a file that isn't a class, and already has its new contents.
 fn Job.add_file(edit self, take input: InputFile, path: Str, found: [Finding]) -> OutputFile? {
-  claim @report.starts_with(old @report)
   claim if succeeds {
     @has_added(old self, old input, path, (old input).contents, found, result)
   }
@@ -340,7 +326,7 @@ fn Job.add_file(edit self, take input: InputFile, path: Str, found: [Finding]) -
   is_metadata = meta_inf.kind_of(input.path) is :manifest | :metadata
   occupant = Occupant { origin: input.origin, digest, is_metadata }
   if @gives_way(path, occupant) {
-    @leave_out(path, digest, :copy_left_out(input.container))
+    @report.leave_out(path, :copy_left_out(input.container), :digest(digest))
     return none
   }
 
@@ -370,10 +356,6 @@ fn Job.gives_way(self, path: Str, file: Occupant) -> Bool {
   first.is_metadata and file.is_metadata and first.digest != file.digest
 }
 
-fn Job.leave_out(edit self, path: Str, digest: Digest, why: Finding) {
-  @left_out.add((why.line(path), :contents(digest)))
-}
-
 // An old package that a resource's `path` mentions. If it has moved, that leaves out the package
 // that it moved with, and its root, which has a line of its own.
 fn Job.package_left_in(self, path: Str, has_moved: Bool) -> Text? {
@@ -392,35 +374,24 @@ fn Job.package_after_start(self, name: [u8]) -> Text? {
 
 // Gives `path` to `file` and reports what was found in it. Returns false if an equal copy is there.
 fn Job.admit(edit self, path: Str, take file: Occupant, found: [Finding]) -> Bool {
-  proved require file.findings.is_empty()
-  claim @report.starts_with(old @report)
   claim if succeeds {
     result == not (old @occupants).has(path)
       and @occupants.get(path)?.digest == (old file).digest
-      and @report.bytes == old @report.bytes + (old self).new_lines(found, path)
+      and @report.has_gained(old @report, (old self).new_lines(found, path))
   }
 
   claim if succeeds and (old @occupants).get(path) is some(first) {
     first.digest == (old file).digest
   }
 
-  // No path is taken but this one, and only what was found counts as reported.
+  // No path is taken but this one.
   claim every other: Text {
     other == path or identical(@occupants.get(other), (old @occupants).get(other))
   }
 
-  claim if succeeds and @occupants.get(path) is some(now) {
-    every finding: Finding {
-      now.findings.has(finding)
-        == (found.has(finding)
-          or ((old @occupants).get(path) is some(first) and first.findings.has(finding)))
-    }
-  }
-
-  edit first = @occupants.get(path) else {
+  first = @occupants.get(path) else {
     @reserve_folders(path, file.origin)
-    @note_all(path, found)
-    file.findings.extend(found)
+    @report.add(path, found)
     @occupants[path] = file
     return true
   }
@@ -430,16 +401,8 @@ fn Job.admit(edit self, path: Str, take file: Occupant, found: [Finding]) -> Boo
     fail Refusal { origin: file.origin, reason }
   }
 
-  unreported = found.filter(finding => not first.findings.has(finding))
-  first.findings.extend(found)
-  @note_all(path, unreported)
+  @report.add_unreported(path, found)
   false
-}
-
-fn Job.note_all(edit self, path: Str, found: [Finding]) {
-  claim @report.bytes == old @report.bytes + lines(found, path)
-
-  for finding in found { @report.add(finding.line(path)) }
 }
 
 fn Job.reserve_folders(edit self, path: Str, origin: Str) {
@@ -454,16 +417,6 @@ fn Job.reserve_folders(edit self, path: Str, origin: Str) {
 
     @folder_origins[folder] = origin
   }
-}
-
-// The files that were left out come last.
-pub fn Job.whole_report(self) -> Text {
-  claim result.starts_with(@report)
-  claim every listed in @left_out { result.contains(listed.0) }
-
-  var whole = @report
-  for (line, _) in @left_out { whole.add(line) }
-  whole
 }
 
 pub fn Job.summary(self) -> Text {

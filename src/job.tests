@@ -37,7 +37,7 @@ test "an output path with an old name is reported, or else a folder above it is"
     written(work.add_resource(input_file(other_path, []))).path,
   ]
 
-  listed = work.report.lines().map(line => line.cut(':').0)
+  listed = work.report.text.lines().map(line => line.cut(':').0)
   expect listed.all(has_old_name)
   for path in paths {
     expect listed.any(it => path.starts_with(it)) == has_old_name(path)
@@ -47,7 +47,7 @@ test "an output path with an old name is reported, or else a folder above it is"
 fn reports_contents(contents: [u8]) -> Bool {
   var work = new_job()
   _ = work.add_resource(input_file("a", contents))
-  not work.report.is_empty()
+  not work.report.text.is_empty()
 }
 
 table Start | text: Str      | is_old: Bool {
@@ -151,13 +151,13 @@ test "a class is reported just if it wasn't where a class loader looks" (name: W
   var work = new_job()
   _ = work.add_class(input_file(path, class(slashed(name))))
   line = "{slashed(name)}.class: was read from {path}, which isn't the path that its name gives\n"
-  expect work.report == if at.last_items(name.size) == name { "" } else { line }
+  expect work.report.text == if at.last_items(name.size) == name { "" } else { line }
 }
 
 test "the path that a class was read from can't forge a line of the report" {
   var work = new_job()
   _ = work.add_class(input_file("a\nb.class", class("A")))
-  expect work.report
+  expect work.report.text
     == "A.class: was read from a�b.class, which isn't the path that its name gives\n"
 }
 
@@ -182,14 +182,14 @@ test "just a class that moves and has a native method is reported" (
   var work = new_job()
   _ = work.add_class(input_file("", class(name, member_table(fields), member_table(methods))))
   line = "v2/N.class: has native methods, whose library needs the new name\n"
-  expect work.report == if is_moved and methods.any(it => it.is_native) { line } else { "" }
+  expect work.report.text == if is_moved and methods.any(it => it.is_native) { line } else { "" }
 }
 
 test "the line for native methods follows a class's others, and comes before its folder's" {
   bytes = class("com/old/N", methods: "1 hex:0100 text:m text:()V 1 Odd( )")
   var work = new_job()
   _ = work.add_class(input_file("com.old/com/old/N.class", bytes))
-  expect work.report == """
+  expect work.report.text == """
     com.old/v2/N.class: unfamiliar attribute "Odd" was copied unchanged
     com.old/v2/N.class: has native methods, whose library needs the new name
     com.old/: file name mentions com.old
@@ -234,7 +234,7 @@ fn report_with(site: Site, text: Str) -> Text {
       work.add_class(input_file("", class("A", attributes: "1 SourceDebugExtension( tag:{text} )")))
   }
 
-  work.report
+  work.report.text
 }
 
 test "a text is reported just if it has a mention as it is, or when it's spelled plainly" (
@@ -259,7 +259,7 @@ test "in a file's name or after a length, a package that's spelled plainly is th
     [0],
     "Aorg.lib",
   ])))
-  expect work.report == """
+  expect work.report.text == """
     v2/-Dcom.old org.lib: file name mentions org.lib
     v2/-Dcom.old org.lib: file mentions org.lib
 
@@ -275,7 +275,7 @@ test "a copy that's equal after renaming adds nothing, and a line that both get 
   expect work.add_resource(input_file("v2/a.txt", "com.old")) is not none
   expect work.add_resource(input_file("com/old/a.txt", "com.old")) is none
   expect work.summary() == "changed 1 of 1 class, and copied 1 other file"
-  expect work.report == """
+  expect work.report.text == """
     v2/A.class: unfamiliar attribute "Odd" was copied unchanged
     v2/a.txt: file mentions com.old
 
@@ -285,7 +285,8 @@ test "a copy that's equal after renaming adds nothing, and a line that both get 
 test "an equal copy still gets a line that the first didn't, once" {
   var work = new_job()
   for path in ["A.class", "B.class", "B.class"] { _ = work.add_class(input_file(path, class("A"))) }
-  expect work.report == "A.class: was read from B.class, which isn't the path that its name gives\n"
+  expect work.report.text
+    == "A.class: was read from B.class, which isn't the path that its name gives\n"
 }
 
 test "two classes with one name are refused if they differ" {

@@ -284,7 +284,7 @@ fn main() -> u8 {
   // saved the output and printed the whole report.
   claim if result == 0 { run returned _ or cli.report returned 0 }
   claim if result == 0 {
-    every run returned finished { io.printed() == finished.whole_report().bytes }
+    every run returned finished { io.printed() == finished.report.whole().bytes }
   }
 
   options = cli.read<Options>("repackage") catch e { return cli.report(e) }
@@ -300,7 +300,7 @@ fn main() -> u8 {
     }
   }
 
-  io.write_stdout(finished.whole_report()) catch e {
+  io.write_stdout(finished.report.whole()) catch e {
     return exit_with(
       exit_report_lost,
       "the output was saved, but its report was lost: {e.unquoted()}",
