@@ -4,6 +4,7 @@ import ./body_format
 import ./class_file
 import ./dotted_names { Edited }
 import ./findings { Finding }
+import ./inputs { InputFile, Refusal }
 import ./jar_format { manifest_path }
 import ./layout
 import ./manifest
@@ -49,20 +50,7 @@ data Occupant {
   is_metadata: Bool = false,
 }
 
-pub data InputFile {
-  // The jar or the folder that it's in, as that was named.
-  container: Text,
-  // What to call it in a message.
-  origin: Text,
-  // Its path below the folder that was named. This is empty if the file itself was named.
-  path: Text,
-  contents: List<u8>,
-}
-
 pub data OutputFile { path: Text, contents: List<u8> }
-
-// An input that can't be renamed.
-pub data Refusal { origin: Text, reason: Text }
 
 pub fn Job.new(settings: Settings) -> Job { Job { settings } }
 
@@ -98,12 +86,13 @@ pub fn Job.add_class(edit self, input: InputFile) -> OutputFile? {
     file = class_file.read(input.contents)
     renamed = renamer.rename(file, old @settings)
     new_name = packages.rename_class(moves, file.name)
-    location = layout.locate_class(input.path, file.name, new_name)
+    location = layout.locate_class(input.origin.path, file.name, new_name)
     needs_new_library = new_name != file.name and body_format.has_native_method(input.contents)
-    is_misplaced = not input.path.is_empty() and not layout.is_path_of(file.name, input.path)
+    is_misplaced =
+      not input.origin.path.is_empty() and not layout.is_path_of(file.name, input.origin.path)
     due = renamed.findings
       + due_if(needs_new_library, :native_methods)
-      + due_if(is_misplaced, :wrong_path(input.path))
+      + due_if(is_misplaced, :wrong_path(input.origin.path))
     @has_kept(old self, location.path, renamed.bytes, result)
       and @report.has_gained(
         old @report,
@@ -116,7 +105,7 @@ pub fn Job.add_class(edit self, input: InputFile) -> OutputFile? {
   }
 
   file = class_file.read(input.contents) catch damage {
-    fail Refusal { origin: input.origin, reason: "{damage.message}" }
+    fail Refusal { name: input.origin.name, reason: "{damage.message}" }
   }
 
   renamed = renamer.rename(file, @settings) catch e {
@@ -125,16 +114,18 @@ pub fn Job.add_class(edit self, input: InputFile) -> OutputFile? {
       placement.Overflow(overflow) => "{overflow.message}"
     }
 
-    fail Refusal { origin: input.origin, reason }
+    fail Refusal { name: input.origin.name, reason }
   }
 
   new_name = packages.rename_class(@settings.moves, file.name)
-  location = layout.locate_class(input.path, file.name, new_name)
+  location = layout.locate_class(input.origin.path, file.name, new_name)
   var found = renamed.findings
   if file.has_native_method and new_name != file.name { found.push(:native_methods) }
-  if layout.is_misplaced(input.path, file.name) { found.push(:wrong_path(input.path)) }
+  if layout.is_misplaced(input.origin.path, file.name) {
+    found.push(:wrong_path(input.origin.path))
+  }
 
-  occupant = Occupant { origin: input.origin, digest: sha256.sha256(renamed.bytes) }
+  occupant = Occupant { origin: input.origin.name, digest: sha256.sha256(renamed.bytes) }
   is_first = @admit(location.path, occupant, found)
   @add_root(location.root)
   if not is_first { return none }
@@ -185,9 +176,12 @@ spec fn Job.has_added(
 ) -> Bool {
   if before.occupants.get(path) is some(first) and first.digest != sha256.sha256(contents) {
     first.is_metadata
-      and meta_inf.kind_of(input.path) is :manifest | :metadata
+      and meta_inf.kind_of(input.origin.path) is :manifest | :metadata
       and output is none
-      and @report.has_left_out(before.report, Finding.copy_left_out(input.container).line(path))
+      and @report.has_left_out(
+        before.report,
+        Finding.copy_left_out(input.origin.container).line(path),
+      )
   } else {
     @has_kept(before, path, contents, output)
       and @report.has_gained(before.report, before.new_lines(due, path))
@@ -198,12 +192,12 @@ spec fn Job.has_added(
 pub fn Job.leave_out_signature(edit self, input: InputFile) {
   claim @report.has_left_out(
     old @report,
-    Finding.signature_left_out(input.container).line(input.path),
+    Finding.signature_left_out(input.origin.container).line(input.origin.path),
   )
 
   @report.leave_out(
-    input.path,
-    :signature_left_out(input.container),
+    input.origin.path,
+    :signature_left_out(input.origin.container),
     :digest(sha256.sha256(input.contents)),
   )
 }
@@ -214,14 +208,14 @@ pub fn Job.add_resource(edit self, take input: InputFile) -> OutputFile? {
   claim if succeeds {
     file = old input
     moves = (old @settings).moves
-    path = layout.locate_resource(file.path, old @roots, moves)
-    in_name = (old self).package_left_in(file.path, path != file.path)
+    path = layout.locate_resource(file.origin.path, old @roots, moves)
+    in_name = (old self).package_left_in(file.origin.path, path != file.origin.path)
     due = due_for_file(in_name, file.contents, search.first_package_in_file(moves, file.contents))
     @has_added(old self, file, path, file.contents, due, result)
   }
 
-  path = layout.locate_resource(input.path, @roots, @settings.moves)
-  in_name = @package_left_in(input.path, path != input.path)
+  path = layout.locate_resource(input.origin.path, @roots, @settings.moves)
+  in_name = @package_left_in(input.origin.path, path != input.origin.path)
   found = @review_file(in_name, input.contents, input.contents)
   @add_file(input, path, found)
 }
@@ -232,8 +226,8 @@ pub fn Job.add_manifest(edit self, input: InputFile, is_multi_release: Bool) -> 
     moves = (old @settings).moves
     compared = manifest.rename(moves, input.contents).text
     written = new_manifest(moves, input.contents, is_multi_release)
-    path = (old self).locate_manifest(input.path, is_multi_release)
-    in_name = (old self).package_left_in(input.path, path != input.path)
+    path = (old self).locate_manifest(input.origin.path, is_multi_release)
+    in_name = (old self).package_left_in(input.origin.path, path != input.origin.path)
     in_rest = search.first_package_in_file(moves, manifest.text_to_search(written.rest))
     due = due_for_file(in_name, written.text, in_rest)
       + due_if(path == manifest_path and manifest.has_class_path(written.text), :class_path)
@@ -250,8 +244,8 @@ pub fn Job.add_manifest(edit self, input: InputFile, is_multi_release: Bool) -> 
   // Copies are compared before Multi-Release is set.
   compared = manifest.rename(@settings.moves, input.contents).text
   written = new_manifest(@settings.moves, input.contents, is_multi_release)
-  path = @locate_manifest(input.path, is_multi_release)
-  in_name = @package_left_in(input.path, path != input.path)
+  path = @locate_manifest(input.origin.path, is_multi_release)
+  in_name = @package_left_in(input.origin.path, path != input.origin.path)
   var found = @review_file(in_name, written.text, manifest.text_to_search(written.rest))
   if path == manifest_path and manifest.has_class_path(written.text) { found.push(:class_path) }
 
@@ -270,36 +264,43 @@ fn Job.locate_manifest(self, path: Str, is_multi_release: Bool) -> Text {
 }
 
 // Adds all the service files that have one path after renaming, as one file.
-pub fn Job.add_service(edit self, inputs: [InputFile]) -> OutputFile? {
-  require not inputs.is_empty()
+pub fn Job.add_service(edit self, files: [InputFile]) -> OutputFile? {
+  require not files.is_empty()
   claim if succeeds {
     moves = (old @settings).moves
-    first = inputs[0]
-    joined = rename_and_join(moves, inputs)
-    rest_of_path = modified_utf8.from_utf8(services.rename_path(moves, first.path).rest)
+    first = files[0]
+    joined = rename_and_join(moves, files)
+    rest_of_path = modified_utf8.from_utf8(services.rename_path(moves, first.origin.path).rest)
     in_name = search.first_package_in(moves, rest_of_path)
     due = due_for_file(in_name, joined.text, search.first_package_in_file(moves, joined.rest))
-    @has_added(old self, first, services.new_path(moves, first.path), joined.text, due, result)
+    @has_added(
+      old self,
+      first,
+      services.new_path(moves, first.origin.path),
+      joined.text,
+      due,
+      result,
+    )
   }
 
   moves = @settings.moves
-  first = inputs[0]
-  joined = rename_and_join(moves, inputs)
-  rest_of_path = modified_utf8.from_utf8(services.rename_path(moves, first.path).rest)
+  first = files[0]
+  joined = rename_and_join(moves, files)
+  rest_of_path = modified_utf8.from_utf8(services.rename_path(moves, first.origin.path).rest)
   found = @review_file(search.first_package_in(moves, rest_of_path), joined.text, joined.rest)
   @add_file(
     InputFile { ..first, contents: joined.text },
-    services.new_path(moves, first.path),
+    services.new_path(moves, first.origin.path),
     found,
   )
 }
 
-fn rename_and_join(moves: [Move], inputs: [InputFile]) -> Edited {
-  claim every input in inputs {
+fn rename_and_join(moves: [Move], files: [InputFile]) -> Edited {
+  claim every input in files {
     services.has_lines(result.text, services.rename(moves, input.contents).text)
   }
 
-  services.join(inputs.map(input => services.rename(moves, input.contents)))
+  services.join(files.map(input => services.rename(moves, input.contents)))
 }
 
 pub spec fn Job.lists_as_skipped(self, container: Str, path: Str) -> Bool {
@@ -323,10 +324,10 @@ fn Job.add_file(edit self, take input: InputFile, path: Str, found: [Finding]) -
   }
 
   digest = sha256.sha256(input.contents)
-  is_metadata = meta_inf.kind_of(input.path) is :manifest | :metadata
-  occupant = Occupant { origin: input.origin, digest, is_metadata }
+  is_metadata = meta_inf.kind_of(input.origin.path) is :manifest | :metadata
+  occupant = Occupant { origin: input.origin.name, digest, is_metadata }
   if @gives_way(path, occupant) {
-    @report.leave_out(path, :copy_left_out(input.container), :digest(digest))
+    @report.leave_out(path, :copy_left_out(input.origin.container), :digest(digest))
     return none
   }
 
@@ -398,7 +399,7 @@ fn Job.admit(edit self, path: Str, take file: Occupant, found: [Finding]) -> Boo
 
   if first.digest != file.digest {
     reason = "it would be written to {path}, and so would {first.origin}"
-    fail Refusal { origin: file.origin, reason }
+    fail Refusal { name: file.origin, reason }
   }
 
   @report.add_unreported(path, found)
@@ -407,12 +408,18 @@ fn Job.admit(edit self, path: Str, take file: Occupant, found: [Finding]) -> Boo
 
 fn Job.reserve_folders(edit self, path: Str, origin: Str) {
   if @folder_origins.get(path) is some(other) {
-    fail Refusal { origin, reason: "it needs {path} to be a file, and {other} needs a folder" }
+    fail Refusal {
+      name: origin,
+      reason: "it needs {path} to be a file, and {other} needs a folder",
+    }
   }
 
   for folder in layout.folders_above(path) {
     if @occupants.get(folder)?.origin is some(other) {
-      fail Refusal { origin, reason: "it needs {folder} to be a folder, and {other} needs a file" }
+      fail Refusal {
+        name: origin,
+        reason: "it needs {folder} to be a folder, and {other} needs a file",
+      }
     }
 
     @folder_origins[folder] = origin

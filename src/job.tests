@@ -7,7 +7,7 @@ fn new_job() -> Job {
 fn written(take output: OutputFile?) -> OutputFile { output else panic("nothing was written") }
 
 fn input_file(path: Str, contents: [u8]) -> InputFile {
-  InputFile { container: "in", origin: path, path, contents }
+  InputFile { origin: inputs.Origin { container: "in", path, name: path }, contents }
 }
 
 table Folder | path: Str {
@@ -105,7 +105,7 @@ test "a file is refused just if it can't be saved beside the earlier ones" (file
   var work = new_job(), saved = List<Text>()
   for index, names in files {
     input = input_file(path_of(names), "{index}")
-    path = if names is [:old, _, ..] { "v2/{path_of(names[1..])}" } else { input.path }
+    path = if names is [:old, _, ..] { "v2/{path_of(names[1..])}" } else { input.origin.path }
     if not saved.all(other => can_share_a_folder(path, other)) {
       expect work.add_resource(input) fails Refusal { .. }
       return

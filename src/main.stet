@@ -4,10 +4,11 @@ import error
 import file_trees
 import io
 import system
+import ./inputs { InputFile, Origin, Refusal, Source }
 import ./jar_format { BadJar }
 import ./jar_reader
 import ./jar_writer
-import ./job { InputFile, Job, OutputFile, Refusal }
+import ./job { Job, OutputFile }
 import ./manifest
 import ./meta_inf
 import ./packages { Move }
@@ -54,77 +55,39 @@ const output_options = system.TreeOptions {
   allow_empty_target: true,
 }
 
-// A file to be read, and its place among its container's files. The rest is as in an InputFile.
-data Source { location: Location, position: Int = 0, container: Text, origin: Text, path: Text }
-
-type Location =
-  | on_disk(Path)
-  | in_jar(jar: Frozen<List<u8>>, jar_reader.Entry)
-  | already_read(List<u8>)
-
-fn Source.read(self) -> InputFile {
-  contents = match @location {
+fn read(source: Source) -> InputFile {
+  contents = match source.location {
     :on_disk(path) => io.read(path)
     :in_jar(jar, entry) => entry.unpack(jar.value) catch fault {
-      fail Refusal { origin: @origin, reason: fault.problem.message }
+      fail Refusal { name: source.origin.name, reason: fault.problem.message }
     }
     :already_read(contents) => copy contents
   }
 
-  InputFile { container: @container, origin: @origin, path: @path, contents }
+  InputFile { origin: source.origin, contents }
 }
-
-fn Source.kind(self) -> meta_inf.Kind { meta_inf.kind_of(@path) }
 
 fn list_sources(input: cli.File) -> List<Source> {
   if io.stat(input.path())?.kind == :folder { return list_folder(input) }
 
   // It may be a pipe, which can only be read once.
   contents = io.read(input.path())
-  if jar_reader.is_jar(contents) { return list_jar(input.text(), Frozen.of(contents)) }
-  [Source { location: :already_read(contents), container: "", origin: input.text(), path: "" }]
-}
-
-fn list_jar(name: Str, jar: Frozen<List<u8>>) -> List<Source> {
-  entries = jar_reader.list_files(jar.value) catch fault { fail refusal_of(name, fault) }
-  var sources = List<Source>()
-  for position, entry in entries {
-    sources.push(Source {
-      location: :in_jar(jar, entry),
-      position,
-      container: name,
-      origin: name_in_jar(name, entry.path),
-      path: entry.path,
-    })
-  }
-
-  sources
-}
-
-// This is how Java names an entry.
-fn name_in_jar(jar: Str, path: Str) -> Text { "{jar}!/{path}" }
-
-fn refusal_of(jar: Str, fault: BadJar) -> Refusal {
-  origin = if fault.entry is some(path) { name_in_jar(jar, path) } else { Text(jar) }
-  Refusal { origin, reason: fault.problem.message }
+  if jar_reader.is_jar(contents) { return inputs.list_jar(input.text(), Frozen.of(contents)) }
+  origin = Origin { container: "", path: "", name: input.text() }
+  [Source { origin, position: 0, location: :already_read(contents) }]
 }
 
 fn list_folder(input: cli.File) -> List<Source> {
   var sources = List<Source>()
   for entry in io.walk(input.path(), _ => true) {
-    origin = "{input.text().trim_suffix("/")}/{entry.name}"
+    name = "{input.text().trim_suffix("/")}/{entry.name}"
     if entry.stat.kind is :folder { continue }
     if entry.stat.kind is not :file {
-      fail Refusal { origin, reason: "it's a link or a special file" }
+      fail Refusal { name, reason: "it's a link or a special file" }
     }
 
-    sources.push(Source {
-      location: :on_disk(entry.path),
-      position: sources.size,
-      container: input.text(),
-      origin,
-      path: entry.name,
-    })
+    origin = Origin { container: input.text(), path: entry.name, name }
+    sources.push(Source { origin, position: sources.size, location: :on_disk(entry.path) })
   }
 
   sources
@@ -152,7 +115,7 @@ fn run(options: Options) -> Job {
   sources.sort_by(source => source.kind() is not :class)  // A Job needs the classes first.
   if options.out.text().ends_with(".jar") {
     save_jar(options.out.path(), sources, skipped, edit work) catch BadJar(fault) {
-      fail refusal_of(options.out.text(), fault)
+      fail inputs.refusal_of(options.out.text(), fault)
     }
   } else {
     file_trees.save_tree_with(options.out.path(), output_options, tree => {
@@ -171,40 +134,40 @@ fn run(options: Options) -> Job {
 // No service may lose a provider, so its file can be skipped only if the others list them all.
 fn check_providers_stay(moves: [Move], sources: [Source], skipped: Skips) {
   for _, files in files_by_service(moves, sources) {
-    if not files.any(file => skipped.covers(file.path)) { continue }
+    if not files.any(file => skipped.covers(file.origin.path)) { continue }
 
     var kept = Set<List<u8>>()
     for file in files {
-      if not skipped.covers(file.path) { kept.extend(file.new_providers(moves)) }
+      if not skipped.covers(file.origin.path) { kept.extend(new_providers(moves, file)) }
     }
 
     for file in files {
-      path = skipped.find(file.path) else continue
-      providers = file.new_providers(moves)
+      path = skipped.find(file.origin.path) else continue
+      providers = new_providers(moves, file)
       lost = providers.first_where(provider => not kept.has(provider)) else continue
       fail BadSkip {
         path,
-        reason: "the provider {lost.utf8_lossy()} in {file.origin} would be lost",
+        reason: "the provider {lost.utf8_lossy()} in {file.origin.name} would be lost",
       }
     }
   }
 }
 
-fn Source.new_providers(self, moves: [Move]) -> List<List<u8>> {
-  services.new_providers(moves, @read().contents)
+fn new_providers(moves: [Move], source: Source) -> List<List<u8>> {
+  services.new_providers(moves, read(source).contents)
 }
 
 fn files_by_service(moves: [Move], sources: [Source]) -> Map<Text, List<Source>> {
   sources
     .filter(source => source.kind() is :service)
-    .group_by(source => services.new_path(moves, source.path))
+    .group_by(source => services.new_path(moves, source.origin.path))
 }
 
 fn has_multi_release_manifest(sources: [Source], skipped: Skips) -> Bool {
   sources.any(
     source => source.kind() is :manifest
-      and not skipped.covers(source.path)
-      and manifest.is_multi_release(source.read().contents)
+      and not skipped.covers(source.origin.path)
+      and manifest.is_multi_release(read(source).contents)
   )
 }
 
@@ -220,22 +183,24 @@ fn save_jar(out: Path, sources: [Source], skipped: Skips, edit work: Job) {
 fn rename_all<E>(sources: [Source], skipped: Skips, edit work: Job, save: fn(OutputFile) fails E) {
   // Only the files that were asked for are skipped, and none of those is renamed or copied.
   claim before Job.skip(_, _, path, _) { skipped.covers(path) }
-  claim before Job.add_class(_, file) { not skipped.covers(file.path) }
-  claim before Job.add_manifest(_, file, _) { not skipped.covers(file.path) }
-  claim before Job.add_resource(_, file) { not skipped.covers(file.path) }
-  claim before Job.leave_out_signature(_, file) { not skipped.covers(file.path) }
+  claim before Job.add_class(_, file) { not skipped.covers(file.origin.path) }
+  claim before Job.add_manifest(_, file, _) { not skipped.covers(file.origin.path) }
+  claim before Job.add_resource(_, file) { not skipped.covers(file.origin.path) }
+  claim before Job.leave_out_signature(_, file) { not skipped.covers(file.origin.path) }
   claim before Job.add_service(_, files) {
-    every file in files { not skipped.covers(file.path) }
+    every file in files { not skipped.covers(file.origin.path) }
   }
 
   // A signature is never copied, and no other file is left out as one.
-  claim before Job.add_resource(_, file) { meta_inf.kind_of(file.path) is not :signature }
-  claim before Job.leave_out_signature(_, file) { meta_inf.kind_of(file.path) is :signature }
+  claim before Job.add_resource(_, file) { meta_inf.kind_of(file.origin.path) is not :signature }
+  claim before Job.leave_out_signature(_, file) { meta_inf.kind_of(file.origin.path) is :signature }
 
   // Each skipped file is listed.
   claim if succeeds {
     every source in sources {
-      if skipped.covers(source.path) { work.lists_as_skipped(source.container, source.path) }
+      if skipped.covers(source.origin.path) {
+        work.lists_as_skipped(source.origin.container, source.origin.path)
+      }
     }
   }
 
@@ -243,28 +208,28 @@ fn rename_all<E>(sources: [Source], skipped: Skips, edit work: Job, save: fn(Out
   is_multi_release = has_multi_release_manifest(sources, skipped)
   var unjoined = files_by_service(moves, sources)
   for source in sources {
-    if skipped.covers(source.path) {
+    if skipped.covers(source.origin.path) {
       // Only unpacking an entry shows whether it's damaged.
-      if source.location is :in_jar(_, _) { _ = source.read() }
-      work.skip(source.container, source.path, source.position)
+      if source.location is :in_jar(_, _) { _ = read(source) }
+      work.skip(source.origin.container, source.origin.path, source.position)
       continue
     }
 
     output = match source.kind() {
-      :class => work.add_class(source.read())
+      :class => work.add_class(read(source))
       :service => {
         // All of a service's files are added in the first one's place.
-        files = unjoined.swap_remove(services.new_path(moves, source.path)) else continue
+        files = unjoined.swap_remove(services.new_path(moves, source.origin.path)) else continue
         work.add_service(
-          files.filter(file => not skipped.covers(file.path)).map(file => file.read())
+          files.filter(file => not skipped.covers(file.origin.path)).map(file => read(file))
         )
       }
-      :manifest => work.add_manifest(source.read(), is_multi_release)
+      :manifest => work.add_manifest(read(source), is_multi_release)
       :signature => {
-        work.leave_out_signature(source.read())
+        work.leave_out_signature(read(source))
         continue
       }
-      :metadata | :resource => work.add_resource(source.read())
+      :metadata | :resource => work.add_resource(read(source))
     }
 
     if output is some(file) { save(file) }
@@ -290,7 +255,7 @@ fn main() -> u8 {
   options = cli.read<Options>("repackage") catch e { return cli.report(e) }
   finished = run(options) catch e {
     return match e {
-      Refusal(refusal) => exit_with(exit_refused, "{refusal.origin}: {refusal.reason}")
+      Refusal(refusal) => exit_with(exit_refused, "{refusal.name}: {refusal.reason}")
       packages.BadMove(move) => exit_with(exit_trouble, "{move}")
       BadSkip(skip) => exit_with(exit_trouble, "can't skip \"{skip.path}\": {skip.reason}")
       OutputInsideInput(_) =>
