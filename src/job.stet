@@ -11,6 +11,7 @@ import ./manifest
 import ./mentions
 import ./meta_inf
 import ./modified_utf8
+import ./output_paths { Occupant, OutputPaths }
 import ./packages { Move }
 import ./placement
 import ./reader
@@ -22,10 +23,7 @@ import ./search
 
 pub type Job {
   pub readonly settings: Settings,
-  // The file at each path in the output.
-  occupants: Map<Text, Occupant> = Map(),
-  // For each folder in the output, an input that goes below it.
-  folder_origins: Map<Text, Text> = Map(),
+  paths: OutputPaths = OutputPaths(),
   // The folders in which the packages of the classes so far start.
   roots: Set<Text> = Set(),
   class_count: Int = 0,
@@ -34,21 +32,7 @@ pub type Job {
   pub readonly report: Report = Report(),
 }
   // A file that's in the output stays as it is, and no line of the report is lost.
-  claim every method {
-    (every path, file in old @occupants { @occupants.get(path)?.digest == file.digest })
-      and @report.extends(old @report)
-  }
-
-// Files are compared by their SHA-256, so that an output folder needn't be held in memory.
-type Digest = [u8; 32]
-
-data Occupant {
-  // The input that it came from.
-  origin: Text,
-  digest: Digest,
-  // Whether it's kept in place of any later metadata with the same path.
-  is_metadata: Bool = false,
-}
+  claim every method { @paths.extends(old @paths) and @report.extends(old @report) }
 
 pub data OutputFile { path: Text, contents: List<u8> }
 
@@ -64,16 +48,14 @@ spec fn due_for(found: Finding?) -> [Finding] {
 
 // The lines for `found`, less any that an earlier copy of the file at `path` got.
 spec fn Job.new_lines(self, found: [Finding], path: Str) -> [u8] {
-  if @occupants.has(path) { @report.new_lines(found, path) } else { lines(found, path) }
+  if @paths.occupants.has(path) { @report.new_lines(found, path) } else { lines(found, path) }
 }
 
 // These contents are now at `path`. Either it was free and `output` is that file, or they were
 // there already and it's none.
 spec fn Job.has_kept(self, before: Job, path: Str, contents: [u8], output: OutputFile?) -> Bool {
-  @occupants.get(path)?.digest == sha256.sha256(contents) and match before.occupants.get(path) {
-    none => output is some(file) and file.path == path and file.contents == contents
-    some(earlier) => output is none and earlier.digest == sha256.sha256(contents)
-  }
+  @paths.has_admitted(before.paths, path, sha256.sha256(contents), output is not none)
+    and if output is some(file) { file.path == path and file.contents == contents }
 }
 
 // This and the other `add` methods return none if there's nothing to add to the output.
@@ -174,7 +156,7 @@ spec fn Job.has_added(
   due: [Finding],
   output: OutputFile?,
 ) -> Bool {
-  if before.occupants.get(path) is some(first) and first.digest != sha256.sha256(contents) {
+  if before.paths.occupants.get(path) is some(first) and first.digest != sha256.sha256(contents) {
     first.is_metadata
       and meta_inf.kind_of(input.origin.path) is :manifest | :metadata
       and output is none
@@ -326,7 +308,7 @@ fn Job.add_file(edit self, take input: InputFile, path: Str, found: [Finding]) -
   digest = sha256.sha256(input.contents)
   is_metadata = meta_inf.kind_of(input.origin.path) is :manifest | :metadata
   occupant = Occupant { origin: input.origin.name, digest, is_metadata }
-  if @gives_way(path, occupant) {
+  if @paths.gives_way(path, occupant) {
     @report.leave_out(path, :copy_left_out(input.origin.container), :digest(digest))
     return none
   }
@@ -351,12 +333,6 @@ fn Job.review_file(self, in_name: Text?, contents: [u8], rest: [u8]) -> List<Fin
   found
 }
 
-// Of several different files below META-INF that have one path, the first is kept.
-fn Job.gives_way(self, path: Str, file: Occupant) -> Bool {
-  first = @occupants.get(path) else return false
-  first.is_metadata and file.is_metadata and first.digest != file.digest
-}
-
 // An old package that a resource's `path` mentions. If it has moved, that leaves out the package
 // that it moved with, and its root, which has a line of its own.
 fn Job.package_left_in(self, path: Str, has_moved: Bool) -> Text? {
@@ -376,54 +352,13 @@ fn Job.package_after_start(self, name: [u8]) -> Text? {
 // Gives `path` to `file` and reports what was found in it. Returns false if an equal copy is there.
 fn Job.admit(edit self, path: Str, take file: Occupant, found: [Finding]) -> Bool {
   claim if succeeds {
-    result == not (old @occupants).has(path)
-      and @occupants.get(path)?.digest == (old file).digest
+    @paths.has_admitted(old @paths, path, (old file).digest, result)
       and @report.has_gained(old @report, (old self).new_lines(found, path))
   }
 
-  claim if succeeds and (old @occupants).get(path) is some(first) {
-    first.digest == (old file).digest
-  }
-
-  // No path is taken but this one.
-  claim every other: Text {
-    other == path or identical(@occupants.get(other), (old @occupants).get(other))
-  }
-
-  first = @occupants.get(path) else {
-    @reserve_folders(path, file.origin)
-    @report.add(path, found)
-    @occupants[path] = file
-    return true
-  }
-
-  if first.digest != file.digest {
-    reason = "it would be written to {path}, and so would {first.origin}"
-    fail Refusal { name: file.origin, reason }
-  }
-
-  @report.add_unreported(path, found)
-  false
-}
-
-fn Job.reserve_folders(edit self, path: Str, origin: Str) {
-  if @folder_origins.get(path) is some(other) {
-    fail Refusal {
-      name: origin,
-      reason: "it needs {path} to be a file, and {other} needs a folder",
-    }
-  }
-
-  for folder in layout.folders_above(path) {
-    if @occupants.get(folder)?.origin is some(other) {
-      fail Refusal {
-        name: origin,
-        reason: "it needs {folder} to be a folder, and {other} needs a file",
-      }
-    }
-
-    @folder_origins[folder] = origin
-  }
+  is_first = @paths.admit(path, file)
+  if is_first { @report.add(path, found) } else { @report.add_unreported(path, found) }
+  is_first
 }
 
 pub fn Job.summary(self) -> Text {

@@ -1,5 +1,6 @@
 // The lines that a run prints. Those for the files that were left out come last.
 import ./findings { Finding }
+import ./output_paths { Digest }
 
 pub type Report {
   // A line for each finding so far.
@@ -13,7 +14,7 @@ pub type Report {
 
 // What tells apart two files that get the same line. A skipped file's contents aren't compared, so
 // it goes by its place among its container's files.
-pub type Identity = digest([u8; 32]) | position(Int)
+pub type Identity = digest(Digest) | position(Int)
 
 pub fn Report.new() -> Report { Report {} }
 
