@@ -1,4 +1,5 @@
 import ./assembler { class, class_with_constants }
+import ./mentions
 
 fn new_job() -> Job {
   Job(Settings { moves: packages.parse_moves([("com.old", "v2")]) })
