@@ -1,5 +1,7 @@
 // What each kind of file becomes, and what's reported of it, whatever else is in the output.
 import sha256
+import ./body_format
+import ./class_file
 import ./dotted_names { Edited }
 import ./findings { Finding }
 import ./inputs { InputFile }
@@ -10,6 +12,7 @@ import ./mentions
 import ./modified_utf8
 import ./output_paths { Digest }
 import ./packages { Move }
+import ./renamer { Settings }
 import ./search
 import ./services
 import ./spellings
@@ -27,12 +30,54 @@ spec fn Candidate.holds(self, contents: [u8]) -> Bool {
   @contents == contents and @digest == sha256.sha256(contents)
 }
 
-pub spec fn due_if(is_due: Bool, finding: Finding) -> [Finding] {
+spec fn due_if(is_due: Bool, finding: Finding) -> [Finding] {
   if is_due { [finding] } else { [] }
 }
 
 spec fn due_for(found: Finding?) -> [Finding] {
   if found is some(finding) { [finding] } else { [] }
+}
+
+// `root` is the folder in which the class's packages start.
+pub data ClassCandidate { file: Candidate, root: Text }
+
+pub fn of_class(path: Str, contents: [u8], settings: Settings) -> ClassCandidate {
+  // It's the renamed class. Besides the renamer's findings, it has one if it moves and has a native
+  // method, and one if it was at the wrong path.
+  claim if succeeds {
+    class = class_file.read(contents)
+    renamed = renamer.rename(class, settings)
+    new_name = packages.rename_class(settings.moves, class.name)
+    location = layout.locate_class(path, class.name, new_name)
+    needs_new_library = new_name != class.name and body_format.has_native_method(contents)
+    is_misplaced = not path.is_empty() and not layout.is_path_of(class.name, path)
+    result.root == location.root
+      and result.file.path == location.path
+      and result.file.holds(renamed.bytes)
+      and result.file.findings
+        == renamed.findings
+          + due_if(needs_new_library, :native_methods)
+          + due_if(is_misplaced, :wrong_path(path))
+  }
+
+  class = class_file.read(contents)
+  renamed = renamer.rename(class, settings)
+  new_name = packages.rename_class(settings.moves, class.name)
+  var found = take renamed.findings
+  if class.has_native_method and new_name != class.name { found.push(:native_methods) }
+  if layout.is_misplaced(path, class.name) { found.push(:wrong_path(path)) }
+
+  location = layout.locate_class(path, class.name, new_name)
+  digest = sha256.sha256(renamed.bytes)
+  ClassCandidate {
+    file: Candidate {
+      path: take location.path,
+      contents: take renamed.bytes,
+      digest,
+      findings: found,
+    },
+    root: take location.root,
+  }
 }
 
 // What's due for a file that isn't a class: a line if its path has an old name, one if it's a zip

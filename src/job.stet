@@ -1,14 +1,12 @@
-// One run of the command, as far as it can be done without touching the disk.
+// One run of the command, as far as it can be done without touching the disk. It takes the files
+// one at a time, and decides which go into the output and which lines go into the report.
 import sha256
-import ./body_format
-import ./candidates { Candidate, due_if }
-import ./class_file
+import ./candidates { Candidate, ClassCandidate }
 import ./findings { Finding }
 import ./inputs { InputFile, Origin, Refusal }
 import ./layout
 import ./meta_inf
-import ./output_paths { Digest, Occupant, OutputPaths }
-import ./packages { Move }
+import ./output_paths { Occupant, OutputPaths }
 import ./placement
 import ./reader
 import ./renamer { Settings }
@@ -32,58 +30,41 @@ pub data OutputFile { path: Text, contents: List<u8> }
 
 pub fn Job.new(settings: Settings) -> Job { Job { settings } }
 
-// The lines for `found`, less any that an earlier copy of the file at `path` got.
-spec fn Job.new_lines(self, found: [Finding], path: Str) -> [u8] {
-  if @paths.occupants.has(path) { @report.new_lines(found, path) } else { lines(found, path) }
+// The lines for a file's findings, less any that an earlier copy of it got.
+spec fn Job.lines_for(self, file: Candidate) -> [u8] {
+  if @paths.occupants.has(file.path) {
+    @report.new_lines(file.findings, file.path)
+  } else {
+    lines(file.findings, file.path)
+  }
 }
 
-// These contents are now at `path`. Either it was free and `output` is that file, or they were
+// `file` now has its path. Either that was free and `output` is the file, or an equal copy was
 // there already and it's none.
-spec fn Job.has_kept(
-  self,
-  before: Job,
-  path: Str,
-  contents: [u8],
-  digest: Digest,
-  output: OutputFile?,
-) -> Bool {
-  @paths.has_admitted(before.paths, path, digest, output is not none)
-    and if output is some(file) { file.path == path and file.contents == contents }
+spec fn Job.has_kept(self, before: Job, file: Candidate, output: OutputFile?) -> Bool {
+  @paths.has_admitted(before.paths, file.path, file.digest, output is not none)
+    and if output is some(saved) { saved.path == file.path and saved.contents == file.contents }
 }
 
 // This and the other `add` methods return none if there's nothing to add to the output.
 pub fn Job.add_class(edit self, input: InputFile) -> OutputFile? {
-  // The output is the renamed class. The report gains a line for each finding, one if the class
-  // moves and has a native method, one if it was at the wrong path, and one for the folder above
-  // its package, if that's new and has an old name.
+  // The report gains the class's lines, and one for the folder above its package, if that's new and
+  // has an old name.
   claim if succeeds {
-    moves = (old @settings).moves
-    file = class_file.read(input.contents)
-    renamed = renamer.rename(file, old @settings)
-    new_name = packages.rename_class(moves, file.name)
-    location = layout.locate_class(input.origin.path, file.name, new_name)
-    needs_new_library = new_name != file.name and body_format.has_native_method(input.contents)
-    is_misplaced =
-      not input.origin.path.is_empty() and not layout.is_path_of(file.name, input.origin.path)
-    due = renamed.findings
-      + due_if(needs_new_library, :native_methods)
-      + due_if(is_misplaced, :wrong_path(input.origin.path))
-    @has_kept(old self, location.path, renamed.bytes, sha256.sha256(renamed.bytes), result)
+    class = candidates.of_class(input.origin.path, input.contents, old @settings)
+    @has_kept(old self, class.file, result)
       and @report.has_gained(
         old @report,
-        (old self).new_lines(due, location.path)
-          + (if (old @roots).has(location.root) { [] } else { root_line(moves, location.root) }),
+        (old self).lines_for(class.file) + (old self).line_for_root(class.root),
       )
       and every root: Text {
-        @roots.has(root) == ((old @roots).has(root) or root == location.root)
+        @roots.has(root) == ((old @roots).has(root) or root == class.root)
       }
   }
 
-  file = class_file.read(input.contents) catch damage {
-    fail Refusal { name: input.origin.name, reason: "{damage.message}" }
-  }
-
-  renamed = renamer.rename(file, @settings) catch e {
+  ClassCandidate { file, root } = candidates.of_class(
+    input.origin.path, input.contents, @settings,
+  ) catch e {
     reason = match e {
       reader.Damage(damage) => "{damage.message}"
       placement.Overflow(overflow) => "{overflow.message}"
@@ -92,35 +73,25 @@ pub fn Job.add_class(edit self, input: InputFile) -> OutputFile? {
     fail Refusal { name: input.origin.name, reason }
   }
 
-  new_name = packages.rename_class(@settings.moves, file.name)
-  location = layout.locate_class(input.origin.path, file.name, new_name)
-  var found = renamed.findings
-  if file.has_native_method and new_name != file.name { found.push(:native_methods) }
-  if layout.is_misplaced(input.origin.path, file.name) {
-    found.push(:wrong_path(input.origin.path))
+  output = @admit(file, input.origin.name, is_metadata: false)
+  @add_root(root)
+  if output is some(saved) {
+    @class_count += 1
+    if saved.contents != input.contents { @changed_count += 1 }
   }
 
-  occupant = Occupant { origin: input.origin.name, digest: sha256.sha256(renamed.bytes) }
-  is_first = @admit(location.path, occupant, found)
-  @add_root(location.root)
-  if not is_first { return none }
-
-  @class_count += 1
-  if renamed.bytes != input.contents { @changed_count += 1 }
-  OutputFile { path: location.path, contents: renamed.bytes }
+  output
 }
 
-spec fn root_line(moves: [Move], root: Str) -> [u8] {
-  package = search.first_package_in(moves, layout.as_name(root)) else return []
+spec fn Job.line_for_root(self, root: Str) -> [u8] {
+  if @roots.has(root) { return [] }
+  package = search.first_package_in(@settings.moves, layout.as_name(root)) else return []
   Finding.in_file_name(package).line(root).bytes
 }
 
 // A root never moves, so an old name in it is reported, once for all the files below it.
 fn Job.add_root(edit self, root: Str) {
-  claim @report.has_gained(
-    old @report,
-    if (old @roots).has(root) { [] } else { root_line(@settings.moves, root) },
-  )
+  claim @report.has_gained(old @report, (old self).line_for_root(root))
   claim every other: Text {
     @roots.has(other) == ((old @roots).has(other) or other == root)
   }
@@ -148,8 +119,7 @@ spec fn Job.has_added(
         Finding.copy_left_out(origin.container).line(file.path),
       )
   } else {
-    @has_kept(before, file.path, file.contents, file.digest, output)
-      and @report.has_gained(before.report, before.new_lines(file.findings, file.path))
+    @has_kept(before, file, output) and @report.has_gained(before.report, before.lines_for(file))
   }
 }
 
@@ -218,27 +188,30 @@ fn Job.add_file(edit self, origin: Origin, take file: Candidate) -> OutputFile? 
   claim if succeeds { @has_added(old self, origin, old file, result) }
 
   is_metadata = meta_inf.kind_of(origin.path) is :manifest | :metadata
-  occupant = Occupant { origin: origin.name, digest: file.digest, is_metadata }
-  if @paths.gives_way(file.path, occupant) {
+  if is_metadata and @paths.keeps_other_metadata(file.path, file.digest) {
     @report.leave_out(file.path, :copy_left_out(origin.container), :digest(file.digest))
     return none
   }
 
-  if not @admit(file.path, occupant, file.findings) { return none }
-  @resource_count += 1
-  OutputFile { path: take file.path, contents: take file.contents }
+  output = @admit(file, origin.name, is_metadata)
+  if output is not none { @resource_count += 1 }
+  output
 }
 
-// Gives `path` to `file` and reports what was found in it. Returns false if an equal copy is there.
-fn Job.admit(edit self, path: Str, take file: Occupant, found: [Finding]) -> Bool {
+// Gives `file` its path, and reports what was found in it. Returns none if an equal copy is there.
+fn Job.admit(edit self, take file: Candidate, name: Str, is_metadata: Bool) -> OutputFile? {
   claim if succeeds {
-    @paths.has_admitted(old @paths, path, (old file).digest, result)
-      and @report.has_gained(old @report, (old self).new_lines(found, path))
+    @has_kept(old self, old file, result)
+      and @report.has_gained(old @report, (old self).lines_for(old file))
   }
 
-  is_first = @paths.admit(path, file)
-  if is_first { @report.add(path, found) } else { @report.add_unreported(path, found) }
-  is_first
+  if not @paths.admit(file.path, Occupant { name, digest: file.digest, is_metadata }) {
+    @report.add_unreported(file.path, file.findings)
+    return none
+  }
+
+  @report.add(file.path, file.findings)
+  OutputFile { path: take file.path, contents: take file.contents }
 }
 
 pub fn Job.summary(self) -> Text {

@@ -1,5 +1,7 @@
 import ./assembler { class, class_with_constants }
+import ./class_file
 import ./mentions
+import ./packages { Move }
 
 fn new_job() -> Job {
   Job(Settings { moves: packages.parse_moves([("com.old", "v2")]) })

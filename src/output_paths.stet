@@ -4,8 +4,8 @@ import ./layout
 
 pub type OutputPaths {
   pub readonly occupants: Map<Text, Occupant> = Map(),
-  // For each folder in the output, an input that goes below it.
-  folder_origins: Map<Text, Text> = Map(),
+  // For each folder in the output, the name of an input that goes below it.
+  folders: Map<Text, Text> = Map(),
 }
   claim every method { @extends(old self) }
 
@@ -14,10 +14,10 @@ pub type Digest = [u8; 32]
 
 pub data Occupant {
   // What to call its input in a message.
-  origin: Text,
+  name: Text,
   digest: Digest,
   // Whether it's kept in place of any later metadata with the same path.
-  is_metadata: Bool = false,
+  is_metadata: Bool,
 }
 
 pub fn OutputPaths.new() -> OutputPaths { OutputPaths {} }
@@ -42,9 +42,8 @@ pub spec fn OutputPaths.has_admitted(
 }
 
 // Of several different files below META-INF that have one path, the first is kept.
-pub fn OutputPaths.gives_way(self, path: Str, file: Occupant) -> Bool {
-  first = @occupants.get(path) else return false
-  first.is_metadata and file.is_metadata and first.digest != file.digest
+pub fn OutputPaths.keeps_other_metadata(self, path: Str, digest: Digest) -> Bool {
+  @occupants.get(path) is some(first) and first.is_metadata and first.digest != digest
 }
 
 // Gives `path` to `file`. Returns false if an equal copy is there.
@@ -57,35 +56,29 @@ pub fn OutputPaths.admit(edit self, path: Str, take file: Occupant) -> Bool {
   }
 
   first = @occupants.get(path) else {
-    @reserve_folders(path, file.origin)
+    @reserve_folders(path, file.name)
     @occupants[path] = file
     return true
   }
 
   if first.digest != file.digest {
-    reason = "it would be written to {path}, and so would {first.origin}"
-    fail Refusal { name: file.origin, reason }
+    reason = "it would be written to {path}, and so would {first.name}"
+    fail Refusal { name: file.name, reason }
   }
 
   false
 }
 
-fn OutputPaths.reserve_folders(edit self, path: Str, origin: Str) {
-  if @folder_origins.get(path) is some(other) {
-    fail Refusal {
-      name: origin,
-      reason: "it needs {path} to be a file, and {other} needs a folder",
-    }
+fn OutputPaths.reserve_folders(edit self, path: Str, name: Str) {
+  if @folders.get(path) is some(other) {
+    fail Refusal { name, reason: "it needs {path} to be a file, and {other} needs a folder" }
   }
 
   for folder in layout.folders_above(path) {
-    if @occupants.get(folder)?.origin is some(other) {
-      fail Refusal {
-        name: origin,
-        reason: "it needs {folder} to be a folder, and {other} needs a file",
-      }
+    if @occupants.get(folder)?.name is some(other) {
+      fail Refusal { name, reason: "it needs {folder} to be a folder, and {other} needs a file" }
     }
 
-    @folder_origins[folder] = origin
+    @folders[folder] = name
   }
 }
