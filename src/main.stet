@@ -13,8 +13,8 @@ import ./manifest
 import ./meta_inf
 import ./packages { Move }
 import ./renamer { Settings }
-import ./services
-import ./skips { BadSkip, Skips }
+import ./schedule { Schedule }
+import ./skips { BadSkip, KeptProviders, Skips }
 
 // The output is all that's written, and it's saved in one call.
 claim never uses files except [
@@ -111,84 +111,48 @@ fn run(options: Options) -> Job {
     sources.append(list_sources(input))
   }
 
-  check_providers_stay(moves, sources, skipped)
-  sources.sort_by(source => source.kind() is not :class)  // A Job needs the classes first.
+  schedule = Schedule(sources, skipped, moves)
+  check_skipped_services(schedule, moves)
   if options.out.text().ends_with(".jar") {
-    save_jar(options.out.path(), sources, skipped, edit work) catch BadJar(fault) {
+    save_jar(options.out.path(), schedule, edit work) catch BadJar(fault) {
       fail inputs.refusal_of(options.out.text(), fault)
     }
   } else {
     file_trees.save_tree_with(options.out.path(), output_options, tree => {
-      rename_all(
-        sources,
-        skipped,
-        edit work,
-        file => tree.add_file(file.path, add => add(file.contents)),
-      )
+      rename_all(schedule, edit work, file => tree.add_file(file.path, add => add(file.contents)))
     })
   }
 
   work
 }
 
-// No service may lose a provider, so its file can be skipped only if the others list them all.
-fn check_providers_stay(moves: [Move], sources: [Source], skipped: Skips) {
-  for _, files in files_by_service(moves, sources) {
-    if not files.any(file => skipped.covers(file.origin.path)) { continue }
-
-    var kept = Set<List<u8>>()
-    for file in files {
-      if not skipped.covers(file.origin.path) { kept.extend(new_providers(moves, file)) }
-    }
-
-    for file in files {
-      path = skipped.find(file.origin.path) else continue
-      providers = new_providers(moves, file)
-      lost = providers.first_where(provider => not kept.has(provider)) else continue
-      fail BadSkip {
-        path,
-        reason: "the provider {lost.utf8_lossy()} in {file.origin.name} would be lost",
-      }
-    }
+fn check_skipped_services(schedule: Schedule, moves: [Move]) {
+  for _, service in schedule.services {
+    if service.skipped.is_empty() { continue }
+    kept = KeptProviders(moves, service.kept.map(source => read(source)))
+    for (path, source) in service.skipped { kept.check_skip(path, read(source)) }
   }
 }
 
-fn new_providers(moves: [Move], source: Source) -> List<List<u8>> {
-  services.new_providers(moves, read(source).contents)
-}
-
-fn files_by_service(moves: [Move], sources: [Source]) -> Map<Text, List<Source>> {
-  sources
-    .filter(source => source.kind() is :service)
-    .group_by(source => services.new_path(moves, source.origin.path))
-}
-
-fn has_multi_release_manifest(sources: [Source], skipped: Skips) -> Bool {
-  sources.any(
-    source => source.kind() is :manifest
-      and not skipped.covers(source.origin.path)
-      and manifest.is_multi_release(read(source).contents)
-  )
-}
-
-fn save_jar(out: Path, sources: [Source], skipped: Skips, edit work: Job) {
+fn save_jar(out: Path, schedule: Schedule, edit work: Job) {
   // This only saves time. It's save_new that never replaces a file.
   if io.exists(out) { fail io.error(out, :exists) }
 
   var jar = jar_writer.Writer()
-  rename_all(sources, skipped, edit work, file => jar.add(file.path, file.contents))
+  rename_all(schedule, edit work, file => jar.add(file.path, file.contents))
   io.save_new(out, jar.finish())
 }
 
-fn rename_all<E>(sources: [Source], skipped: Skips, edit work: Job, save: fn(OutputFile) fails E) {
+// Reads each file in its turn, hands it to `work`, and saves what comes back.
+fn rename_all<E>(schedule: Schedule, edit work: Job, save: fn(OutputFile) fails E) {
   // Only the files that were asked for are skipped, and none of those is renamed or copied.
-  claim before Job.skip(_, _, path, _) { skipped.covers(path) }
-  claim before Job.add_class(_, file) { not skipped.covers(file.origin.path) }
-  claim before Job.add_manifest(_, file, _) { not skipped.covers(file.origin.path) }
-  claim before Job.add_resource(_, file) { not skipped.covers(file.origin.path) }
-  claim before Job.leave_out_signature(_, file) { not skipped.covers(file.origin.path) }
+  claim before Job.skip(_, _, path, _) { schedule.skipped.covers(path) }
+  claim before Job.add_class(_, file) { not schedule.skipped.covers(file.origin.path) }
+  claim before Job.add_manifest(_, file, _) { not schedule.skipped.covers(file.origin.path) }
+  claim before Job.add_resource(_, file) { not schedule.skipped.covers(file.origin.path) }
+  claim before Job.leave_out_signature(_, file) { not schedule.skipped.covers(file.origin.path) }
   claim before Job.add_service(_, files) {
-    every file in files { not skipped.covers(file.origin.path) }
+    every file in files { not schedule.skipped.covers(file.origin.path) }
   }
 
   // A signature is never copied, and no other file is left out as one.
@@ -197,39 +161,36 @@ fn rename_all<E>(sources: [Source], skipped: Skips, edit work: Job, save: fn(Out
 
   // Each skipped file is listed.
   claim if succeeds {
-    every source in sources {
-      if skipped.covers(source.origin.path) {
+    every step in schedule.steps {
+      if step is :skip(source) {
         work.lists_as_skipped(source.origin.container, source.origin.path)
       }
     }
   }
 
-  moves = copy work.settings.moves
-  is_multi_release = has_multi_release_manifest(sources, skipped)
-  var unjoined = files_by_service(moves, sources)
-  for source in sources {
-    if skipped.covers(source.origin.path) {
-      // Only unpacking an entry shows whether it's damaged.
-      if source.location is :in_jar(_, _) { _ = read(source) }
-      work.skip(source.origin.container, source.origin.path, source.position)
-      continue
-    }
+  is_multi_release = schedule.steps.any(
+    step => step is :manifest(source) and manifest.is_multi_release(read(source).contents)
+  )
 
-    output = match source.kind() {
-      :class => work.add_class(read(source))
-      :service => {
-        // All of a service's files are added in the first one's place.
-        files = unjoined.swap_remove(services.new_path(moves, source.origin.path)) else continue
-        work.add_service(
-          files.filter(file => not skipped.covers(file.origin.path)).map(file => read(file))
-        )
+  for step in schedule.steps {
+    output = match step {
+      :class(source) => work.add_class(read(source))
+      :manifest(source) => work.add_manifest(read(source), is_multi_release)
+      :service(path) => {
+        service = schedule.services.get(path) else panic("a service has a step once it has a file")
+        work.add_service(service.kept.map(source => read(source)))
       }
-      :manifest => work.add_manifest(read(source), is_multi_release)
-      :signature => {
+      :resource(source) => work.add_resource(read(source))
+      :signature(source) => {
         work.leave_out_signature(read(source))
         continue
       }
-      :metadata | :resource => work.add_resource(read(source))
+      :skip(source) => {
+        // Only unpacking an entry shows whether it's damaged.
+        if source.location is :in_jar(_, _) { _ = read(source) }
+        work.skip(source.origin.container, source.origin.path, source.position)
+        continue
+      }
     }
 
     if output is some(file) { save(file) }

@@ -1,5 +1,8 @@
 // Which files the user asked to leave out, going by their paths from the top of an input.
+import ./inputs { InputFile }
 import ./layout
+import ./packages { Move }
+import ./services
 
 pub type Skips { pub readonly paths: Set<Text> }
 
@@ -57,4 +60,23 @@ pub fn Skips.covers(self, file: Str) -> Bool {
   claim result == any path in @paths { is_at_or_below(file, path) }
 
   @find(file) is not none
+}
+
+// The new names of the providers that a service's files list, leaving out the skipped files.
+pub type KeptProviders { moves: [Move], names: Set<List<u8>> }
+
+pub fn KeptProviders.new(moves: [Move], files: [InputFile]) -> KeptProviders {
+  var names = Set<List<u8>>()
+  for file in files { names.extend(services.new_providers(moves, file.contents)) }
+  KeptProviders { moves, names }
+}
+
+// No service may lose a provider, so `path` can skip its `file` only if the others list them all.
+pub fn KeptProviders.check_skip(self, path: Str, file: InputFile) {
+  providers = services.new_providers(@moves, file.contents)
+  lost = providers.first_where(provider => not @names.has(provider)) else return
+  fail BadSkip {
+    path,
+    reason: "the provider {lost.utf8_lossy()} in {file.origin.name} would be lost",
+  }
 }
