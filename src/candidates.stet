@@ -41,7 +41,8 @@ spec fn due_for(found: Finding?) -> [Finding] {
 // `root` is the folder in which the class's packages start.
 pub data ClassCandidate { file: Candidate, root: Text }
 
-pub fn of_class(path: Str, contents: [u8], settings: Settings) -> ClassCandidate {
+// Only a class in a jar or a folder has a `path`.
+pub fn of_class(path: Str?, contents: [u8], settings: Settings) -> ClassCandidate {
   // It's the renamed class. Besides the renamer's findings, it has one if it moves and has a native
   // method, and one if it was at the wrong path.
   claim if succeeds {
@@ -50,14 +51,17 @@ pub fn of_class(path: Str, contents: [u8], settings: Settings) -> ClassCandidate
     new_name = packages.rename_class(settings.moves, class.name)
     location = layout.locate_class(path, class.name, new_name)
     needs_new_library = new_name != class.name and body_format.has_native_method(contents)
-    is_misplaced = not path.is_empty() and not layout.is_path_of(class.name, path)
+    misplaced: Finding? = if path is some(at) and not layout.is_path_of(class.name, at) {
+      :wrong_path(at)
+    } else {
+      none
+    }
+
     result.root == location.root
       and result.file.path == location.path
       and result.file.holds(renamed.bytes)
       and result.file.findings
-        == renamed.findings
-          + due_if(needs_new_library, :native_methods)
-          + due_if(is_misplaced, :wrong_path(path))
+        == renamed.findings + due_if(needs_new_library, :native_methods) + due_for(misplaced)
   }
 
   class = class_file.read(contents)
@@ -65,7 +69,7 @@ pub fn of_class(path: Str, contents: [u8], settings: Settings) -> ClassCandidate
   new_name = packages.rename_class(settings.moves, class.name)
   var found = take renamed.findings
   if class.has_native_method and new_name != class.name { found.push(:native_methods) }
-  if layout.is_misplaced(path, class.name) { found.push(:wrong_path(path)) }
+  if path is some(at) and layout.is_misplaced(at, class.name) { found.push(:wrong_path(at)) }
 
   location = layout.locate_class(path, class.name, new_name)
   digest = sha256.sha256(renamed.bytes)

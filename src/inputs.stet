@@ -3,10 +3,15 @@ import ./jar_format { BadJar }
 import ./jar_reader
 import ./meta_inf
 
+// Something that the command line names.
+pub type Input =
+  | named_class(name: Text, contents: List<u8>)  // It's in no jar or folder, so it has no path.
+  | container(List<Source>)
+
 pub data Origin {
   // The jar or the folder that the file is in, as that was named.
   container: Text,
-  // Its path from the top of that. This is empty if the file itself was named.
+  // Its path from the top of that.
   path: Text,
   // What to call it in a message.
   name: Text,
@@ -17,10 +22,7 @@ pub data Source { origin: Origin, position: Int, location: Location }
 
 pub fn Source.kind(self) -> meta_inf.Kind { meta_inf.kind_of(@origin.path) }
 
-pub type Location =
-  | on_disk(Path)
-  | in_jar(jar: Frozen<List<u8>>, jar_reader.Entry)
-  | already_read(List<u8>)
+pub type Location = on_disk(Path) | in_jar(jar: Frozen<List<u8>>, jar_reader.Entry)
 
 pub data InputFile { origin: Origin, contents: List<u8> }
 

@@ -46,12 +46,14 @@ spec fn Job.has_kept(self, before: Job, file: Candidate, output: OutputFile?) ->
     and if output is some(saved) { saved.path == file.path and saved.contents == file.contents }
 }
 
-// This and the other `add` methods return none if there's nothing to add to the output.
-pub fn Job.add_class(edit self, input: InputFile) -> OutputFile? {
+// `name` is what to call the file in a message, and `path` is where it is in its jar or folder, if
+// it's in one. This and the other `add` methods return none if there's nothing to add to the
+// output.
+pub fn Job.add_class(edit self, name: Str, path: Str?, contents: [u8]) -> OutputFile? {
   // The report gains the class's lines, and one for the folder above its package, if that's new and
   // has an old name.
   claim if succeeds {
-    class = candidates.of_class(input.origin.path, input.contents, old @settings)
+    class = candidates.of_class(path, contents, old @settings)
     @has_kept(old self, class.file, result)
       and @report.has_gained(
         old @report,
@@ -62,22 +64,20 @@ pub fn Job.add_class(edit self, input: InputFile) -> OutputFile? {
       }
   }
 
-  ClassCandidate { file, root } = candidates.of_class(
-    input.origin.path, input.contents, @settings,
-  ) catch e {
+  ClassCandidate { file, root } = candidates.of_class(path, contents, @settings) catch e {
     reason = match e {
       reader.Damage(damage) => "{damage.message}"
       placement.Overflow(overflow) => "{overflow.message}"
     }
 
-    fail Refusal { name: input.origin.name, reason }
+    fail Refusal { name, reason }
   }
 
-  output = @admit(file, input.origin.name, is_metadata: false)
+  output = @admit(file, name, is_metadata: false)
   @add_root(root)
   if output is some(saved) {
     @class_count += 1
-    if saved.contents != input.contents { @changed_count += 1 }
+    if saved.contents != contents { @changed_count += 1 }
   }
 
   output

@@ -13,6 +13,10 @@ fn input_file(path: Str, contents: [u8]) -> InputFile {
   InputFile { origin: inputs.Origin { container: "in", path, name: path }, contents }
 }
 
+fn Job.add_class_at(edit self, path: Str, contents: [u8]) -> OutputFile? {
+  @add_class(path, path, contents)
+}
+
 table Folder | path: Str {
   package    | "com/old/"
   dotted     | "com.old.bundle/"
@@ -36,7 +40,7 @@ test "an output path with an old name is reported, or else a folder above it is"
 
   var work = new_job()
   paths = [
-    written(work.add_class(input_file("{folder_path(above)}{name}.class", class(name)))).path,
+    written(work.add_class_at("{folder_path(above)}{name}.class", class(name))).path,
     written(work.add_resource(input_file(other_path, []))).path,
   ]
 
@@ -134,12 +138,12 @@ test "a class is saved where its new name says, or refused if its name is illega
 ) {
   name = pieces.map(piece => piece.text).join("")
   var work = new_job()
-  input = input_file("", class(name))
+  contents = class(name)
   if pieces.all(piece => piece.is_legal) and not "/{name}/".contains("//") {
-    output = written(work.add_class(input))
+    output = written(work.add_class("A.class", none, contents))
     expect output.path == "{class_file.read(output.contents).name.utf8_lossy()}.class"
   } else {
-    expect work.add_class(input) fails Refusal { .. }
+    expect work.add_class("A.class", none, contents) fails Refusal { .. }
   }
 }
 
@@ -152,14 +156,14 @@ fn slashed(words: [Word]) -> Text { words.map(word => word.name).join("/") }
 test "a class is reported just if it wasn't where a class loader looks" (name: Words, at: Words) {
   path = "{slashed(at)}.class"
   var work = new_job()
-  _ = work.add_class(input_file(path, class(slashed(name))))
+  _ = work.add_class_at(path, class(slashed(name)))
   line = "{slashed(name)}.class: was read from {path}, which isn't the path that its name gives\n"
   expect work.report.text == if at.last_items(name.size) == name { "" } else { line }
 }
 
 test "the path that a class was read from can't forge a line of the report" {
   var work = new_job()
-  _ = work.add_class(input_file("a\nb.class", class("A")))
+  _ = work.add_class_at("a\nb.class", class("A"))
   expect work.report.text
     == "A.class: was read from a�b.class, which isn't the path that its name gives\n"
 }
@@ -183,7 +187,7 @@ test "just a class that moves and has a native method is reported" (
 ) {
   name = if is_moved { "com/old/N" } else { "com/older/N" }
   var work = new_job()
-  _ = work.add_class(input_file("", class(name, member_table(fields), member_table(methods))))
+  _ = work.add_class("A.class", none, class(name, member_table(fields), member_table(methods)))
   line = "v2/N.class: has native methods, whose library needs the new name\n"
   expect work.report.text == if is_moved and methods.any(it => it.is_native) { line } else { "" }
 }
@@ -191,7 +195,7 @@ test "just a class that moves and has a native method is reported" (
 test "the line for native methods follows a class's others, and comes before its folder's" {
   bytes = class("com/old/N", methods: "1 hex:0100 text:m text:()V 1 Odd( )")
   var work = new_job()
-  _ = work.add_class(input_file("com.old/com/old/N.class", bytes))
+  _ = work.add_class_at("com.old/com/old/N.class", bytes)
   expect work.report.text == """
     com.old/v2/N.class: unfamiliar attribute "Odd" was copied unchanged
     com.old/v2/N.class: has native methods, whose library needs the new name
@@ -229,12 +233,15 @@ fn report_with(site: Site, text: Str) -> Text {
     :contents => work.add_resource(input_file("a", text))
     :file_name => work.add_resource(input_file(text, []))
     :moved_file_name => work.add_resource(input_file("com/old/{text}", []))
-    :root => work.add_class(input_file("{text}/A.class", class("A")))
+    :root => work.add_class_at("{text}/A.class", class("A"))
     :string | :module =>
-      work.add_class(input_file("", class_with_constants("A", "{site.name}:{text}")))
-    :unused => work.add_class(input_file("", class_with_constants("A", "text:{text}")))
-    :debug_text =>
-      work.add_class(input_file("", class("A", attributes: "1 SourceDebugExtension( tag:{text} )")))
+      work.add_class("A.class", none, class_with_constants("A", "{site.name}:{text}"))
+    :unused => work.add_class("A.class", none, class_with_constants("A", "text:{text}"))
+    :debug_text => work.add_class(
+      "A.class",
+      none,
+      class("A", attributes: "1 SourceDebugExtension( tag:{text} )"),
+    )
   }
 
   work.report.text
@@ -272,9 +279,8 @@ test "in a file's name or after a length, a package that's spelled plainly is th
 test "a copy that's equal after renaming adds nothing, and a line that both get is printed once" {
   var work = new_job()
   odd = "1 Odd( )"
-  expect work.add_class(input_file("com/old/A.class", class("com/old/A", attributes: odd)))
-    is not none
-  expect work.add_class(input_file("v2/A.class", class("v2/A", attributes: odd))) is none
+  expect work.add_class_at("com/old/A.class", class("com/old/A", attributes: odd)) is not none
+  expect work.add_class_at("v2/A.class", class("v2/A", attributes: odd)) is none
   expect work.add_resource(input_file("v2/a.txt", "com.old")) is not none
   expect work.add_resource(input_file("com/old/a.txt", "com.old")) is none
   expect work.summary() == "changed 1 of 1 class, and copied 1 other file"
@@ -287,17 +293,15 @@ test "a copy that's equal after renaming adds nothing, and a line that both get 
 
 test "an equal copy still gets a line that the first didn't, once" {
   var work = new_job()
-  for path in ["A.class", "B.class", "B.class"] { _ = work.add_class(input_file(path, class("A"))) }
+  for path in ["A.class", "B.class", "B.class"] { _ = work.add_class_at(path, class("A")) }
   expect work.report.text
     == "A.class: was read from B.class, which isn't the path that its name gives\n"
 }
 
 test "two classes with one name are refused if they differ" {
   var work = new_job()
-  _ = work.add_class(input_file("A.class", class("A")))
-  expect work.add_class(input_file("A.class", class("A", attributes: "1 Odd( )"))) fails Refusal {
-    ..,
-  }
+  _ = work.add_class_at("A.class", class("A"))
+  expect work.add_class_at("A.class", class("A", attributes: "1 Odd( )")) fails Refusal { .. }
 }
 
 test "a file that's moved into META-INF isn't left out for one there, or kept in its place" {

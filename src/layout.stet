@@ -16,8 +16,8 @@ pub spec fn is_path_of(name: [u8], path: Str) -> Bool {
 }
 
 // A class loader finds a class by its name, so that decides the path, whatever the file was called.
-pub fn locate_class(path: Str, old_name: [u8], new_name: [u8]) -> ClassLocation {
-  root = if path.strip_suffix("/{as_path(old_name)}.class") is some(above) {
+pub fn locate_class(path: Str?, old_name: [u8], new_name: [u8]) -> ClassLocation {
+  root = if path?.strip_suffix("/{as_path(old_name)}.class") is some(above) {
     "{above}/"
   } else {
     ""
@@ -27,11 +27,11 @@ pub fn locate_class(path: Str, old_name: [u8], new_name: [u8]) -> ClassLocation 
 }
 
 // Whether a class was found in a folder, at a path where no class loader would look for it. Its
-// resources then don't move with it. `path` is empty if the file itself was named.
+// resources then don't move with it.
 pub fn is_misplaced(path: Str, name: [u8]) -> Bool {
-  claim result == (not path.is_empty() and not is_path_of(name, path))
+  claim result == not is_path_of(name, path)
 
-  not path.is_empty() and not "/{path}".ends_with("/{as_path(name)}.class")
+  not "/{path}".ends_with("/{as_path(name)}.class")
 }
 
 // A class finds a resource by a path relative to its own package, so the two move together.
@@ -73,6 +73,7 @@ fn as_path(name: [u8]) -> Text { system.decode_file_name(modified_utf8.to_utf8(n
 
 expect locate_class("a/B.class", "a/B", "c/B") == ClassLocation { root: "", path: "c/B.class" }
 expect locate_class("B.class", "a/B", "c/B") == ClassLocation { root: "", path: "c/B.class" }
+expect locate_class(none, "a/B", "c/B") == ClassLocation { root: "", path: "c/B.class" }
 expect locate_class("xa/B.class", "a/B", "c/B") == ClassLocation { root: "", path: "c/B.class" }
 
 expect locate_class("9/a/B.class", "a/B", "c/B")

@@ -4,7 +4,7 @@ import error
 import file_trees
 import io
 import system
-import ./inputs { InputFile, Origin, Refusal, Source }
+import ./inputs { Input, InputFile, Origin, Refusal, Source }
 import ./jar_format { BadJar }
 import ./jar_reader
 import ./jar_writer
@@ -61,20 +61,18 @@ fn read(source: Source) -> InputFile {
     :in_jar(jar, entry) => entry.unpack(jar.value) catch fault {
       fail Refusal { name: source.origin.name, reason: fault.problem.message }
     }
-    :already_read(contents) => copy contents
   }
 
   InputFile { origin: source.origin, contents }
 }
 
-fn list_sources(input: cli.File) -> List<Source> {
-  if io.stat(input.path())?.kind == :folder { return list_folder(input) }
+fn open_input(input: cli.File) -> Input {
+  if io.stat(input.path())?.kind == :folder { return :container(list_folder(input)) }
 
   // It may be a pipe, which can only be read once.
   contents = io.read(input.path())
-  if jar_reader.is_jar(contents) { return inputs.list_jar(input.text(), Frozen.of(contents)) }
-  origin = Origin { container: "", path: "", name: input.text() }
-  [Source { origin, position: 0, location: :already_read(contents) }]
+  if not jar_reader.is_jar(contents) { return :named_class(input.text(), contents) }
+  :container(inputs.list_jar(input.text(), Frozen.of(contents)))
 }
 
 fn list_folder(input: cli.File) -> List<Source> {
@@ -105,13 +103,13 @@ fn run(options: Options) -> Job {
   moves = packages.parse_moves(options.rename)
   skipped = Skips(options.skip)
   var work = Job(Settings { moves, renames_strings: options.strings })
-  var sources = List<Source>()
+  var opened = List<Input>()
   for input in options.inputs {
     if io.is_within(options.out.path(), input.path()) { fail OutputInsideInput {} }
-    sources.append(list_sources(input))
+    opened.push(open_input(input))
   }
 
-  schedule = Schedule(sources, skipped, moves)
+  schedule = Schedule(opened, skipped, moves)
   check_skipped_services(schedule, moves)
   if options.out.text().ends_with(".jar") {
     save_jar(options.out.path(), schedule, edit work) catch BadJar(fault) {
@@ -147,7 +145,10 @@ fn save_jar(out: Path, schedule: Schedule, edit work: Job) {
 fn rename_all<E>(schedule: Schedule, edit work: Job, save: fn(OutputFile) fails E) {
   // Only the files that were asked for are skipped, and none of those is renamed or copied.
   claim before Job.skip(_, _, path, _) { schedule.skipped.covers(path) }
-  claim before Job.add_class(_, file) { not schedule.skipped.covers(file.origin.path) }
+  claim before Job.add_class(_, _, path, _) {
+    if path is some(at) { not schedule.skipped.covers(at) }
+  }
+
   claim before Job.add_manifest(_, file, _) { not schedule.skipped.covers(file.origin.path) }
   claim before Job.add_resource(_, file) { not schedule.skipped.covers(file.origin.path) }
   claim before Job.leave_out_signature(_, file) { not schedule.skipped.covers(file.origin.path) }
@@ -174,7 +175,9 @@ fn rename_all<E>(schedule: Schedule, edit work: Job, save: fn(OutputFile) fails 
 
   for step in schedule.steps {
     output = match step {
-      :class(source) => work.add_class(read(source))
+      :named_class(name, contents) => work.add_class(name, none, contents)
+      :class(source) =>
+        work.add_class(source.origin.name, source.origin.path, read(source).contents)
       :manifest(source) => work.add_manifest(read(source), is_multi_release)
       :service(path) => {
         service = schedule.services.get(path) else panic("a service has a step once it has a file")

@@ -11,9 +11,8 @@ pub type Kind =
 
 const signature_endings: List<Text> = [".SF", ".RSA", ".DSA", ".EC"]
 
-// `path` is empty if the file itself was named.
 pub fn kind_of(path: Str) -> Kind {
-  if path.is_empty() or path.ends_with(".class") { return :class }
+  if path.ends_with(".class") { return :class }
   if path == jar_format.manifest_path { return :manifest }
 
   below = path.strip_prefix("META-INF/") else return :resource
@@ -25,7 +24,7 @@ pub fn kind_of(path: Str) -> Kind {
 }
 
 test kind_of {
-  ""                                      => :class
+  "A.class"                               => :class
   "META-INF/versions/9/module-info.class" => :class
   "META-INF/MANIFEST.MF"                  => :manifest
   "META-INF/A.SF"                         => :signature

@@ -1,6 +1,6 @@
 // What's done with each input file, and in which order. This goes by paths alone, and it's the one
 // place that asks which files are skipped.
-import ./inputs { Origin, Source }
+import ./inputs { Input, Origin, Source }
 import ./packages { Move }
 import ./services
 import ./skips { Skips }
@@ -17,6 +17,7 @@ pub type Schedule {
   }
 
 pub type Step =
+  | named_class(name: Text, contents: List<u8>)
   | class(Source)
   | manifest(Source)
   | service(new_path: Text)
@@ -37,22 +38,33 @@ spec fn Step.is_right(self, skipped: Skips) -> Bool {
     :class(source) | :manifest(source) => not skipped.covers(source.origin.path)
     :resource(source) => not skipped.covers(source.origin.path) and source.kind() is not :signature
     :signature(source) => not skipped.covers(source.origin.path) and source.kind() is :signature
-    :service(_) => true
+    :named_class(_, _) | :service(_) => true
   }
 }
 
-pub spec fn Schedule.will_skip(self, origin: Origin) -> Bool {
+spec fn Schedule.will_skip(self, origin: Origin) -> Bool {
   any step in @steps { step is :skip(source) and source.origin == origin }
 }
 
-pub fn Schedule.new(take sources: List<Source>, skipped: Skips, moves: [Move]) -> Schedule {
-  claim identical(result.skipped, skipped)
-  claim every source in old sources {
-    if skipped.covers(source.origin.path) { result.will_skip(source.origin) }
+spec fn Schedule.will_skip_all_asked(self, input: Input) -> Bool {
+  :container(sources) = input else return true
+  every source in sources {
+    if @skipped.covers(source.origin.path) { @will_skip(source.origin) }
   }
+}
+
+pub fn Schedule.new(take given: List<Input>, skipped: Skips, moves: [Move]) -> Schedule {
+  claim identical(result.skipped, skipped)
+  claim every input in old given { result.will_skip_all_asked(input) }
 
   var schedule = Schedule { skipped }
-  for source in take sources { schedule.add(source, moves) }
+  for input in take given {
+    match take input {
+      :named_class(name, contents) => schedule.steps.push(:named_class(name, contents))
+      :container(sources) => for source in take sources { schedule.add(source, moves) }
+    }
+  }
+
   schedule.steps.sort_by(step => not step.is_for_class())  // A Job needs the classes first.
   schedule
 }
@@ -85,7 +97,7 @@ fn Schedule.add(edit self, take source: Source, moves: [Move]) {
 
 fn Step.is_for_class(self) -> Bool {
   match self {
-    :class(_) => true
+    :named_class(_, _) | :class(_) => true
     :skip(source) => source.kind() is :class
     :manifest(_) | :service(_) | :resource(_) | :signature(_) => false
   }

@@ -5,13 +5,14 @@ import ./packages { Move }
 import ./services
 
 pub type Skips { pub readonly paths: Set<Text> }
+  claim every path in @paths { not path.is_empty() }
 
 // A PATH that can't be used.
 pub data BadSkip { path: Text, reason: Text }
 
-// `file` is `path`, or is in the folder `path`. A file that was itself named has an empty path.
+// `file` is `path`, or is in the folder `path`.
 pub spec fn is_at_or_below(file: [u8], path: [u8]) -> Bool {
-  not path.is_empty() and file.starts_with(path) and file.get(path.size) is none | some('/')
+  file.starts_with(path) and file.get(path.size) is none | some('/')
 }
 
 spec fn without_end_slash(typed: [u8]) -> [u8] {
