@@ -41,6 +41,11 @@ spec fn due_for(found: Finding?) -> [Finding] {
 // `root` is the folder in which the class's packages start.
 pub data ClassCandidate { file: Candidate, root: Text }
 
+spec fn due_for_path(path: Str?, name: [u8]) -> [Finding] {
+  at = path else return []
+  due_if(not layout.is_path_of(name, at), :wrong_path(at))
+}
+
 // Only a class in a jar or a folder has a `path`.
 pub fn of_class(path: Str?, contents: [u8], settings: Settings) -> ClassCandidate {
   // It's the renamed class. Besides the renamer's findings, it has one if it moves and has a native
@@ -51,17 +56,13 @@ pub fn of_class(path: Str?, contents: [u8], settings: Settings) -> ClassCandidat
     new_name = packages.rename_class(settings.moves, class.name)
     location = layout.locate_class(path, class.name, new_name)
     needs_new_library = new_name != class.name and body_format.has_native_method(contents)
-    misplaced: Finding? = if path is some(at) and not layout.is_path_of(class.name, at) {
-      :wrong_path(at)
-    } else {
-      none
-    }
-
     result.root == location.root
       and result.file.path == location.path
       and result.file.holds(renamed.bytes)
       and result.file.findings
-        == renamed.findings + due_if(needs_new_library, :native_methods) + due_for(misplaced)
+        == renamed.findings
+          + due_if(needs_new_library, :native_methods)
+          + due_for_path(path, class.name)
   }
 
   class = class_file.read(contents)

@@ -15,6 +15,11 @@ pub type Schedule {
   claim every _, service in @services {
     every source in service.kept { not @skipped.covers(source.origin.path) }
   }
+  claim every method {
+    every origin: Origin {
+      if (old self).will_skip(origin) { @will_skip(origin) }
+    }
+  }
 
 pub type Step =
   | named_class(name: Text, contents: List<u8>)
@@ -58,18 +63,29 @@ pub fn Schedule.new(take given: List<Input>, skipped: Skips, moves: [Move]) -> S
   claim every input in old given { result.will_skip_all_asked(input) }
 
   var schedule = Schedule { skipped }
-  for input in take given {
-    match take input {
-      :named_class(name, contents) => schedule.steps.push(:named_class(name, contents))
-      :container(sources) => for source in take sources { schedule.add(source, moves) }
-    }
+  for done, input in take given {
+    invariant identical(schedule.skipped, skipped)
+    invariant every earlier in (old given)[..done] { schedule.will_skip_all_asked(earlier) }
+
+    schedule.add_input(input, moves)
   }
 
   schedule.steps.sort_by(step => not step.is_for_class())  // A Job needs the classes first.
   schedule
 }
 
-fn Schedule.add(edit self, take source: Source, moves: [Move]) {
+fn Schedule.add_input(edit self, take input: Input, moves: [Move]) {
+  claim @will_skip_all_asked(old input)
+
+  match take input {
+    :named_class(name, contents) => @steps.push(:named_class(name, contents))
+    :container(sources) => for source in take sources { @add_source(source, moves) }
+  }
+}
+
+fn Schedule.add_source(edit self, take source: Source, moves: [Move]) {
+  claim if @skipped.covers((old source).origin.path) { @will_skip((old source).origin) }
+
   if @skipped.find(source.origin.path) is some(path) {
     if source.kind() is :service {
       new_path = services.new_path(moves, source.origin.path)
