@@ -55,15 +55,17 @@ const output_options = system.TreeOptions {
   allow_empty_target: true,
 }
 
-fn read(source: Source) -> InputFile {
-  contents = match source.location {
+fn contents_of(source: Source) -> List<u8> {
+  match source.location {
     :on_disk(path) => io.read(path)
     :in_jar(jar, entry) => entry.unpack(jar.value) catch fault {
       fail Refusal { name: source.origin.name, reason: fault.problem.message }
     }
   }
+}
 
-  InputFile { origin: source.origin, contents }
+fn read(source: Source) -> InputFile {
+  InputFile { origin: source.origin, contents: contents_of(source) }
 }
 
 fn open_input(input: cli.File) -> Input {
@@ -170,14 +172,13 @@ fn rename_all<E>(schedule: Schedule, edit work: Job, save: fn(OutputFile) fails 
   }
 
   is_multi_release = schedule.steps.any(
-    step => step is :manifest(source) and manifest.is_multi_release(read(source).contents)
+    step => step is :manifest(source) and manifest.is_multi_release(contents_of(source))
   )
 
   for step in schedule.steps {
     output = match step {
       :named_class(name, contents) => work.add_class(name, none, contents)
-      :class(source) =>
-        work.add_class(source.origin.name, source.origin.path, read(source).contents)
+      :class(source) => work.add_class(source.origin.name, source.origin.path, contents_of(source))
       :manifest(source) => work.add_manifest(read(source), is_multi_release)
       :service(path) => {
         service = schedule.services.get(path) else panic("a service has a step once it has a file")
@@ -190,7 +191,7 @@ fn rename_all<E>(schedule: Schedule, edit work: Job, save: fn(OutputFile) fails 
       }
       :skip(source) => {
         // Only unpacking an entry shows whether it's damaged.
-        if source.location is :in_jar(_, _) { _ = read(source) }
+        if source.location is :in_jar(_, _) { _ = contents_of(source) }
         work.skip(source.origin.container, source.origin.path, source.position)
         continue
       }
