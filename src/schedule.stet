@@ -63,9 +63,8 @@ pub fn Schedule.new(take given: List<Input>, skipped: Skips, moves: [Move]) -> S
   claim every input in old given { result.will_skip_all_asked(input) }
 
   var schedule = Schedule { skipped }
-  for done, input in take given {
+  for input in take given {
     invariant identical(schedule.skipped, skipped)
-    invariant every earlier in (old given)[..done] { schedule.will_skip_all_asked(earlier) }
 
     schedule.add_input(input, moves)
   }
